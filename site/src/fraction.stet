@@ -1,37 +1,21 @@
 // Exact fractions. Every crossing and index is worked out with these, and never with a float.
-import ./factors { divide_exactly, factors_combine, only_one_fits }
+import ./factors { reduce }
 
 // The sign is on top, and there's no common factor, so equal fractions have equal fields.
 pub type Fraction { pub readonly top: Int, pub readonly bottom: Int }
   claim @bottom > 0
   claim @top.gcd(@bottom) == 1
 
-pub fn Fraction.new(top: Int, bottom: Int = 1) -> Fraction {
+pub fn Fraction.new(top: Int, bottom: Int) -> Fraction {
   require bottom != 0
 
   // Nothing is rounded.
   claim result.top * bottom == top * result.bottom
+  claim (result.top == 0) == (top == 0)
+  claim if bottom == 1 { result.top == top and result.bottom == 1 }
 
-  if bottom < 0 { reduced(-top, -bottom) } else { reduced(top, bottom) }
-}
-
-fn reduced(top: Int, bottom: Int) -> Fraction {
-  require bottom > 0
-
-  claim result.top * bottom == top * result.bottom
-  claim (result.top == 0) == (top == 0) and (result.top < 0) == (top < 0)
-  claim if bottom == 1 { result.bottom == 1 }
-
-  factor = top.gcd(bottom)
-  (low_top, low_bottom) = (divide_exactly(top, factor), divide_exactly(bottom, factor))
-
-  // If another factor were left, the two together would be larger than the greatest.
-  spec left = low_top.gcd(low_bottom)
-  proof factors_combine(low_top, left, factor)
-  proof factors_combine(low_bottom, left, factor)
-  prove factor % (left * factor) == 0
-  proof only_one_fits(left, factor)
-  Fraction { top: low_top, bottom: low_bottom }
+  low = if bottom < 0 { reduce(-top, -bottom, 0) } else { reduce(top, bottom, 0) }
+  Fraction { top: low.a, bottom: low.b }
 }
 
 // A crossing, a reciprocal or an index. A plane crosses an axis that it's parallel to at infinity.
@@ -61,7 +45,11 @@ pub fn Value.reciprocal(self) -> Value {
 
   :finite(Fraction { top, bottom }) = self else return whole(0)
   if top == 0 { return :infinite }
-  ratio(bottom, top)
+  (new_top, new_bottom) = if top < 0 { (-bottom, -top) } else { (bottom, top) }
+  spec shared = new_top.gcd(new_bottom)
+  prove top % shared == 0 and bottom % shared == 0
+  prove top.gcd(bottom) % shared == 0
+  :finite(Fraction { top: new_top, bottom: new_bottom })
 }
 
 pub fn Value.text(self) -> Text {
