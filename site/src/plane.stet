@@ -6,8 +6,16 @@ import ./fraction { Fraction, Value, whole }
 pub type Indices = Triple<Int>
 
 // A plane is known by where it crosses each axis, in cell edges from the origin.
-pub type Plane { pub readonly crossings: Triple<Value> }
+pub type Plane { pub readonly crossings: Triple<Value>, pub readonly indices: Indices }
   claim makes_plane(@crossings)
+  // The indices are exact, and have no common factor.
+  claim is_in_family(@crossings, @indices)
+  claim @indices.a.gcd(@indices.b).gcd(@indices.c) == 1
+  // A parallel axis gives zero, and no other does. Each index has the sign of its crossing.
+  claim every axis in Axis.all {
+    (@indices.at(axis) == 0) == (@crossings.at(axis) is :infinite)
+  }
+  claim every axis in Axis.all { (@indices.at(axis) < 0) == @crossings.at(axis).is_negative() }
 
 // Crossings don't fix a plane that passes through the origin, and none is parallel to all the axes.
 fn makes_plane(crossings: Triple<Value>) -> Bool {
@@ -15,7 +23,11 @@ fn makes_plane(crossings: Triple<Value>) -> Bool {
 }
 
 pub fn Plane.through(crossings: Triple<Value>) -> Plane? {
-  if makes_plane(crossings) { Plane { crossings } } else { none }
+  claim (result is none)
+    == (crossings.any(it => it.is_zero()) or crossings.all(it => it is :infinite))
+  claim if result is some(plane) { plane.crossings == crossings }
+
+  if makes_plane(crossings) { Plane { crossings, indices: indices_of(crossings) } } else { none }
 }
 
 // The plane that crosses at 1/h, 1/k and 1/l. There's none for (0 0 0).
@@ -26,10 +38,12 @@ pub fn Plane.named(indices: Indices) -> Plane? {
   Plane.through(indices.map(index => whole(index).reciprocal()))
 }
 
+pub fn Plane.fits(self, indices: Indices) -> Bool { is_in_family(@crossings, indices) }
+
 // Whether hx + ky + lz is the same all over the plane. That's what it means for the plane to be one
 // of the parallel family (h k l), so this decides every answer.
-pub fn Plane.fits(self, indices: Indices) -> Bool {
-  Triple { a, b, c } = @crossings
+fn is_in_family(crossings: Triple<Value>, indices: Indices) -> Bool {
+  Triple { a, b, c } = crossings
   (indices.a == 0) == (a is :infinite)
     and (indices.b == 0) == (b is :infinite)
     and (indices.c == 0) == (c is :infinite)
@@ -39,7 +53,7 @@ pub fn Plane.fits(self, indices: Indices) -> Bool {
 }
 
 // Whether h × x equals k × y. An axis that's never crossed has no point to compare.
-fn is_level(h: Int, first: Value, k: Int, second: Value) -> Bool {
+pub fn is_level(h: Int, first: Value, k: Int, second: Value) -> Bool {
   (:finite(x), :finite(y)) = (first, second) else return true
   h * x.top * y.bottom == k * y.top * x.bottom
 }
@@ -47,21 +61,22 @@ fn is_level(h: Int, first: Value, k: Int, second: Value) -> Bool {
 pub fn Plane.reciprocals(self) -> Triple<Value> { @crossings.map(it => it.reciprocal()) }
 
 // The smallest whole numbers that are in the same ratio as the reciprocals.
-pub fn Plane.indices(self) -> Indices {
-  claim @fits(result)
-  claim every axis: Axis { (result.at(axis) == 0) == (@crossings.at(axis) is :infinite) }
-  claim every axis: Axis { (result.at(axis) < 0) == @crossings.at(axis).is_negative() }
+fn indices_of(crossings: Triple<Value>) -> Indices {
+  require makes_plane(crossings)
+
+  claim is_in_family(crossings, result)
+  claim result.map(index => index < 0) == crossings.map(it => it.is_negative())
   claim result.a.gcd(result.b).gcd(result.c) == 1
 
   Triple { a: :finite(a), b: :finite(b), c: :finite(c) } =
-    @reciprocals() else panic("a plane has no crossing at 0")
+    crossings.map(it => it.reciprocal()) else panic("a plane has no crossing at 0")
   cleared =
     triple(times(a, b.bottom, c.bottom), times(b, a.bottom, c.bottom), times(c, a.bottom, b.bottom))
   Reduced { a: h, b: k, c: l, factor } = reduce(cleared.a, cleared.b, cleared.c)
 
-  proof stays_level(h, @crossings.a, a, k, @crossings.b, b, c.bottom, factor)
-  proof stays_level(h, @crossings.a, a, l, @crossings.c, c, b.bottom, factor)
-  proof stays_level(k, @crossings.b, b, l, @crossings.c, c, a.bottom, factor)
+  proof stays_level(h, crossings.a, a, k, crossings.b, b, c.bottom, factor)
+  proof stays_level(h, crossings.a, a, l, crossings.c, c, b.bottom, factor)
+  proof stays_level(k, crossings.b, b, l, crossings.c, c, a.bottom, factor)
   triple(h, k, l)
 }
 
@@ -97,7 +112,7 @@ proof fn stays_level(
 pub fn Plane.multiplier(self) -> Value {
   for axis in Axis.all {
     if @crossings.at(axis) is :finite(crossing) {
-      return :finite(Fraction(@indices().at(axis) * crossing.top, crossing.bottom))
+      return :finite(Fraction(@indices.at(axis) * crossing.top, crossing.bottom))
     }
   }
 

@@ -1,0 +1,41 @@
+// Marks an answer, in either direction.
+import ./axes { Triple, triple }
+import ./fraction { Value }
+import ./mistakes { Mistake, diagnose }
+import ./parallel { are_parallel, fits_just_the_parallel }
+import ./plane { Indices, Plane }
+
+pub type Verdict = right | wrong(List<Mistake>)
+
+// Marks the indices that a student typed for a plane.
+pub fn mark_indices(plane: Plane, typed: Triple<Value>) -> Verdict {
+  claim (result is :right)
+    == (whole_numbers(typed) is some(given) and are_parallel(plane.indices, given))
+
+  if whole_numbers(typed) is some(given) {
+    proof fits_just_the_parallel(plane, plane.indices, given)
+    if plane.fits(given) { return :right }
+  }
+
+  :wrong(diagnose(plane, typed, needs_whole: true))
+}
+
+// Marks the crossings that a student placed, having been given the plane's indices.
+pub fn mark_crossings(plane: Plane, placed: Triple<Value>) -> Verdict {
+  claim (result is :right)
+    == (Plane.through(placed) is some(built) and are_parallel(built.indices, plane.indices))
+
+  if Plane.through(placed) is some(built) {
+    proof fits_just_the_parallel(built, built.indices, plane.indices)
+    if built.fits(plane.indices) { return :right }
+  }
+
+  :wrong(diagnose(plane, placed.map(it => it.reciprocal()), needs_whole: false))
+}
+
+pub fn whole_numbers(values: Triple<Value>) -> Indices? {
+  claim (result is not none) == values.all(it => it.is_whole())
+
+  Triple { a: :finite(a), b: :finite(b), c: :finite(c) } = values else return none
+  if values.all(it => it.is_whole()) { triple(a.top, b.top, c.top) } else { none }
+}

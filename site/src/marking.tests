@@ -1,0 +1,71 @@
+import ./samples { plane_at, values }
+
+fn typed(crossings: Str, indices: Str) -> Verdict {
+  mark_indices(plane_at(crossings), values(indices))
+}
+
+fn placed(crossings: Str, answer: Str) -> Verdict {
+  mark_crossings(plane_at(crossings), values(answer))
+}
+
+test "any parallel plane is accepted" {
+  expect typed("1 -1/2 inf", each("1 -2 0", "2 -4 0", "-1 2 0", "-400000 800000 0")) == :right
+  expect placed("1 -1/2 inf", each("1 -1/2 inf", "2 -1 inf", "-2/3 1/3 inf")) == :right
+}
+
+test "dropping every sign isn't a mistake if they were all minus" {
+  expect typed("-1 -1/2 inf", "1 2 0") == :right
+}
+
+test "skipped reciprocals are recognized, with the fractions cleared or not" {
+  expect typed("1 1/2 1/3", each("1 1/2 1/3", "6 3 2")) == :wrong([:skipped_reciprocals])
+  expect placed("1 1/2 1/3", each("1 2 3", "1/3 2/3 1")) == :wrong([:skipped_reciprocals])
+}
+
+test "a sign that's lost or moved is recognized" {
+  expect typed("1 -1/2 -1", each("1 2 1", "1 -2 1", "-1 2 -1")) == :wrong([:lost_sign])
+  expect placed("1 -1/2 inf", "1 1/2 inf") == :wrong([:lost_sign])
+}
+
+test "a mishandled parallel axis is recognized" {
+  expect typed("1 1/2 inf", each("1 2 1", "1 2 inf", "0 0 1", "1 0 0"))
+    == :wrong([:mishandled_parallel])
+  expect placed("1 1/2 inf", each("1 1/2 0", "1 1/2 1", "1 1/2 3"))
+    == :wrong([:mishandled_parallel])
+}
+
+test "fractions that are left, or whose bottoms are dropped, are recognized" {
+  expect typed("2/3 1 1/2", each("3/2 1 2", "3 1 2")) == :wrong([:uncleared_fractions])
+}
+
+test "a built plane is never blamed for fractions" {
+  expect placed("1 -1/2 inf", "2 1 inf") == :wrong([:lost_sign])
+}
+
+test "several mistakes in one answer are all found" {
+  all_three = Verdict.wrong([:skipped_reciprocals, :mishandled_parallel, :lost_sign])
+  expect typed("1 -1/2 inf", "2 1 1") == all_three
+  expect placed("1 -1/2 inf", "1 2 0") == all_three
+}
+
+test "sizes that no method explains are put down to the crossings" {
+  expect typed("1 1/2 1", each("1 3 1", "1 1 2", "1 inf 1")) == :wrong([:wrong_crossing])
+  expect placed("1 1/2 1", each("1 1/3 1", "0 0 0")) == :wrong([:wrong_crossing])
+}
+
+test "the largest numbers that can be typed are marked" {
+  expect typed("2/3 -1/3 1", "999999/999998 -.000001 999999") == :wrong([:wrong_crossing])
+}
+
+test "every wrong answer gets a reason" {
+  words: List<Text> = ["-2", "-1", "0", "1/2", "1", "3/2", "2", "inf"]
+  crossings = each("1 1 1", "2/3 -1 1/2", "1 -1/2 inf", "inf inf 2/3")
+  for a in words {
+    for b in words {
+      for c in words {
+        expect typed(crossings, "{a} {b} {c}") != :wrong([])
+        expect placed(crossings, "{a} {b} {c}") != :wrong([])
+      }
+    }
+  }
+}

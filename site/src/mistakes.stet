@@ -1,0 +1,82 @@
+// The usual mistakes: what answer each one gives, and which of them explain a wrong answer.
+import ./axes { Axis, Triple }
+import ./fraction { Fraction, Value, whole }
+import ./plane { Plane }
+
+pub type Mistake =
+  | wrong_crossing
+  | skipped_reciprocals
+  | mishandled_parallel
+  | lost_sign
+  | uncleared_fractions
+
+// The indices from a student who makes this mistake and no other.
+pub fn Mistake.indices_for(self, plane: Plane) -> Triple<Value> {
+  match self {
+    // This student takes every crossing to be at a corner of the cell.
+    :wrong_crossing => plane.indices.map(index => whole(index.clamp(-1, 1)))
+    :skipped_reciprocals => plane.crossings.map(it => if it is :infinite { whole(0) } else { it })
+    :mishandled_parallel => plane.indices.map(index => whole(if index == 0 { 1 } else { index }))
+    :lost_sign => plane.indices.map(index => whole(index.abs()))
+    :uncleared_fractions => plane.reciprocals()
+  }
+}
+
+// An axis that both the plane and the answer cross, with the right reciprocal and the given index.
+data Pair { right: Fraction, given: Fraction }
+
+// Compares an answer's indices with the plane's reciprocals. Sizes, zeros and signs are looked at
+// separately, so that several mistakes in one answer are all found.
+pub fn diagnose(plane: Plane, given: Triple<Value>, needs_whole: Bool) -> List<Mistake> {
+  pairs = Axis.all.filter_map(axis => pair(plane.reciprocals().at(axis), given.at(axis)))
+  has_fractions = needs_whole and pairs.any(it => it.given.bottom != 1)
+
+  var found = List<Mistake>()
+  if Axis.all.any(axis => given.at(axis) is :infinite and plane.crossings.at(axis) is :finite(_)) {
+    found.push(:wrong_crossing)
+  } else if mistake_in_sizes(pairs, has_fractions) is some(mistake) {
+    found.push(mistake)
+  }
+
+  if not axes_with_wrong_zero(plane, given).is_empty() { found.push(:mishandled_parallel) }
+  if has_sign_mistake(pairs) { found.push(:lost_sign) }
+  found
+}
+
+// The axes that are parallel but weren't given 0, or that were given 0 but aren't parallel.
+pub fn axes_with_wrong_zero(plane: Plane, given: Triple<Value>) -> List<Axis> {
+  Axis.all.filter(axis => given.at(axis).is_zero() != (plane.crossings.at(axis) is :infinite))
+}
+
+fn pair(reciprocal: Value, index: Value) -> Pair? {
+  (:finite(right), :finite(given)) = (reciprocal, index) else return none
+  if right.top == 0 or given.top == 0 { none } else { Pair { right, given } }
+}
+
+fn mistake_in_sizes(pairs: [Pair], has_fractions: Bool) -> Mistake? {
+  if follows(pairs, it => (it.top, it.bottom)) {
+    return if has_fractions { :uncleared_fractions } else { none }
+  }
+
+  if follows(pairs, it => (it.bottom, it.top)) { return :skipped_reciprocals }
+
+  // The bottoms were dropped, instead of all three numbers being multiplied.
+  if follows(pairs, it => (it.top, 1)) { return :uncleared_fractions }
+  :wrong_crossing
+}
+
+// Whether, signs aside, the given indices are in the same ratio as the fractions that `method`
+// makes from the right ones.
+fn follows(pairs: [Pair], method: fn(Fraction) -> (Int, Int)) -> Bool {
+  scales = pairs.map(it => {
+    (top, bottom) = method(it.right)
+    Fraction((it.given.top * bottom).abs(), (it.given.bottom * top).abs())
+  })
+
+  scales.all(scale => scale == scales[0])
+}
+
+// Changing every sign gives a parallel plane, so it's a mistake only to change some of them.
+fn has_sign_mistake(pairs: [Pair]) -> Bool {
+  0 < pairs.count(it => (it.right.top < 0) != (it.given.top < 0)) < pairs.size
+}
