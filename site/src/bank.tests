@@ -1,0 +1,49 @@
+// There are nine crossings for each axis, less the choice of three infinities.
+expect questions(:naming).size == 728
+
+// Of the 342 triples up to 3 that aren't all 0, 52 have a common factor and two are (1 1 1).
+expect questions(:building).size == 288
+
+// This says which mistakes change a plane from the look of its indices, with no marking.
+test "every question tests just the mistakes that would change its plane" {
+  for question in questions(each(Direction.naming, Direction.building)) {
+    Triple { a, b, c } = question.plane.indices
+    sizes = Set.of([a, b, c].filter(index => index != 0).map(index => index.abs()))
+    expect question.tests(:reciprocals) == (sizes.size > 1)
+    expect question.tests(:parallel) == (a * b * c == 0)
+    expect question.tests(:signs) == (a * b < 0 or a * c < 0 or b * c < 0)
+    expect Step.all.all(step => question.needs(step) or not question.tests(step))
+    expect question.mark(question.answer()) == :right
+  }
+}
+
+test "whichever steps are still worked out, a step has questions from more than one family" {
+  direction = each(Direction.naming, Direction.building)
+  for step in Step.all {
+    if direction == :building and step == :fractions { continue }
+
+    // A beginner has the fewest questions to choose from.
+    pool = questions(direction)
+      .filter(it => it.tests(step) and not brings_in_another(it, step, Progress()))
+    expect pool.any(it => not it.plane.fits(pool[0].plane.indices))
+  }
+}
+
+test "a beginner starts with no zeros, signs or fractions" {
+  var rng = random.new(each(0..10))
+  question = pick(Progress(), :naming, none, edit rng).question
+  expect Step.all.filter(step => question.needs(step)) == [:crossings, :reciprocals]
+}
+
+test "after a relapse, the next question tests that step on another plane" {
+  step = each(Step.reciprocals, Step.parallel, Step.signs)
+  var progress = Progress(), rng = random.new(1), last: Plane? = none
+  for _ in 0..4 { progress.credit(Step.all, had_working: false) }
+  progress.relapse([step.mistake])
+  for _ in 0..200 {
+    probe = pick(progress, :building, last, edit rng)
+    expect probe.step == step and probe.question.direction == :building
+    expect not (last is some(plane) and plane.fits(probe.question.plane.indices))
+    last = probe.question.plane
+  }
+}
