@@ -1,0 +1,68 @@
+// A student's work on one question, and what it does to their progress.
+import ./axes { Triple }
+import ./fraction { Value }
+import ./marking { Verdict }
+import ./progress { Help, Progress, Step }
+import ./question { Question }
+
+pub data Marked { answer: Triple<Value>, verdict: Verdict }
+
+pub type Attempt {
+  pub readonly question: Question,
+  pub readonly latest: Marked? = none,
+  pub readonly is_revealed: Bool = false,
+}
+
+pub fn Attempt.new(question: Question) -> Attempt { Attempt { question } }
+
+pub fn Attempt.is_solved(self) -> Bool { @latest is some(marked) and marked.verdict is :right }
+pub fn Attempt.is_over(self) -> Bool { @is_revealed or @is_solved() }
+pub fn Attempt.is_untried(self) -> Bool { @latest is none and not @is_revealed }
+
+// Asking for the solution earns nothing and costs nothing.
+pub fn Attempt.give_up(edit self) {
+  if not @is_over() { @is_revealed = true }
+}
+
+// The help to show with a step of this question.
+pub fn Attempt.help(self, step: Step, progress: Progress) -> Help {
+  claim if @question.needs(step) and not @is_over() { result == progress.help(step) }
+
+  if not @question.needs(step) or @is_solved() { return :gone }
+  if @is_revealed { :worked } else { progress.help(step) }
+}
+
+pub fn Attempt.submit(edit self, answer: Triple<Value>, edit progress: Progress) {
+  spec verdict = (old @question).mark(answer)
+  claim if old @is_over() {
+    identical(self, old self) and identical(progress, old progress)
+  }
+
+  claim if not old @is_over() { @latest == Marked { answer, verdict } }
+
+  // Each mistake brings back its step's working at once.
+  claim if not old @is_over() and verdict is :wrong(mistakes) {
+    every step: Step {
+      if mistakes.has(step.mistake) { progress.help(step) == :worked }
+    }
+  }
+
+  // A step moves on only for a right first try, at a question that would have caught its mistake.
+  claim every step: Step {
+    if progress.streak(step) > (old progress).streak(step) {
+      old @is_untried() and verdict is :right and @question.tests(step)
+    }
+  }
+
+  if @is_over() { return }
+  marked = Marked { answer, verdict: @question.mark(answer) }
+  match marked.verdict {
+    :wrong(mistakes) => progress.relapse(mistakes)
+    :right => if @is_untried() {
+      had_working = Step.all.any(step => @help(step, progress) == :worked)
+      progress.credit(Step.all.filter(step => @question.tests(step)), had_working)
+    }
+  }
+
+  @latest = marked
+}

@@ -1,0 +1,60 @@
+import random
+import ./bank
+import ./plane { Plane }
+import ./question { Direction }
+import ./samples { plane_at, values }
+
+// The answer is (1 -2 0), which needs every step but the last.
+fn started() -> Attempt {
+  Attempt(Question { direction: :naming, plane: plane_at("1 -1/2 inf") })
+}
+
+fn progress_at(streak: Int) -> Progress {
+  var progress = Progress()
+  for _ in 0..streak { progress.credit(Step.all, had_working: false) }
+  progress
+}
+
+fn streaks_after(answers: [Str], from: Int) -> List<Int> {
+  var attempt = started(), progress = progress_at(from)
+  for answer in answers { attempt.submit(values(answer), edit progress) }
+  Step.all.map(step => Int(progress.streak(step)))
+}
+
+test "a right first try counts once, for the steps that were tested" {
+  expect streaks_after(["1 -2 0"], from: 2) == [3, 3, 3, 3, 2]
+  expect streaks_after(["1 -2 0", "1 -2 0", "1 2 0"], from: 2) == [3, 3, 3, 3, 2]
+}
+
+test "putting a mistake right doesn't undo the relapse" {
+  expect streaks_after(["1 2 0", "1 -2 0"], from: 4) == [4, 4, 4, 0, 4]
+  expect streaks_after(["1 2 0", "1 -2 1", "1 -2 0"], from: 2) == [2, 2, 0, 0, 2]
+}
+
+test "while one step is worked out, the others earn nothing" {
+  var attempt = started(), progress = progress_at(3)
+  progress.relapse([:skipped_reciprocals])
+  attempt.submit(values("1 -2 0"), edit progress)
+  expect Step.all.map(step => Int(progress.streak(step))) == [3, 1, 3, 3, 3]
+}
+
+test "giving up shows all the working, and copying it earns nothing" {
+  var attempt = started(), progress = progress_at(3)
+  attempt.give_up()
+  expect Step.all.map(step => attempt.help(step, progress))
+    == [:worked, :worked, :worked, :worked, :gone]
+  attempt.submit(values("1 -2 0"), edit progress)
+  expect progress == progress_at(3) and not attempt.is_solved()
+}
+
+test "a student who's always right masters every step within 25 questions" {
+  var rng = random.new(each(0..20)), progress = Progress(), last: Plane? = none
+  for number in 0..25 {
+    question = bank.pick(progress, Direction.all[number % 2], last, edit rng).question
+    var attempt = Attempt(question)
+    attempt.submit(question.answer(), edit progress)
+    last = question.plane
+  }
+
+  expect Step.all.all(step => progress.help(step) == :gone)
+}
