@@ -1,0 +1,61 @@
+// What the picture shows.
+import ./axes { Triple }
+import ./camera { Angles, Camera }
+import ./fraction { Value }
+import ./geometry { Cell, Edge, Point, normal_of }
+import ./plane { Plane }
+
+// The picture is a square of this size.
+pub const picture_size = 640.0
+
+pub data Scene {
+  crossings: Triple<Value>,
+  // The view to start from.
+  home: Angles,
+  has_labels: Bool = false,
+}
+
+// The parts of a scene that glide into place. `normal` is zero if there's no plane.
+pub data Pose { camera: Camera, cell: Cell, normal: Point }
+
+pub fn Scene.pose(self, angles: Angles) -> Pose {
+  cell = Cell.holding(@crossings)
+  camera = Camera { angles, target: cell.center, zoom: 280.0 }
+  Pose {
+    camera,
+    cell,
+    normal: Plane.through(@crossings).map(plane => normal_of(plane)) else Point.zero(),
+  }
+}
+
+// The pose that's `share` of the way to `goal`.
+pub fn Pose.toward(self, goal: Pose, share: F64) -> Pose {
+  from = @camera.angles.near(goal.camera.angles)
+  Pose {
+    camera: Camera {
+      angles: from + (goal.camera.angles - from) * share,
+      target: @camera.target.mix(goal.camera.target, share),
+      zoom: @camera.zoom + (goal.camera.zoom - @camera.zoom) * share,
+    },
+    cell: Cell { center: @cell.center.mix(goal.cell.center, share) },
+    normal: @normal.mix(goal.normal, share),
+  }
+}
+
+// Whether a point is on the plane, or on the eye's side of it.
+pub fn Pose.is_near(self, point: Point) -> Bool {
+  (point.dot(@normal) - 1.0) * @camera.angles.eye().dot(@normal) >= -0.000001
+}
+
+// The pieces of the cell's edges that are on the near side of the plane, or on the far side.
+pub fn Pose.edges_on_side(self, is_near: Bool) -> List<Edge> {
+  var pieces = List<Edge>()
+  for edge in @cell.edges() {
+    match edge.cut(@normal, 1.0) {
+      some(point) => pieces.extend([Edge { ..edge, to: point }, Edge { ..edge, from: point }])
+      none => pieces.push(edge)
+    }
+  }
+
+  pieces.filter(piece => @is_near(piece.from.mix(piece.to, 0.5)) == is_near)
+}

@@ -1,0 +1,26 @@
+.stage {
+  border-radius: 1.25rem;
+  background: radial-gradient(circle at 50% 42%, #2c3175, var(--night) 75%);
+  color: #c9cdf5;
+  overflow: hidden;
+}
+
+/* It stays square, so that the pointer's place scales the same both ways. */
+svg {
+  display: block;
+  width: min(100%, max(20rem, 100dvh - 14.5rem));
+  margin-inline: auto;
+  border-radius: 1.25rem;
+  outline-offset: -4px;
+  overflow: visible;
+  cursor: grab;
+  touch-action: none;
+  user-select: none;
+}
+
+svg:active { cursor: grabbing }
+
+.tools { display: flex; align-items: center; gap: 0.5rem; padding: 0 1rem 0.85rem; font-size: 0.85rem }
+.tools span { display: flex; align-items: center; gap: 0.5rem; flex: 1; line-height: 1.2 }
+.tools button { background: #ffffff14; border-color: #ffffff30; color: white; white-space: nowrap }
+.tools button:hover { background: #ffffff2a }
