@@ -24,3 +24,16 @@ html, body { background: var(--paper) }
 .page { max-width: 78rem; margin-inline: auto; padding: 0 1.25rem 1.25rem }
 .page > header { display: flex; flex-wrap: wrap; align-items: center; gap: 0.25rem 1.5rem; padding-block: 0.75rem }
 .page > header h1 { flex: 1; margin: 0; font-size: 1.5rem; white-space: nowrap }
+
+/* The picture, with a column of sheets beside it. */
+.bench { display: grid; grid-template-columns: minmax(0, 1.3fr) minmax(23rem, 1fr); align-items: start; gap: 1.25rem }
+.beside { display: grid; grid-template-columns: minmax(0, 1fr); gap: 0.6rem }
+
+.sheet { display: block; padding: 0.9rem 1.15rem; border: 1px solid var(--rule); border-radius: 1rem; background: var(--sheet) }
+.sheet h2 { margin: 0 0 0.6rem; font-size: 1.65rem }
+.eyebrow { margin: 0; color: var(--muted-foreground); font-size: 0.75rem; font-weight: 600; letter-spacing: 0.06em; text-transform: uppercase }
+
+@media (max-width: 52rem) {
+  .page { padding-inline: 0.75rem }
+  .bench { grid-template-columns: minmax(0, 1fr); gap: 0.6rem }
+}

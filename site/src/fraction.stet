@@ -1,4 +1,5 @@
 // Exact fractions. Every crossing and index is worked out with these, and never with a float.
+import ./axes { Triple, triple }
 import ./factors { reduce }
 
 // The sign is on top, and there's no common factor, so equal fractions have equal fields.
@@ -68,6 +69,10 @@ pub fn Value.parse(typed: Str) -> Value? {
   (top, bottom) = try parse_unsigned(text.strip_prefix("-") else text.strip_prefix("+") else text)
   if bottom == 0 { return none }
   ratio(if text.starts_with("-") { -top } else { top }, bottom)
+}
+
+pub fn parse_each(typed: Triple<Text>) -> Triple<Value>? {
+  triple(try Value.parse(typed.a), try Value.parse(typed.b), try Value.parse(typed.c))
 }
 
 // Returns the top and the bottom of a fraction, a decimal or a whole number.

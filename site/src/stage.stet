@@ -9,12 +9,19 @@ const radians_per_pixel = 0.009
 const radians_per_key = 0.15
 const glide_ms = 320.0
 
-pub view Stage(scene: Scene) {
+// The view goes back to the scene's own whenever `number` changes.
+pub view Stage(scene: Scene, number: Int = 0) {
   var angles = scene.home
   var pointers = gestures.Pointers.new()
   var shown = scene.pose(scene.home)
   live goal = scene.pose(@angles)
   live crossings = scene.crossings.map(it => it.text())
+
+  task face_new_scene {
+    restart on number
+
+    @angles = scene.home
+  }
 
   task glide {
     restart on @goal

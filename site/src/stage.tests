@@ -4,7 +4,7 @@ import ./reading { corners_of, has_corners, is_close, spot_of }
 
 with test_tabs
 
-fn open_plane() -> BrowserTab { open_tab("/") }
+fn open_plane() -> BrowserTab { open_tab("/?name=1,-1/2,2/3") }
 
 test "the plane is drawn through its crossings, with beads that divide the edges evenly" {
   tab = open_plane()
@@ -17,9 +17,9 @@ test "the plane is drawn through its crossings, with beads that divide the edges
   expect has_corners(tab, ".plane", [a, b, c])
   expect tab.texts(css(".crossing text")) == ["1", "−1/2", "2/3"]
 
-  // An edge is 280 long, and is seen from 0.39 radians round and 0.36 up.
-  expect is_close(a - origin, vectors.vec2(-106.5, 91.2))
-  expect is_close(b - origin, vectors.vec2(-129.5, -18.8))
+  // An edge is 280 long, and is seen from 1.18 radians round and 0.36 up.
+  expect is_close(a - origin, vectors.vec2(-258.9, 37.6))
+  expect is_close(b - origin, vectors.vec2(-53.3, -45.6))
   expect is_close(c - origin, vectors.vec2(0.0, -174.7))
   expect tab.count(css(".bead")) == 3
   expect is_close(spot_of(tab, ".axis-c .bead:first-child"), origin.mix(c, 0.5))

@@ -1,14 +1,43 @@
 // Everything that the page says.
 import messages
+import ./question { Direction }
 
-pub table Say                     | text: Literal? {
-  title                           | `Crystal Plane Indices`
+pub table Say                                  | text: Literal? {
+  title                                        | `Crystal Plane Indices`
 
   // The picture
-  cell(a: Text, b: Text, c: Text) | `A cell, with crossings at a = {a}, b = {b} and c = {c}. The arrow keys turn it.`
-  turn_hint                       | `Drag to turn the cell`
-  edge_on                         | `Edge on`
-  reset_view                      | `Reset view`
+  cell(a: Text, b: Text, c: Text)              | `A cell, with crossings at a = {a}, b = {b} and c = {c}. The arrow keys turn it.`
+  turn_hint                                    | `Drag to turn the cell`
+  edge_on                                      | `Edge on`
+  reset_view                                   | `Reset view`
+
+  // A question
+  question(number: Int)                        | `Question {number}`
+  name_prompt                                  | `Name this plane`
+  change_sign(index: Text)                     | `Change the sign of {index}`
+  check                                        | `Check`
+  show_me                                      | `Show me`
+  next                                         | `Next plane`
+  fill_all                                     | `Fill in all three indices.`
+  unreadable                                   | `Write each index as a small number, such as 2 or -1.`
+  all_zero                                     | `(0 0 0) isn’t a plane, since every plane meets some axis.`
+
+  // Feedback
+  right                                        | `Right:`
+  wrong                                        | `Not yet:`
+  solution                                     | `Solution:`
+  also_right                                   | `Any parallel plane counts. The usual answer is`
+  wrong_crossing                               | `Wrong crossing`
+  skipped_reciprocals                          | `Skipped reciprocals`
+  mishandled_parallel                          | `Mishandled parallel axis`
+  lost_sign                                    | `Lost sign`
+  uncleared_fractions                          | `Fractions not cleared`
+  why_crossing(way: Direction)                 | `{way, select, naming {Those indices have another tilt. Read again where the plane meets each axis.} other {Those crossings don’t give this plane. Go through the axes one at a time.}}`
+  why_reciprocals(way: Direction)              | `{way, select, naming {Your numbers follow the crossings themselves. Turn each one upside down first.} other {Your crossings follow the indices themselves. A larger index means a nearer crossing.}}`
+  why_sign(way: Direction)                     | `{way, select, naming {A minus is missing or misplaced. Each index has the sign of its own crossing.} other {A crossing is on the wrong side of O. Each one has the sign of its own index.}}`
+  why_fractions                                | `Multiply all three reciprocals by the same number, so that each is whole.`
+  why_parallel(way: Direction, axis: Text)     | `{way, select, naming {The plane never meets {axis}, so that index is 0.} other {The index for {axis} is 0, so that crossing is at ∞.}}`
+  why_not_parallel(way: Direction, axis: Text) | `{way, select, naming {The plane does meet {axis}, so that index isn’t 0.} other {The index for {axis} isn’t 0, so the plane has to meet that axis.}}`
 }
 
 pub Say is translated

@@ -1,0 +1,87 @@
+import test_tabs { BrowserTab, css, open_tab, role }
+import ./student { answer, remarks, verdict }
+
+with test_tabs
+
+// The answer is (1 -2 0).
+fn open_naming() -> BrowserTab { open_tab("/?name=1,-1/2,inf") }
+
+test "a right answer is shown with its bar, and leads to a fresh question" {
+  tab = open_naming()
+  answer(tab, "1 -2 0")
+  expect verdict(tab) == "Right: (1 −2 0)" and remarks(tab).is_empty()
+  expect tab.texts(css(".feedback .barred")) == ["−2"]
+  tab.click("Next plane")
+  expect tab.is_visible("Question 2") and verdict(tab) == ""
+  expect tab.value("h") == "" and tab.is_focused("h")
+}
+
+test "a parallel plane is accepted, and the usual answer is shown" {
+  tab = open_naming()
+  answer(tab, "-2 4 0")
+  expect verdict(tab) == "Right: (−2 4 0)"
+  expect remarks(tab) == ["Any parallel plane counts. The usual answer is (1 −2 0)."]
+}
+
+test "each mistake is named, and the student can try again" {
+  tab = open_naming()
+  answer(tab, "2 -1 0")
+  expect verdict(tab) == "Not yet: (2 −1 0)"
+  expect tab.texts(css(".feedback strong")) == ["Skipped reciprocals."]
+  answer(tab, "1 2 0")
+  expect tab.texts(css(".feedback strong")) == ["Lost sign."]
+  answer(tab, "1 -2 inf")
+  expect remarks(tab) == ["Mishandled parallel axis. The plane never meets c, so that index is 0."]
+  answer(tab, "0 -2 0")
+  expect remarks(tab) == ["Mishandled parallel axis. The plane does meet a, so that index isn’t 0."]
+  answer(tab, "1 -2 0")
+  expect verdict(tab) == "Right: (1 −2 0)"
+}
+
+test "an entry that's half filled, or isn't a plane, isn't marked" {
+  tab = open_naming()
+  answer(tab, "1 -2")
+  expect tab.texts(css(".notice")) == ["Fill in all three indices."]
+  answer(tab, "1 -2 x")
+  expect tab.texts(css(".notice")) == ["Write each index as a small number, such as 2 or -1."]
+  answer(tab, "0 0 0")
+  expect tab.texts(css(".notice")) == ["(0 0 0) isn’t a plane, since every plane meets some axis."]
+  expect verdict(tab) == ""
+  tab.type("h", "1")
+  expect tab.count(css(".notice")) == 0
+}
+
+test "the sign button adds a minus, and takes it away" {
+  tab = open_naming()
+  tab.type("k", "2")
+  tab.click("Change the sign of k")
+  expect tab.value("k") == "-2"
+  tab.click("Change the sign of k")
+  expect tab.value("k") == "2"
+}
+
+test "Show me gives the solution, and ends the question" {
+  tab = open_naming()
+  tab.click("Show me")
+  expect verdict(tab) == "Solution: (1 −2 0)" and not tab.is_visible("Check")
+  expect not tab.address().contains("name=")
+}
+
+test "a double click on Next doesn't check the new question" {
+  tab = open_naming()
+  answer(tab, "1 -2 0")
+  tab.double_click("Next plane")
+  expect tab.is_visible("Question 2") and tab.count(css(".notice")) == 0 and verdict(tab) == ""
+}
+
+test "Enter checks and then moves on, but not while it's held down" {
+  tab = open_naming()
+  answer(tab, "1 -2")
+  tab.type("l", "0")
+  tab.key_down("enter")
+  tab.key_repeat("enter")
+  tab.key_up("enter")
+  expect verdict(tab) == "Right: (1 −2 0)"
+  tab.press("enter")
+  expect tab.is_visible("Question 2")
+}
