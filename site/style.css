@@ -15,6 +15,7 @@
 }
 
 html, body { background: var(--paper) }
+h2, h3 { font-family: var(--font-heading) }
 
 /* Each axis has one color throughout. The bright one is for a dark background. */
 .axis-a { --axis-bright: #ff8f9c; --axis: light-dark(#bd2743, #ff8f9c) }
@@ -26,8 +27,8 @@ html, body { background: var(--paper) }
 .page > header h1 { flex: 1; margin: 0; font-size: 1.5rem; white-space: nowrap }
 
 /* The picture, with a column of sheets beside it. */
-.bench { display: grid; grid-template-columns: minmax(0, 1.3fr) minmax(23rem, 1fr); align-items: start; gap: 1.25rem }
-.beside { display: grid; grid-template-columns: minmax(0, 1fr); gap: 0.6rem }
+.bench { display: grid; grid-template-columns: minmax(0, 1.3fr) minmax(23rem, 1fr); grid-template-rows: auto 1fr; align-items: start; gap: 0.6rem 1.25rem }
+.beside { grid-row: span 2; display: grid; grid-template-columns: minmax(0, 1fr); gap: 0.6rem }
 
 .sheet { display: block; padding: 0.9rem 1.15rem; border: 1px solid var(--rule); border-radius: 1rem; background: var(--sheet) }
 .sheet h2 { margin: 0 0 0.6rem; font-size: 1.65rem }

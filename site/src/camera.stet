@@ -1,7 +1,8 @@
 // Where the cell is seen from. There's no perspective, so half an edge always looks like half.
 import math { pi, tau }
 import vectors { Vec2, vec2, vec3 }
-import ./geometry { Point }
+import ./axes { Axis }
+import ./geometry { Point, along }
 
 // A place in the picture, from its middle, with y pointing down.
 pub type Spot = Vec2<F64>
@@ -63,3 +64,11 @@ pub fn Camera.project(self, point: Point) -> Spot {
   up = @angles.eye().cross(right)
   vec2((point - @target).dot(right), -(point - @target).dot(up)) * @zoom
 }
+
+// The way that an axis points in the picture.
+pub fn Camera.heading(self, axis: Axis) -> Spot {
+  (@project(along(axis, 1.0)) - @project(Point.zero())).normalize_or_zero()
+}
+
+// A quarter turn from its heading.
+pub fn Camera.beside(self, axis: Axis) -> Spot { vec2(-@heading(axis).y, @heading(axis).x) }

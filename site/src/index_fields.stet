@@ -26,6 +26,7 @@ pub view IndexFields() {
         class="ghost small"
         style.grid-column={Int(axis) + 2}
         tabindex="-1"
+        data-allow-double-press=""
         aria-label={say(:change_sign(axis.index))}
         on.click={change_sign(axis)}
       >

@@ -55,8 +55,8 @@ view Frame(pose: Pose, is_near: Bool) {
 view Arrow(axis: Axis, camera: Camera, side: F64) {
   edge = Edge { from: along(axis, side - 0.5), to: along(axis, side + 0.82) }
   tip = camera.project(edge.to)
-  heading = (tip - camera.project(edge.from)).normalize_or_zero()
-  across = vec2(-heading.y, heading.x) * 7.0
+  heading = camera.heading(axis)
+  across = camera.beside(axis) * 7.0
 
   <g class="arrow axis-{axis.name}">
     <path d={strokes([edge], camera)}/>
@@ -70,9 +70,10 @@ view Crossing(axis: Axis, crossing: Fraction, pose: Pose, has_label: Bool) {
   part = F64(crossing.top.clamp(-1, 1)) / F64(crossing.bottom)
   spot = pose.camera.project(along(axis, F64(crossing.top) / F64(crossing.bottom)))
 
-  // The label goes on the side that's away from the plane.
-  corners = pose.cell.section(pose.normal, 1.0) + [Point.zero()]
-  outward = (spot - pose.camera.project(middle(corners))).normalize_or_zero()
+  // The label goes beside the axis, on the side that's away from the plane.
+  plane_spot = pose.camera.project(middle(pose.cell.section(pose.normal, 1.0) + [Point.zero()]))
+  beside = pose.camera.beside(axis)
+  outward = if beside.dot(spot - plane_spot) < 0.0 { beside * -1.0 } else { beside }
 
   <g class="axis-{axis.name}">
     for count in 1..crossing.bottom {

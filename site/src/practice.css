@@ -1,3 +1,6 @@
 .notice { margin: 0 0 0.5rem; color: var(--destructive); font-size: 0.93rem; text-align: center }
 .buttons { display: flex; gap: 0.5rem; margin-top: 0.4rem }
 .buttons .primary { flex: 1 }
+
+p.news { display: flex; align-items: center; gap: 0.6rem; margin: 0; padding-block: 0.65rem; font-size: 0.93rem }
+p.finale { border: 0; background: var(--plane); color: var(--night); font: 700 1.25rem var(--font-math) }

@@ -7,6 +7,9 @@ import ./feedback { Feedback }
 import ./fraction { Value, parse_each }
 import ./geometry { normal_of }
 import ./index_fields { IndexFields }
+import ./meter { Meter }
+import ./progress { Step }
+import ./steps { Steps }
 import ./scene { Scene }
 import ./stage { Stage }
 import ./words { Say, say }
@@ -19,11 +22,12 @@ pub view Practice() {
       scene={Scene {
         crossings: plane.crossings,
         home: Angles.showing(normal_of(plane)),
-        has_labels: true,
+        has_labels: drill.help(:crossings) == :worked or drill.current.is_over(),
       }}
       number={drill.number}
     />
-    <div class="beside"><QuestionForm key={drill.number}/></div>
+    <div class="beside"><QuestionForm key={drill.number}/><Steps/><News/></div>
+    <Meter standing={drill.standing}/>
   </div>
 }
 
@@ -57,6 +61,18 @@ view QuestionForm() {
     <Feedback attempt={drill.current}/>
     <Buttons/>
   </form>
+}
+
+view News() {
+  for step, help in drill.faded {
+    <p class="sheet news">
+      <Icon name={if help == :gone { icons.award } else { icons.trending_up }}/>
+      {say(:faded(say(:step(step)), help))}
+    </p>
+  }
+  if not drill.faded.is_empty() and Step.all.all(step => drill.standing.help(step) == :gone) {
+    <p class="sheet news finale"><Icon name={icons.gem}/>{say(:all_mastered)}</p>
+  }
 }
 
 data Unmarkable { reason: Say }

@@ -1,5 +1,6 @@
 // Everything that the page says.
 import messages
+import ./progress { Help, Step }
 import ./question { Direction }
 
 pub table Say                                  | text: Literal? {
@@ -38,6 +39,20 @@ pub table Say                                  | text: Literal? {
   why_fractions                                | `Multiply all three reciprocals by the same number, so that each is whole.`
   why_parallel(way: Direction, axis: Text)     | `{way, select, naming {The plane never meets {axis}, so that index is 0.} other {The index for {axis} is 0, so that crossing is at ∞.}}`
   why_not_parallel(way: Direction, axis: Text) | `{way, select, naming {The plane does meet {axis}, so that index isn’t 0.} other {The index for {axis} isn’t 0, so the plane has to meet that axis.}}`
+
+  // The steps
+  step(step: Step)                             | `{step, select, crossings {Crossings} reciprocals {Reciprocals} parallel {Parallel axes} signs {Signs} other {Whole numbers}}`
+  help(help: Help)                             | `{help, select, worked {Worked for you} hinted {Hint only} other {Mastered}}`
+  rule_crossings(way: Direction)               | `{way, select, naming {From O, see where the plane meets each axis. One edge is 1. If it never does, write inf for ∞.} other {Drag each handle along its axis to that crossing. One edge of the cell is 1.}}`
+  rule_reciprocals(way: Direction)             | `{way, select, naming {Turn each crossing upside down. If all three come out whole, they’re the indices.} other {Turn each index upside down to get its crossing.}}`
+  rule_parallel(way: Direction)                | `{way, select, naming {A plane meets a parallel axis only at ∞, and 1/∞ is 0.} other {An index of 0 means that the plane never meets that axis.}}`
+  rule_signs(way: Direction)                   | `{way, select, naming {A crossing behind O, against the arrow, gives a negative index.} other {A bar is a minus, which puts that crossing behind O.}}`
+  rule_fractions                               | `Multiply all three reciprocals by one number that makes them whole.`
+  ticked                                       | `Correct`
+  unaided                                      | `You’ve mastered every step of this one, so there’s no help.`
+  streak(count: Int, needed: Int)              | `{count} of {needed}`
+  faded(step: Text, help: Help)                | `{step}: {help, select, gone {mastered, so that help is gone.} other {next time, you do the working.}}`
+  all_mastered                                 | `All five steps are mastered. You can name planes unaided!`
 }
 
 pub Say is translated

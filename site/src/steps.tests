@@ -1,0 +1,87 @@
+import test_tabs { css, open_tab }
+import ./student { answer, helped, lines, open_with, pips }
+
+with test_tabs
+
+test "a beginner sees every step worked out" {
+  tab = open_tab("/?name=2/3,-1/2,inf")
+  expect lines(tab, :crossings) == ["a 2/3", "b −1/2", "c ∞"]
+  expect lines(tab, :reciprocals) == ["a 2/3 → 3/2", "b −1/2 → −2"]
+  expect lines(tab, :parallel) == ["c ∞ → 0"]
+  expect lines(tab, :signs) == ["b −1/2 → −2"]
+  expect lines(tab, :fractions) == ["a 3/2 × 2 = 3", "b −2 × 2 = −4", "c 0 × 2 = 0"]
+  expect tab.texts(css(".crossing text")) == ["2/3", "−1/2"]
+}
+
+test "there's help only for the steps that the question needs" {
+  tab = open_tab("/?name=1,1/2,1")
+  expect helped(tab) == ["Crossings", "Reciprocals"]
+  answer(tab, "1 2 1")
+  expect pips(tab) == [1, 1, 0, 0, 0]
+  expect tab.texts(css(".news"))
+    == ["Crossings: next time, you do the working.", "Reciprocals: next time, you do the working."]
+}
+
+test "a hinted step has blanks, which are ticked when they're right" {
+  tab = open_with([1, 3, 2, 4, 4], "/?name=2/3,-1/2,inf")
+  expect helped(tab) == ["Crossings", "Reciprocals", "Parallel axes"]
+  expect tab.count(css(".line")) == 0 and tab.count(css(".crossing text")) == 0
+  tab.type("Crossings, b", "1/2")
+  tab.type("Reciprocals, a", "2/3")
+  expect tab.count(css(".tick")) == 0
+  tab.type("Crossings, b", "-1/2")
+  tab.type("Crossings, c", "inf")
+  tab.type("Reciprocals, a", "3/2")
+  expect tab.count(css(".tick")) == 3 and pips(tab) == [1, 3, 2, 4, 4]
+
+  answer(tab, "3 -4 0")
+  expect tab.texts(css(".news")) == ["Reciprocals: mastered, so that help is gone."]
+  tab.click("Next plane")
+  expect tab.value("Crossings, b") == "" and not helped(tab).has("Reciprocals")
+  expect tab.count(css(".news")) == 0
+}
+
+test "mastered help is gone, and a relapse brings back that step's alone" {
+  tab = open_with([4, 4, 4, 4, 4], "/?name=1,-1/2,inf")
+  expect helped(tab).is_empty() and tab.is_visible(css(".unaided"))
+  answer(tab, "1 2 0")
+  expect helped(tab) == ["Signs"] and lines(tab, :signs) == ["b −1/2 → −2"]
+  expect tab.texts(css(".meter small"))
+    == ["Mastered", "Mastered", "Mastered", "Worked for you", "Mastered"]
+  answer(tab, "1 -2 0")
+  expect pips(tab) == [4, 4, 4, 0, 4]
+  tab.reload()
+  expect helped(tab) == ["Signs"] and pips(tab) == [4, 4, 4, 0, 4]
+}
+
+test "the last step to be mastered is celebrated" {
+  tab = open_with([4, 4, 4, 3, 4], "/?name=1,-1/2,inf")
+  answer(tab, "1 -2 0")
+  expect tab.texts(css(".news")).last()
+    == "All five steps are mastered. You can name planes unaided!"
+}
+
+test "Show me works out every step, and changes no streak" {
+  tab = open_with([4, 3, 2, 1, 4], "/?name=1,-1/2,inf")
+  tab.click("Show me")
+  expect tab.count(css(".step.worked")) == 4 and pips(tab) == [4, 3, 2, 1, 4]
+}
+
+test "two tabs add to the same progress" {
+  first = open_with([2, 2, 2, 2, 2], "/?name=1,-1,1")
+  second = open_tab("/?name=1,1,inf")
+  answer(first, "1 1 1")
+  answer(second, "1 1 0")
+  expect pips(first) == [2, 2, 3, 0, 2] and pips(second) == [2, 2, 3, 0, 2]
+}
+
+test "saved progress that makes no sense is a fresh start" {
+  expect pips(open_with([9, -1, 4, 4, 4], "/?name=1,1,1")) == [0, 0, 0, 0, 0]
+}
+
+test "help still returns when the browser's storage is full" {
+  tab = open_with([4, 4, 4, 4, 4], "/?name=1,-1/2,inf")
+  tab.set_storage_full(true)
+  answer(tab, "1 2 0")
+  expect helped(tab) == ["Signs"]
+}
