@@ -5,17 +5,24 @@ import storage
 import ./attempt { Attempt }
 import ./axes { Axis, Triple, triple }
 import ./bank
-import ./fraction { Value }
+import ./fraction { Value, ratio }
 import ./link { linked_question }
 import ./plane { Plane }
 import ./progress { Help, Progress, Step }
-import ./question { Question }
+import ./question { Direction, Question }
 
 live saved = storage.slot("crystal-progress", Progress())
 pub live standing = @saved.value
 
 pub var current = Attempt(first_question())
 pub var number = 1
+
+// Questions go each way in turn, unless the student has chosen one direction.
+pub var only: Direction? = none
+
+// The handles start where no question's answer is, nor any mistake's.
+pub const unmoved = triple(ratio(2, 3), ratio(2, 3), ratio(2, 3))
+pub var placed = unmoved
 
 // The indices that are being typed.
 pub var typed: Triple<Text> = triple("", "", "")
@@ -29,20 +36,34 @@ pub var faded = Map<Step, Help>()
 pub fn help(step: Step) -> Help { @current.help(step, @standing) }
 
 fn first_question() -> Question {
-  linked_question(router.query("name") else "") else draw(none)
+  linked_question(:naming, router.query("name") else "")
+    else linked_question(:building, router.query("build") else "")
+    else draw(:naming, none)
 }
 
-fn draw(last: Plane?) -> Question {
+fn draw(direction: Direction, last: Plane?) -> Question {
   var rng = random.new(Random.below(Int.max_value()))
-  bank.pick(@standing, :naming, last, edit rng).question
+  bank.pick(@standing, direction, last, edit rng).question
+}
+
+pub fn keep_to(direction: Direction?) {
+  @only = direction
+  if direction is some(chosen) and chosen != @current.question.direction { next() }
 }
 
 pub fn next() {
-  @current = Attempt(draw(@current.question.plane))
+  last = @current.question
+  other_way = if last.direction == :naming { Direction.building } else { Direction.naming }
+  @current = Attempt(draw(@only else other_way, last.plane))
+  @placed = unmoved
   @number += 1
   @typed = triple("", "", "")
   @notes = Map()
   @faded = Map()
+}
+
+pub fn place(axis: Axis, crossing: Value) {
+  if not @current.is_over() { @placed.at(axis) = crossing }
 }
 
 pub fn type_index(axis: Axis, text: Str) { @typed.at(axis) = text }

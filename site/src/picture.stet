@@ -1,9 +1,11 @@
 // The drawing of the cell, its axes and its plane. The colors are in picture.css.
 import vectors { vec2 }
-import ./axes { Axis }
-import ./camera { Camera, Spot }
+import ./axes { Axis, Triple }
+import ./camera { Camera }
 import ./fraction { Fraction, Value }
 import ./geometry { Edge, Point, along, middle }
+import ./paths { moved_to, outline, pair, strokes }
+import ./rail_picture { Handle, Rail, Target }
 import ./scene { Pose, Scene }
 
 // The parts are drawn from back to front, so that the plane tints what's behind it.
@@ -22,17 +24,47 @@ pub view Picture(scene: Scene, pose: Pose) {
   <Frame pose={pose} is_near={false}/>
   <polygon class="plane" points={outline(pose.cell.section(pose.normal, 1.0), camera)}/>
   <Frame pose={pose} is_near={true}/>
-  for axis in Axis.all {
-    <Arrow axis={axis} camera={camera} side={pose.cell.center.dot(along(axis, 1.0))}/>
+  match scene.markers {
+    :dots(has_labels) => <FixedAxes
+      crossings={scene.crossings}
+      pose={pose}
+      has_labels={has_labels}
+    />
+    :handles(targets) => <MovableAxes
+      crossings={scene.crossings}
+      camera={camera}
+      targets={targets}
+    />
   }
+}
+
+view FixedAxes(crossings: Triple<Value>, pose: Pose, has_labels: Bool) {
+  for axis in Axis.all {
+    <Arrow axis={axis} camera={pose.camera} side={pose.cell.center.dot(along(axis, 1.0))}/>
+  }
+  <Origin camera={pose.camera}/>
+  for axis in Axis.all {
+    if crossings.at(axis) is :finite(crossing) {
+      <Crossing axis={axis} crossing={crossing} pose={pose} has_label={has_labels}/>
+    }
+  }
+}
+
+view MovableAxes(crossings: Triple<Value>, camera: Camera, targets: Triple<Value>?) {
+  for axis in Axis.all { <Rail axis={axis} camera={camera}/> }
+  <Origin camera={camera}/>
+  for axis in Axis.all {
+    if targets is some(places) {
+      <Target axis={axis} crossing={places.at(axis)} camera={camera}/>
+    }
+    <Handle axis={axis} crossing={crossings.at(axis)} camera={camera}/>
+  }
+}
+
+view Origin(camera: Camera) {
   <g class="origin" transform={moved_to(camera.project(Point.zero()))}>
     <circle r="12"/><text>"O"</text>
   </g>
-  for axis in Axis.all {
-    if scene.crossings.at(axis) is :finite(crossing) {
-      <Crossing axis={axis} crossing={crossing} pose={pose} has_label={scene.has_labels}/>
-    }
-  }
 }
 
 // The cell's edges and atoms that are on one side of the plane.
@@ -93,16 +125,4 @@ view Crossing(axis: Axis, crossing: Fraction, pose: Pose, has_label: Bool) {
       }
     </g>
   </g>
-}
-
-fn pair(spot: Spot) -> Text { "{spot.x.to_fixed(1)},{spot.y.to_fixed(1)}" }
-
-pub fn moved_to(spot: Spot) -> Text { "translate({pair(spot)})" }
-
-fn outline(corners: [Point], camera: Camera) -> Text {
-  corners.map(corner => pair(camera.project(corner))).join(" ")
-}
-
-pub fn strokes(edges: [Edge], camera: Camera) -> Text {
-  edges.map(edge => "M{pair(camera.project(edge.from))}L{pair(camera.project(edge.to))}").join("")
 }

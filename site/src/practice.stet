@@ -10,30 +10,48 @@ import ./index_fields { IndexFields }
 import ./meter { Meter }
 import ./progress { Step }
 import ./steps { Steps }
+import ./notation { Miller }
+import ./question { Direction }
+import ./sliders { Sliders }
 import ./scene { Scene }
 import ./stage { Stage }
 import ./words { Say, say }
 
-pub view Practice() {
-  plane = drill.current.question.plane
+live is_naming = drill.current.question.direction == :naming
 
+pub view Practice() {
   <div class="bench">
-    <Stage
-      scene={Scene {
-        crossings: plane.crossings,
-        home: Angles.showing(normal_of(plane)),
-        has_labels: drill.help(:crossings) == :worked or drill.current.is_over(),
-      }}
-      number={drill.number}
-    />
+    <Stage scene={current_scene()} number={drill.number}/>
     <div class="beside"><QuestionForm key={drill.number}/><Steps/><News/></div>
     <Meter standing={drill.standing}/>
   </div>
 }
 
+fn current_scene() -> Scene {
+  plane = drill.current.question.plane
+  home = Angles.showing(normal_of(plane))
+  is_worked = drill.help(:crossings) == :worked
+  if @is_naming {
+    return Scene {
+      crossings: plane.crossings,
+      home,
+      markers: :dots(is_worked or drill.current.is_over()),
+    }
+  }
+
+  crossings = if drill.current.is_revealed { plane.crossings } else { drill.placed }
+  Scene { crossings, home, markers: :handles(if is_worked { plane.crossings } else { none }) }
+}
+
 view QuestionForm() {
   // This says why an entry couldn't be marked. Such an entry isn't held against the student.
   var notice: Say? = none
+
+  task clear_notice {
+    restart on drill.typed, drill.placed
+
+    @notice = none
+  }
 
   fn check() {
     answer = entered_answer() catch Unmarkable(problem) {
@@ -41,7 +59,6 @@ view QuestionForm() {
       return
     }
 
-    @notice = none
     drill.submit(answer)
   }
 
@@ -49,18 +66,50 @@ view QuestionForm() {
   <form
     class="sheet"
     on.submit={check()}
-    on.input={@notice = none}
     on.keydown.enter={if event.repeat { event.prevent_default() }}
   >
-    <p class="eyebrow">{say(:question(drill.number))}</p>
-    <h2>{say(:name_prompt)}</h2>
+    <header><p class="eyebrow">{say(:question(drill.number))}</p><Directions/></header>
+    <h2>
+      if @is_naming {
+        {say(:name_prompt)}
+      } else {
+        "{say(:build_prompt)} " <Miller indices={drill.current.question.givens()}/>
+      }
+    </h2>
     if not drill.current.is_over() {
-      <IndexFields/>
+      if @is_naming {
+        <IndexFields/>
+      } else {
+        <Sliders crossings={drill.placed} on.move={drill.place(value.0, value.1)}/>
+      }
       if @notice is some(notice) { <p class="notice" role="alert">{say(notice)}</p> }
     }
     <Feedback attempt={drill.current}/>
     <Buttons/>
   </form>
+}
+
+view Directions() {
+  <div class="segmented" role="group" aria-label={say(:directions)}>
+    <button
+      type="button"
+      class="small"
+      aria-pressed={drill.only is none}
+      on.click={drill.keep_to(none)}
+    >
+      {say(:both_ways)}
+    </button>
+    for direction in Direction.all {
+      <button
+        type="button"
+        class="small"
+        aria-pressed={drill.only == direction}
+        on.click={drill.keep_to(direction)}
+      >
+        {say(:direction(direction))}
+      </button>
+    }
+  </div>
 }
 
 view News() {
@@ -78,6 +127,11 @@ view News() {
 data Unmarkable { reason: Say }
 
 fn entered_answer() -> Triple<Value> {
+  if not @is_naming {
+    if drill.placed == drill.unmoved { fail Unmarkable { reason: :move_first } }
+    return drill.placed
+  }
+
   if drill.typed.any(it => it.is_blank()) { fail Unmarkable { reason: :fill_all } }
   indices = parse_each(drill.typed) else fail Unmarkable { reason: :unreadable }
   if indices.all(it => it.is_zero()) { fail Unmarkable { reason: :all_zero } }
@@ -99,5 +153,5 @@ view Buttons() {
 
 fn go_on() {
   drill.next()
-  Window.focus("index-a")
+  Window.focus(if @is_naming { "index-a" } else { "crossing-a" })
 }

@@ -11,6 +11,7 @@ test "a right answer is shown with its bar, and leads to a fresh question" {
   answer(tab, "1 -2 0")
   expect verdict(tab) == "Right: (1 −2 0)" and remarks(tab).is_empty()
   expect tab.texts(css(".feedback .barred")) == ["−2"]
+  tab.click("Name")
   tab.click("Next plane")
   expect tab.is_visible("Question 2") and verdict(tab) == ""
   expect tab.value("h") == "" and tab.is_focused("h")

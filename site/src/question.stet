@@ -1,7 +1,7 @@
 // A question, and which steps it puts to the test.
 import json { Json }
 import ./axes { Triple }
-import ./fraction { Value }
+import ./fraction { Value, whole }
 import ./marking { Verdict, mark_crossings, mark_indices }
 import ./mistakes { Mistake }
 import ./plane { Plane }
@@ -12,6 +12,14 @@ pub type Direction = naming | building
 pub Direction is Json
 
 pub data Question { direction: Direction, plane: Plane }
+
+// The numbers that the student starts from.
+pub fn Question.givens(self) -> Triple<Value> {
+  match @direction {
+    :naming => @plane.crossings
+    :building => @plane.indices.map(index => whole(index))
+  }
+}
 
 // An answer is three indices when naming, and three crossings when building.
 pub fn Question.mark(self, answer: Triple<Value>) -> Verdict {
@@ -25,7 +33,7 @@ pub fn Question.answer(self) -> Triple<Value> {
   claim @mark(result) is :right
 
   match @direction {
-    :naming => @plane.indices.map(index => fraction.whole(index))
+    :naming => @plane.indices.map(index => whole(index))
     :building => @plane.crossings
   }
 }

@@ -8,11 +8,14 @@ import ./plane { Plane }
 // The picture is a square of this size.
 pub const picture_size = 640.0
 
+// How the crossings are shown. Handles sit on rails, and `targets` are the places to drag them to.
+pub type Markers = dots(has_labels: Bool) | handles(targets: Triple<Value>?)
+
 pub data Scene {
   crossings: Triple<Value>,
   // The view to start from.
   home: Angles,
-  has_labels: Bool = false,
+  markers: Markers,
 }
 
 // The parts of a scene that glide into place. `normal` is zero if there's no plane.
@@ -20,7 +23,12 @@ pub data Pose { camera: Camera, cell: Cell, normal: Point }
 
 pub fn Scene.pose(self, angles: Angles) -> Pose {
   cell = Cell.holding(@crossings)
-  camera = Camera { angles, target: cell.center, zoom: 280.0 }
+  camera = match @markers {
+    :dots(_) => Camera { angles, target: cell.center, zoom: 280.0 }
+    // The origin stays put, so that a rail doesn't move under the pointer.
+    :handles(_) => Camera { angles, target: Point.zero(), zoom: 195.0 }
+  }
+
   Pose {
     camera,
     cell,

@@ -1,4 +1,5 @@
 .stage {
+  --enlarged: 1;
   border-radius: 1.25rem;
   background: radial-gradient(circle at 50% 42%, #2c3175, var(--night) 75%);
   color: #c9cdf5;
@@ -24,3 +25,6 @@ svg:active { cursor: grabbing }
 .tools span { display: flex; align-items: center; gap: 0.5rem; flex: 1; line-height: 1.2 }
 .tools button { background: #ffffff14; border-color: #ffffff30; color: white; white-space: nowrap }
 .tools button:hover { background: #ffffff2a }
+
+/* The picture shrinks on a phone, so its handles and labels are drawn larger. */
+@media (max-width: 32rem) { .stage { --enlarged: 1.35 } }

@@ -11,7 +11,7 @@ import ./working
 pub view Steps() {
   question = drill.current.question
 
-  for step in Step.all {
+  for step in working.order(question.direction) {
     help = drill.help(step)
     if help == :gone { continue }
     <section class="sheet step step-{step.name}" class.worked={help == :worked}>

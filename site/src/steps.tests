@@ -36,6 +36,7 @@ test "a hinted step has blanks, which are ticked when they're right" {
 
   answer(tab, "3 -4 0")
   expect tab.texts(css(".news")) == ["Reciprocals: mastered, so that help is gone."]
+  tab.click("Name")
   tab.click("Next plane")
   expect tab.value("Crossings, b") == "" and not helped(tab).has("Reciprocals")
   expect tab.count(css(".news")) == 0

@@ -1,6 +1,9 @@
 // What a student does on the page, for page tests.
 import test_tabs { BrowserTab, css, open_tab }
+import ./axes { Axis }
 import ./progress { Step }
+import ./rail { place_of }
+import ./samples { values }
 
 // Types three indices, as in "1 -2 0", and has them checked.
 pub fn answer(tab: BrowserTab, indices: Str) {
@@ -29,4 +32,16 @@ pub fn helped(tab: BrowserTab) -> List<Text> { tab.texts(css(".step h3")) }
 
 pub fn lines(tab: BrowserTab, step: Step) -> List<Text> {
   tab.texts(css(".step-{step.name} .line"))
+}
+
+// Sets the sliders to three crossings, as in "1 -1/2 inf".
+pub fn slide(tab: BrowserTab, crossings: Str) {
+  for axis in Axis.all {
+    tab.type("Crossing on {axis.name}", "{place_of(values(crossings).at(axis))}")
+  }
+}
+
+pub fn build(tab: BrowserTab, crossings: Str) {
+  slide(tab, crossings)
+  tab.click("Check")
 }

@@ -15,6 +15,12 @@ pub table Say                                  | text: Literal? {
   // A question
   question(number: Int)                        | `Question {number}`
   name_prompt                                  | `Name this plane`
+  build_prompt                                 | `Build the plane`
+  directions                                   | `Kind of question`
+  both_ways                                    | `Both`
+  direction(way: Direction)                    | `{way, select, naming {Name} other {Build}}`
+  crossing_on(axis: Text)                      | `Crossing on {axis}`
+  move_first                                   | `Move the crossings first.`
   change_sign(index: Text)                     | `Change the sign of {index}`
   check                                        | `Check`
   show_me                                      | `Show me`
@@ -43,7 +49,7 @@ pub table Say                                  | text: Literal? {
   // The steps
   step(step: Step)                             | `{step, select, crossings {Crossings} reciprocals {Reciprocals} parallel {Parallel axes} signs {Signs} other {Whole numbers}}`
   help(help: Help)                             | `{help, select, worked {Worked for you} hinted {Hint only} other {Mastered}}`
-  rule_crossings(way: Direction)               | `{way, select, naming {From O, see where the plane meets each axis. One edge is 1. If it never does, write inf for ∞.} other {Drag each handle along its axis to that crossing. One edge of the cell is 1.}}`
+  rule_crossings(way: Direction)               | `{way, select, naming {From O, see where the plane meets each axis. One edge is 1. If it never does, write inf for ∞.} other {Drag each handle to where the plane meets its axis. One edge of the cell is 1.}}`
   rule_reciprocals(way: Direction)             | `{way, select, naming {Turn each crossing upside down. If all three come out whole, they’re the indices.} other {Turn each index upside down to get its crossing.}}`
   rule_parallel(way: Direction)                | `{way, select, naming {A plane meets a parallel axis only at ∞, and 1/∞ is 0.} other {An index of 0 means that the plane never meets that axis.}}`
   rule_signs(way: Direction)                   | `{way, select, naming {A crossing behind O, against the arrow, gives a negative index.} other {A bar is a minus, which puts that crossing behind O.}}`

@@ -2,21 +2,20 @@
 import ./axes { Axis, Triple }
 import ./fraction { Value, whole }
 import ./progress { Step }
-import ./question { Question }
+import ./question { Direction, Question }
 
-// The numbers that the student starts from.
-fn givens(question: Question) -> Triple<Value> {
-  if question.direction == :naming {
-    question.plane.crossings
-  } else {
-    question.plane.reciprocals()
+// Naming starts from the crossings, and building ends with them.
+pub fn order(direction: Direction) -> List<Step> {
+  match direction {
+    :naming => [:crossings, :reciprocals, :parallel, :signs, :fractions]
+    :building => [:reciprocals, :parallel, :signs, :crossings]
   }
 }
 
 // What a step does on one axis, or none if it does nothing there.
 pub fn line(question: Question, step: Step, axis: Axis) -> Text? {
   crossing = question.plane.crossings.at(axis)
-  given = givens(question).at(axis)
+  given = question.givens().at(axis)
   flipped = "{given.text()} → {given.reciprocal().text()}"
   match step {
     :crossings => crossing.text()
@@ -35,7 +34,7 @@ pub fn line(question: Question, step: Step, axis: Axis) -> Text? {
 pub fn blanks(question: Question, step: Step) -> Triple<Value>? {
   match step {
     :crossings if question.direction == :naming => question.plane.crossings
-    :reciprocals => givens(question).map(it => it.reciprocal())
+    :reciprocals => question.givens().map(it => it.reciprocal())
     else => none
   }
 }

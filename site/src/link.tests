@@ -1,0 +1,6 @@
+import ./samples { plane_at }
+
+expect linked_question(:naming, "1,-1/2,inf")?.plane == plane_at("1 -1/2 inf")
+expect linked_question(:building, "1,-2,0")?.plane == plane_at("1 -1/2 inf")
+expect linked_question(:naming, each("", "1,1", "0,1,1", "1/7,1,1", "x,1,1", "inf,inf,inf")) is none
+expect linked_question(:building, each("0,0,0", "4,1,1", "1/2,1,1", "1,inf,1")) is none

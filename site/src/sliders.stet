@@ -1,0 +1,25 @@
+// A slider for each crossing, which suits a keyboard or a small screen.
+import ./axes { Axis, Triple }
+import ./fraction { Value }
+import ./rail { place_of, stops }
+import ./words { Say, say }
+
+pub view Sliders(crossings: Triple<Value>, on.move: (Axis, Value)) {
+  for axis in Axis.all {
+    crossing = crossings.at(axis)
+    <div class="slider axis-{axis.name}">
+      <i>{axis.name}</i>
+      <input
+        type="range"
+        id="crossing-{axis.name}"
+        aria-label={say(:crossing_on(axis.name))}
+        aria-valuetext={crossing.text()}
+        min="0"
+        max={stops.size - 1}
+        value={place_of(crossing)}
+        on.input={on.move((axis, stops[value].crossing))}
+      />
+      <b>{crossing.text()}</b>
+    </div>
+  }
+}
