@@ -21,7 +21,7 @@ live is_naming = drill.current.question.direction == :naming
 
 pub view Practice() {
   <div class="bench">
-    <Stage scene={current_scene()} number={drill.number}/>
+    <Stage scene={current_scene()} number={drill.number} on.move={drill.place(value.0, value.1)}/>
     <div class="beside"><QuestionForm key={drill.number}/><Steps/><News/></div>
     <Meter standing={drill.standing}/>
   </div>

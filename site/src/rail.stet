@@ -1,5 +1,5 @@
 // The places along an axis where a student can put a crossing.
-import ./axes { Axis }
+import ./axes { Axis, Triple }
 import ./camera { Camera, Spot }
 import ./fraction { Value, ratio, whole }
 import ./geometry { along }
@@ -38,4 +38,18 @@ pub fn place_of(crossing: Value) -> Int {
 
 pub fn spot_for(crossing: Value, axis: Axis, camera: Camera) -> Spot {
   camera.project(along(axis, stops[place_of(crossing)].distance))
+}
+
+pub fn nearest_crossing(spot: Spot, axis: Axis, camera: Camera) -> Value {
+  nearest = stops.min_by(stop => (spot_for(stop.crossing, axis, camera) - spot).length())
+  (nearest else panic("there are stops")).crossing
+}
+
+// The handle that's nearest to `spot`, if it's within reach. Of two that coincide, that's the one
+// drawn last.
+pub fn handle_near(spot: Spot, reach: F64, crossings: Triple<Value>, camera: Camera) -> Axis? {
+  gaps = Axis.all.reversed()
+    .map(axis => (axis, (spot_for(crossings.at(axis), axis, camera) - spot).length()))
+  (nearest, gap) = try gaps.min_by(it => it.1)
+  if gap <= reach { nearest } else { none }
 }

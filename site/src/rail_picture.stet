@@ -23,7 +23,7 @@ pub view Rail(axis: Axis, camera: Camera) {
       >
         <circle r="3.5"/>
         if stop.distance.abs() >= 1.0 {
-          <text transform={moved_to(camera.beside(axis) * 18.0)}>{stop.crossing.text()}</text>
+          <text transform={moved_to(camera.beside(axis) * 20.0)}>{stop.crossing.text()}</text>
         }
       </g>
     }

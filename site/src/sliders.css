@@ -8,5 +8,5 @@
   font: 1.3rem var(--font-math);
 }
 
-input { width: 100%; height: 1.6rem; min-height: 0; accent-color: var(--axis) }
+input { width: 100%; height: 1.6rem; min-height: 0; --primary: var(--axis); --primary-text: var(--axis) }
 b { text-align: right }

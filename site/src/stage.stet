@@ -1,7 +1,13 @@
-// The picture in its frame, where it's turned by the pointer or the keys.
+// The picture in its frame, where it's turned by the pointer or the keys, and its handles are
+// dragged.
 import icons { Icon }
+import vectors { vec2 }
 import extra/gestures
+import ./axes { Axis }
+import ./camera { Spot }
+import ./fraction { Value }
 import ./picture { Picture }
+import ./rail { handle_near, nearest_crossing, spot_for }
 import ./scene { Scene, picture_size }
 import ./words { Say, say }
 
@@ -9,10 +15,22 @@ const radians_per_pixel = 0.009
 const radians_per_key = 0.15
 const glide_ms = 320.0
 
+// How many pixels from a handle's middle a press still takes hold of it.
+const reach = 24.0
+
+// A handle that's being dragged. `offset` leads from the pointer to its middle, so that it doesn't
+// jump when it's picked up.
+data Grip { axis: Axis, pointer: Int, offset: Spot, start: Value }
+
+fn spot_under(event: PointerEvent) -> Spot {
+  vec2(event.x / event.width - 0.5, event.y / event.height - 0.5) * picture_size
+}
+
 // The view goes back to the scene's own whenever `number` changes.
-pub view Stage(scene: Scene, number: Int = 0) {
+pub view Stage(scene: Scene, number: Int = 0, on.move: (Axis, Value)) {
   var angles = scene.home
   var pointers = gestures.Pointers.new()
+  var grip: Grip? = none
   var shown = scene.pose(scene.home)
   live goal = scene.pose(@angles)
   live crossings = scene.crossings.map(it => it.text())
@@ -21,6 +39,7 @@ pub view Stage(scene: Scene, number: Int = 0) {
     restart on number
 
     @angles = scene.home
+    @grip = none
   }
 
   task glide {
@@ -42,7 +61,42 @@ pub view Stage(scene: Scene, number: Int = 0) {
     @shown = @goal
   }
 
+  fn press(event: PointerEvent) {
+    if event.button != 0 or @grip is not none { return }
+    spot = spot_under(event)
+    under = handle_near(spot, reach * picture_size / event.width, scene.crossings, @shown.camera)
+    if scene.markers is :handles(_) and @pointers.count() == 0 and under is some(axis) {
+      start = scene.crossings.at(axis)
+      @grip = Grip {
+        axis,
+        pointer: event.id,
+        offset: spot_for(start, axis, @shown.camera) - spot,
+        start,
+      }
+    } else {
+      @pointers.press(event)
+    }
+  }
+
+  fn release(event: PointerEvent) {
+    if @grip?.pointer == event.id { @grip = none }
+    @pointers.lift(event)
+  }
+
+  // A drag that the browser interrupts is undone.
+  fn cancel(event: PointerEvent) {
+    if @grip is some(grip) and grip.pointer == event.id { on.move((grip.axis, grip.start)) }
+    release(event)
+  }
+
   fn follow(event: PointerEvent) {
+    if @grip is some(grip) and grip.pointer == event.id {
+      on.move(
+        (grip.axis, nearest_crossing(spot_under(event) + grip.offset, grip.axis, @shown.camera))
+      )
+      return
+    }
+
     motion = @pointers.move(event) else return
     @angles = @angles.turned(motion.dx * radians_per_pixel, motion.dy * radians_per_pixel)
   }
@@ -66,16 +120,19 @@ pub view Stage(scene: Scene, number: Int = 0) {
       role="img"
       tabindex="0"
       aria-label={say(:cell(@crossings.a, @crossings.b, @crossings.c))}
-      on.pointerdown={if event.button == 0 { @pointers.press(event) }}
+      on.pointerdown={press(event)}
       on.pointermove={follow(event)}
-      on.pointerup={@pointers.lift(event)}
-      on.pointercancel={@pointers.cancel(event)}
+      on.pointerup={release(event)}
+      on.pointercancel={cancel(event)}
       on.keydown={turn_by_key(event)}
     >
       <Picture scene={scene} pose={@shown}/>
     </svg>
     <div class="tools">
-      <span><Icon name={icons.rotate_3d}/>{say(:turn_hint)}</span>
+      <span>
+        <Icon name={icons.rotate_3d}/>
+        {say(if scene.markers is :handles(_) { :drag_hint } else { :turn_hint })}
+      </span>
       <button type="button" class="small" on.click={@angles = @angles.edge_on(@goal.normal)}>
         {say(:edge_on)}
       </button>

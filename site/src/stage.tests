@@ -1,8 +1,11 @@
-import test_tabs { BrowserTab, css, open_tab, wait }
+import test_tabs { BrowserTab, css, open_blank_tab, open_tab, wait }
 import vectors
 import ./reading { corners_of, has_corners, is_close, spot_of }
+import ./student { verdict }
 
 with test_tabs
+
+const frame = ".stage > svg"
 
 fn open_plane() -> BrowserTab { open_tab("/?name=1,-1/2,2/3") }
 
@@ -28,7 +31,7 @@ test "the plane is drawn through its crossings, with beads that divide the edges
 test "the arrow keys turn the cell, and Reset view turns it back" {
   tab = open_plane()
   before = spot_of(tab, ".axis-a .crossing")
-  tab.press_in(css(".stage > svg"), "right")
+  tab.press_in(css(frame), "right")
   wait(1s)
   expect spot_of(tab, ".axis-a .crossing").x > before.x + 10.0
   tab.click("Reset view")
@@ -39,13 +42,13 @@ test "the arrow keys turn the cell, and Reset view turns it back" {
 test "a drag turns the cell until it's let go" {
   tab = open_plane()
   before = spot_of(tab, ".axis-a .crossing")
-  tab.point_at(css(".stage > svg"), 40.0, 40.0)
+  tab.point_at(css(frame), 40.0, 40.0)
   tab.pointer_down()
-  tab.point_at(css(".stage > svg"), 90.0, 40.0)
+  tab.point_at(css(frame), 90.0, 40.0)
   tab.pointer_up()
   turned = spot_of(tab, ".axis-a .crossing")
   expect turned.x > before.x + 40.0
-  tab.point_at(css(".stage > svg"), 200.0, 40.0)
+  tab.point_at(css(frame), 200.0, 40.0)
   wait(1s)
   expect spot_of(tab, ".axis-a .crossing") == turned
 }
@@ -56,4 +59,58 @@ test "Edge on makes the plane a line" {
   wait(1s)
   [p, q, r] = corners_of(tab, ".plane") else panic("it should be a triangle")
   expect (q - p).normalize_or_zero().cross(r - p).abs() < 0.5
+}
+
+fn stop_at(tab: BrowserTab, axis: Str, crossing: Str) -> Spot {
+  spot_of(tab, ".axis-{axis} [data-crossing='{crossing}']")
+}
+
+fn drag_handle(tab: BrowserTab, axis: Str, from: Str, to: Str) {
+  (start, end) = (stop_at(tab, axis, from), stop_at(tab, axis, to))
+  tab.point_at(css(frame), start.x, start.y)
+  tab.pointer_down()
+  tab.point_at(css(frame), end.x, end.y)
+  tab.pointer_up()
+}
+
+test "a plane is built by dragging its handles, which are fixed once it's right" {
+  tab = open_tab("/?build=1,-2,0")
+  drag_handle(tab, "a", "2/3", "1")
+  drag_handle(tab, "b", "2/3", "−1/2")
+  drag_handle(tab, "c", "2/3", "∞")
+  tab.click("Check")
+  expect verdict(tab) == "Right: 1, −1/2, ∞"
+  drag_handle(tab, "a", "1", "1/3")
+  expect tab.texts(css(".handle")) == ["1", "−1/2", "∞"]
+}
+
+test "a handle doesn't jump when it's picked up by its edge" {
+  tab = open_tab("/?build=1,2,0")
+  Spot { x, y } = stop_at(tab, "c", "2/3")
+  tab.point_at(css(frame), x, y + 20.0)
+  tab.pointer_down()
+  tab.point_at(css(frame), x + 1.0, y + 20.0)
+  expect tab.texts(css(".handle.axis-c")) == ["2/3"]
+  tab.point_at(css(frame), x, y + 46.0)
+  expect tab.texts(css(".handle.axis-c")) == ["1/2"]
+}
+
+test "a second finger doesn't disturb a drag, and an interrupted drag is undone" {
+  tab = open_blank_tab()
+  tab.add_touch_screen()
+  tab.resize(390, 800)
+  tab.visit("/?build=1,2,0")
+  (start, end) = (stop_at(tab, "b", "2/3"), stop_at(tab, "b", "−1"))
+  tab.finger_down(css(frame), start.x, start.y)
+  tab.finger_move(css(frame), end.x, end.y)
+  tab.finger_down(css(frame), 20.0, 20.0, finger: 2)
+  tab.finger_move(css(frame), 300.0, 30.0, finger: 2)
+  expect tab.texts(css(".handle.axis-b")) == ["−1"] and stop_at(tab, "b", "−1") == end
+  tab.cancel_touch()
+  expect tab.texts(css(".handle.axis-b")) == ["2/3"]
+
+  tab.finger_down(css(frame), start.x, start.y)
+  tab.finger_move(css(frame), end.x, end.y)
+  tab.finger_up()
+  expect tab.texts(css(".handle.axis-b")) == ["−1"]
 }

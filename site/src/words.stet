@@ -9,6 +9,7 @@ pub table Say                                  | text: Literal? {
   // The picture
   cell(a: Text, b: Text, c: Text)              | `A cell, with crossings at a = {a}, b = {b} and c = {c}. The arrow keys turn it.`
   turn_hint                                    | `Drag to turn the cell`
+  drag_hint                                    | `Drag a handle, or drag elsewhere to turn`
   edge_on                                      | `Edge on`
   reset_view                                   | `Reset view`
 
