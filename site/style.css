@@ -9,6 +9,7 @@
   --radius: 0.6rem;
   --night: #14163a;
   --plane: #ffbe3d;
+  --rival: #dca6ff;
   --paper: light-dark(#f8f5ee, #0d0e1c);
   --sheet: light-dark(#fff, #191b30);
   --rule: light-dark(#e4dfd3, #2e3150);

@@ -19,7 +19,7 @@ pub fn along(axis: Axis, distance: F64) -> Point {
   }
 }
 
-fn point_of(parts: Triple<F64>) -> Point { vec3(parts.a, parts.b, parts.c) }
+pub fn point_of(parts: Triple<F64>) -> Point { vec3(parts.a, parts.b, parts.c) }
 
 // The plane is where a point's dot product with this is 1.
 pub fn normal_of(plane: Plane) -> Point {

@@ -22,7 +22,13 @@ pub view Picture(scene: Scene, pose: Pose) {
     <polygon class="face" points={outline(face, camera)}/>
   }
   <Frame pose={pose} is_near={false}/>
-  <polygon class="plane" points={outline(pose.cell.section(pose.normal, 1.0), camera)}/>
+  for i, corners in scene.family(pose.cell) key i {
+    <polygon class="sibling" points={outline(corners, camera)}/>
+  }
+  <polygon class="plane" points={outline(pose.section(), camera)}/>
+  if scene.rival is some(rival) {
+    <polygon class="rival" points={outline(pose.section_across(rival), camera)}/>
+  }
   <Frame pose={pose} is_near={true}/>
   match scene.markers {
     :dots(has_labels) => <FixedAxes
@@ -103,7 +109,7 @@ view Crossing(axis: Axis, crossing: Fraction, pose: Pose, has_label: Bool) {
   spot = pose.camera.project(along(axis, F64(crossing.top) / F64(crossing.bottom)))
 
   // The label goes beside the axis, on the side that's away from the plane.
-  plane_spot = pose.camera.project(middle(pose.cell.section(pose.normal, 1.0) + [Point.zero()]))
+  plane_spot = pose.camera.project(middle(pose.section() + [Point.zero()]))
   beside = pose.camera.beside(axis)
   outward = if beside.dot(spot - plane_spot) < 0.0 { beside * -1.0 } else { beside }
 

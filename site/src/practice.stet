@@ -13,7 +13,7 @@ import ./steps { Steps }
 import ./notation { Miller }
 import ./question { Direction }
 import ./sliders { Sliders }
-import ./scene { Scene }
+import ./question_scene { scene_for }
 import ./stage { Stage }
 import ./words { Say, say }
 
@@ -21,26 +21,14 @@ live is_naming = drill.current.question.direction == :naming
 
 pub view Practice() {
   <div class="bench">
-    <Stage scene={current_scene()} number={drill.number} on.move={drill.place(value.0, value.1)}/>
+    <Stage
+      scene={scene_for(drill.current, drill.placed, drill.help(:crossings))}
+      number={drill.number}
+      on.move={drill.place(value.0, value.1)}
+    />
     <div class="beside"><QuestionForm key={drill.number}/><Steps/><News/></div>
     <Meter standing={drill.standing}/>
   </div>
-}
-
-fn current_scene() -> Scene {
-  plane = drill.current.question.plane
-  home = Angles.showing(normal_of(plane))
-  is_worked = drill.help(:crossings) == :worked
-  if @is_naming {
-    return Scene {
-      crossings: plane.crossings,
-      home,
-      markers: :dots(is_worked or drill.current.is_over()),
-    }
-  }
-
-  crossings = if drill.current.is_revealed { plane.crossings } else { drill.placed }
-  Scene { crossings, home, markers: :handles(if is_worked { plane.crossings } else { none }) }
 }
 
 view QuestionForm() {

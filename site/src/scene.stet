@@ -1,8 +1,8 @@
 // What the picture shows.
 import ./axes { Triple }
 import ./camera { Angles, Camera }
-import ./fraction { Value }
-import ./geometry { Cell, Edge, Point, normal_of }
+import ./fraction { Value, whole }
+import ./geometry { Cell, Edge, Point, middle, normal_of, point_of }
 import ./plane { Plane }
 
 // The picture is a square of this size.
@@ -16,6 +16,9 @@ pub data Scene {
   // The view to start from.
   home: Angles,
   markers: Markers,
+  // The normal of a student's wrong plane, to compare with the real one.
+  rival: Point? = none,
+  shows_family: Bool = false,
 }
 
 // The parts of a scene that glide into place. `normal` is zero if there's no plane.
@@ -66,4 +69,27 @@ pub fn Pose.edges_on_side(self, is_near: Bool) -> List<Edge> {
   }
 
   pieces.filter(piece => @is_near(piece.from.mix(piece.to, 0.5)) == is_near)
+}
+
+pub fn Pose.section(self) -> List<Point> { @cell.section(@normal, 1.0) }
+
+// The rival is slid to pass through the middle of the real plane, so that the two visibly cross.
+pub fn Pose.section_across(self, rival: Point) -> List<Point> {
+  if @section().is_empty() { return [] }
+  @cell.section(rival, middle(@section()).dot(rival))
+}
+
+// The lattice's other planes of the same family, on which hx + ky + lz is a whole number.
+pub fn Scene.family(self, cell: Cell) -> List<List<Point>> {
+  if not @shows_family { return [] }
+  plane = Plane.through(@crossings) else return []
+  normal = point_of(plane.indices.map(index => F64(index)))
+  most = plane.indices.a.abs() + plane.indices.b.abs() + plane.indices.c.abs()
+
+  var sections = List<List<Point>>()
+  for level in -most..=most {
+    if whole(level) != plane.multiplier() { sections.push(cell.section(normal, F64(level))) }
+  }
+
+  sections.filter(corners => not corners.is_empty())
 }

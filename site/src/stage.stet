@@ -8,7 +8,7 @@ import ./camera { Spot }
 import ./fraction { Value }
 import ./picture { Picture }
 import ./rail { handle_near, nearest_crossing, spot_for }
-import ./scene { Scene, picture_size }
+import ./scene { Pose, Scene, picture_size }
 import ./words { Say, say }
 
 const radians_per_pixel = 0.009
@@ -24,6 +24,15 @@ data Grip { axis: Axis, pointer: Int, offset: Spot, start: Value }
 
 fn spot_under(event: PointerEvent) -> Spot {
   vec2(event.x / event.width - 0.5, event.y / event.height - 0.5) * picture_size
+}
+
+// Explains a picture that has more than one plane, or none.
+fn caption(scene: Scene, pose: Pose) -> Say? {
+  if scene.crossings.any(it => it.is_zero()) { return :through_origin }
+  if scene.crossings.all(it => it is :infinite) { return :all_parallel }
+  if pose.section().is_empty() { return :misses_cell }
+  if scene.rival is not none { return :rival }
+  if scene.family(pose.cell).is_empty() { none } else { :family }
 }
 
 // The view goes back to the scene's own whenever `number` changes.
@@ -128,6 +137,7 @@ pub view Stage(scene: Scene, number: Int = 0, on.move: (Axis, Value)) {
     >
       <Picture scene={scene} pose={@shown}/>
     </svg>
+    if caption(scene, @goal) is some(words) { <p class="caption">{say(words)}</p> }
     <div class="tools">
       <span>
         <Icon name={icons.rotate_3d}/>

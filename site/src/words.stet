@@ -10,6 +10,11 @@ pub table Say                                  | text: Literal? {
   cell(a: Text, b: Text, c: Text)              | `A cell, with crossings at a = {a}, b = {b} and c = {c}. The arrow keys turn it.`
   turn_hint                                    | `Drag to turn the cell`
   drag_hint                                    | `Drag a handle, or drag elsewhere to turn`
+  through_origin                               | `A crossing at O doesn’t fix a plane.`
+  all_parallel                                 | `No plane is parallel to all three axes.`
+  misses_cell                                  | `This plane passes outside the cell.`
+  rival                                        | `The dashed plane has your indices.`
+  family                                       | `The faint planes are its parallel family.`
   edge_on                                      | `Edge on`
   reset_view                                   | `Reset view`
 

@@ -1,0 +1,33 @@
+// The picture that goes with a question, as the student works on it.
+import ./attempt { Attempt }
+import ./axes { Triple, triple }
+import ./camera { Angles }
+import ./fraction { Value }
+import ./geometry { Point, normal_of, point_of }
+import ./progress { Help }
+import ./scene { Scene }
+
+// `help` is for the step of the crossings, whose working is partly in the picture.
+pub fn scene_for(attempt: Attempt, placed: Triple<Value>, help: Help) -> Scene {
+  plane = attempt.question.plane
+  is_naming = attempt.question.direction == :naming
+  Scene {
+    crossings: if is_naming or attempt.is_revealed { plane.crossings } else { placed },
+    home: Angles.showing(normal_of(plane)),
+    markers: if is_naming {
+      :dots(help == :worked or attempt.is_over())
+    } else {
+      :handles(if help == :worked { plane.crossings } else { none })
+    },
+    rival: if is_naming { typed_normal(attempt) } else { none },
+    shows_family: attempt.is_solved(),
+  }
+}
+
+// The tilt that the student's indices describe, if that's not the plane's own.
+fn typed_normal(attempt: Attempt) -> Point? {
+  Triple { a: :finite(h), b: :finite(k), c: :finite(l) } =
+    (try attempt.latest).answer else return none
+  typed = try point_of(triple(h, k, l).map(it => F64(it.top) / F64(it.bottom))).normalize()
+  if typed.cross(normal_of(attempt.question.plane)).length() < 0.001 { none } else { typed }
+}
