@@ -26,6 +26,7 @@ h2, h3 { font-family: var(--font-heading) }
 .page { max-width: 78rem; margin-inline: auto; padding: 0 1.25rem 1.25rem }
 .page > header { display: flex; flex-wrap: wrap; align-items: center; gap: 0.25rem 1.5rem; padding-block: 0.75rem }
 .page > header h1 { flex: 1; margin: 0; font-size: 1.5rem; white-space: nowrap }
+[role=tabpanel] { margin: 0; padding: 0 }
 
 /* The picture, with a column of sheets beside it. */
 .bench { display: grid; grid-template-columns: minmax(0, 1.3fr) minmax(23rem, 1fr); grid-template-rows: auto 1fr; align-items: start; gap: 0.6rem 1.25rem }

@@ -1,13 +1,47 @@
 // A drill that goes between planes in a cell and their Miller indices.
 import site
+import widgets/tabs
+import ./drill
+import ./explore { Explore }
 import ./practice { Practice }
 import ./words { Say, say }
 
 const config = site.Config { base: "./" }
 
+table Screen | label: Say {
+  practice   | :practice
+  explore    | :explore
+}
+
+var screen = Screen.practice
+
+task show_linked_question {
+  restart on drill.linked
+
+  if drill.linked is not none { @screen = :practice }
+}
+
 view Page() {
   <div class="page">
-    <header><h1>{say(:title)}</h1></header>
-    <main><Practice/></main>
+    <header>
+      <h1>{say(:title)}</h1>
+      <tabs.Tabs
+        id="screens"
+        aria-label={say(:title)}
+        items={Screen.all}
+        selected={@screen}
+        on.select={@screen = value}
+      >
+        view label(item) { {say(item.label)} }
+      </tabs.Tabs>
+    </header>
+    <main>
+      <tabs.Panel id="screens">
+        match @screen {
+          :practice => <Practice/>
+          :explore => <Explore/>
+        }
+      </tabs.Panel>
+    </main>
   </div>
 }

@@ -14,7 +14,11 @@ import ./question { Direction, Question }
 live saved = storage.slot("crystal-progress", Progress())
 pub live standing = @saved.value
 
-pub var current = Attempt(first_question())
+// The question that the address sets, if any.
+pub live linked: Question? = linked_question(:naming, router.query("name") else "")
+  else linked_question(:building, router.query("build") else "")
+
+pub var current = Attempt(@linked else draw(:naming, none))
 pub var number = 1
 
 // Questions go each way in turn, unless the student has chosen one direction.
@@ -35,10 +39,10 @@ pub var faded = Map<Step, Help>()
 
 pub fn help(step: Step) -> Help { @current.help(step, @standing) }
 
-fn first_question() -> Question {
-  linked_question(:naming, router.query("name") else "")
-    else linked_question(:building, router.query("build") else "")
-    else draw(:naming, none)
+task follow_link {
+  restart on @linked
+
+  if @linked is some(question) and @current != Attempt(question) { ask(question) }
 }
 
 fn draw(direction: Direction, last: Plane?) -> Question {
@@ -52,9 +56,14 @@ pub fn keep_to(direction: Direction?) {
 }
 
 pub fn next() {
+  forget_link()
   last = @current.question
   other_way = if last.direction == :naming { Direction.building } else { Direction.naming }
-  @current = Attempt(draw(@only else other_way, last.plane))
+  ask(draw(@only else other_way, last.plane))
+}
+
+fn ask(question: Question) {
+  @current = Attempt(question)
   @placed = unmoved
   @number += 1
   @typed = triple("", "", "")
@@ -89,4 +98,6 @@ pub fn give_up() {
 }
 
 // Otherwise a reload would offer a question whose answer has been seen.
-fn forget_link() { router.replace("?") }
+fn forget_link() {
+  if @linked is not none { router.replace("?") }
+}

@@ -3,10 +3,18 @@
 import ./axes { Triple }
 import ./bank
 import ./fraction { parse_each }
+import ./plane { Plane }
 import ./question { Direction, Question }
 
 pub fn linked_question(direction: Direction, text: Str) -> Question? {
   [a, b, c] = text.split(',').list() else return none
   givens = try parse_each(Triple { a, b, c })
   bank.questions(direction).first_where(question => question.givens() == givens)
+}
+
+// The text that sets this plane as a question, if it's one that the drill can ask.
+pub fn link_to(direction: Direction, plane: Plane) -> Text? {
+  Triple { a, b, c } = Question { direction, plane }.givens().map(it => it.text())
+  text = "{a},{b},{c}".replace("−", "-").replace("∞", "inf")
+  if linked_question(direction, text) is none { none } else { text }
 }

@@ -15,6 +15,7 @@ import ./question { Direction }
 import ./sliders { Sliders }
 import ./question_scene { scene_for }
 import ./stage { Stage }
+import ./summary { Summary }
 import ./words { Say, say }
 
 live is_naming = drill.current.question.direction == :naming
@@ -26,7 +27,12 @@ pub view Practice() {
       number={drill.number}
       on.move={drill.place(value.0, value.1)}
     />
-    <div class="beside"><QuestionForm key={drill.number}/><Steps/><News/></div>
+    <div class="beside">
+      <QuestionForm key={drill.number}/>
+      <Steps/>
+      if drill.current.is_solved() { <Summary plane={drill.current.question.plane}/> }
+      <News/>
+    </div>
     <Meter standing={drill.standing}/>
   </div>
 }

@@ -5,6 +5,8 @@ import ./question { Direction }
 
 pub table Say                                  | text: Literal? {
   title                                        | `Crystal Plane Indices`
+  practice                                     | `Practice`
+  explore                                      | `Explore`
 
   // The picture
   cell(a: Text, b: Text, c: Text)              | `A cell, with crossings at a = {a}, b = {b} and c = {c}. The arrow keys turn it.`
@@ -65,6 +67,14 @@ pub table Say                                  | text: Literal? {
   streak(count: Int, needed: Int)              | `{count} of {needed}`
   faded(step: Text, help: Help)                | `{step}: {help, select, gone {mastered, so that help is gone.} other {next time, you do the working.}}`
   all_mastered                                 | `All five steps are mastered. You can name planes unaided!`
+
+  // Exploring
+  explore_prompt                               | `Move a crossing, and watch the indices`
+  no_plane                                     | `No plane`
+  indices                                      | `Indices`
+  show_family                                  | `Show its parallel family`
+  classics                                     | `Planes worth knowing`
+  link(way: Direction)                         | `{way, select, naming {Set it as a plane to name} other {Set it as a plane to build}}`
 }
 
 pub Say is translated

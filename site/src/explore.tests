@@ -1,0 +1,53 @@
+import test_tabs { BrowserTab, css, open_tab, wait }
+import ./student { answer, slide, verdict }
+
+with test_tabs
+
+fn open_explore() -> BrowserTab {
+  tab = open_tab("/")
+  tab.click("Explore")
+  tab
+}
+
+test "the indices and their working follow the crossings" {
+  tab = open_explore()
+  slide(tab, "2 -3 inf")
+  expect tab.texts(css("h2")) == ["(3 −2 0)"]
+  expect tab.texts(css(".summary div"))
+    == ["Crossings 2 −3 ∞", "Reciprocals 1/2 −1/3 0", "Indices (× 6) 3 −2 0"]
+  slide(tab, "2 0 inf")
+  expect tab.texts(css("h2")) == ["No plane"] and tab.count(css(".summary")) == 0
+}
+
+test "a classic plane can be picked, and shown with its family" {
+  tab = open_explore()
+  tab.click("(2 1 0)")
+  wait(1s)
+  expect tab.texts(css(".handle")) == ["1/2", "1", "∞"] and tab.count(css(".sibling")) == 0
+  tab.click("Show its parallel family")
+  expect tab.count(css(".sibling")) == 1
+}
+
+test "a link sets the plane as a question" {
+  tab = open_explore()
+  slide(tab, "1 -1/3 inf")
+  tab.click("Set it as a plane to name")
+  answer(tab, "1 -3 0")
+  expect verdict(tab) == "Right: (1 −3 0)"
+  expect tab.texts(css(".summary div"))
+    == ["Crossings 1 −1/3 ∞", "Reciprocals 1 −3 0", "Indices 1 −3 0"]
+
+  tab.click("Explore")
+  slide(tab, "2 -3 inf")
+  expect not tab.is_visible("Set it as a plane to name")
+  tab.click("Set it as a plane to build")
+  expect tab.texts(css("h2")) == ["Build the plane (3 −2 0)"]
+}
+
+test "a half-finished answer is still there after exploring" {
+  tab = open_tab("/")
+  tab.type("k", "-2")
+  tab.click("Explore")
+  tab.click("Practice")
+  expect tab.value("k") == "-2"
+}
