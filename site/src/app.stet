@@ -1,9 +1,11 @@
 // A drill that goes between planes in a cell and their Miller indices.
 import site
+import widgets/dialog
 import widgets/tabs
 import ./drill
 import ./explore { Explore }
 import ./practice { Practice }
+import ./record { Record }
 import ./words { Say, say }
 
 const config = site.Config { base: "./" }
@@ -11,6 +13,7 @@ const config = site.Config { base: "./" }
 table Screen | label: Say {
   practice   | :practice
   explore    | :explore
+  record     | :record
 }
 
 var screen = Screen.practice
@@ -40,8 +43,10 @@ view Page() {
         match @screen {
           :practice => <Practice/>
           :explore => <Explore/>
+          :record => <Record/>
         }
       </tabs.Panel>
     </main>
+    <dialog.ConfirmDialog/>
   </div>
 }

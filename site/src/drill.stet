@@ -7,12 +7,16 @@ import ./axes { Axis, Triple, triple }
 import ./bank
 import ./fraction { Value, ratio }
 import ./link { linked_question }
+import ./logbook { Entry, Logbook, Outcome }
 import ./plane { Plane }
 import ./progress { Help, Progress, Step }
 import ./question { Direction, Question }
 
 live saved = storage.slot("crystal-progress", Progress())
 pub live standing = @saved.value
+
+live saved_log = storage.slot("crystal-log", Logbook())
+pub live history = @saved_log.value
 
 // The question that the address sets, if any.
 pub live linked: Question? = linked_question(:naming, router.query("name") else "")
@@ -79,6 +83,9 @@ pub fn type_index(axis: Axis, text: Str) { @typed.at(axis) = text }
 pub fn type_note(step: Step, axis: Axis, text: Str) { @notes[(step, axis)] = text }
 
 pub fn submit(answer: Triple<Value>) {
+  log_first_try(
+    if @current.question.mark(answer) is :wrong(found) { :wrong(found) } else { :right }
+  )
   before = @current
   earlier = @standing
   @current = @saved.change(it => {
@@ -93,8 +100,30 @@ pub fn submit(answer: Triple<Value>) {
 }
 
 pub fn give_up() {
+  log_first_try(:revealed)
   @current.give_up()
   forget_link()
+}
+
+fn log_first_try(outcome: Outcome) {
+  if not @current.is_untried() { return }
+  entry = Entry {
+    direction: @current.question.direction,
+    indices: @current.question.plane.indices,
+    outcome,
+  }
+
+  @saved_log.change(it => it.add(entry))
+}
+
+// Clears the bench for the next student.
+pub fn start_over() {
+  @saved.set(Progress())
+  @saved_log.set(Logbook())
+  @only = none
+  @number = 0
+  forget_link()
+  ask(draw(:naming, none))
 }
 
 // Otherwise a reload would offer a question whose answer has been seen.

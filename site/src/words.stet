@@ -7,6 +7,7 @@ pub table Say                                  | text: Literal? {
   title                                        | `Crystal Plane Indices`
   practice                                     | `Practice`
   explore                                      | `Explore`
+  record                                       | `Record`
 
   // The picture
   cell(a: Text, b: Text, c: Text)              | `A cell, with crossings at a = {a}, b = {b} and c = {c}. The arrow keys turn it.`
@@ -75,6 +76,18 @@ pub table Say                                  | text: Literal? {
   show_family                                  | `Show its parallel family`
   classics                                     | `Planes worth knowing`
   link(way: Direction)                         | `{way, select, naming {Set it as a plane to name} other {Set it as a plane to build}}`
+
+  // The record
+  score(right: Int, total: Int)                | `{total, plural, =0 {No questions yet} one {{right} of 1 right at the first try} other {{right} of the last # right at the first try}}`
+  how_help_fades                               | `A step is worked for you until you get it right. It then becomes a hint, which goes after three more right first tries with no working on show. Only a question that tests the step counts. A mistake brings its working back.`
+  plane_column                                 | `Plane`
+  outcome_column                               | `First try`
+  was_shown                                    | `Solution shown`
+  no_questions                                 | `The questions that you answer will be listed here.`
+  start_over                                   | `New student`
+  start_over_title                             | `Start over for a new student?`
+  start_over_detail                            | `This erases the progress and the record that are kept in this browser.`
+  erase                                        | `Erase`
 }
 
 pub Say is translated

@@ -1,0 +1,28 @@
+// A record of how each question went at the first try.
+import json { Json }
+import ./mistakes { Mistake }
+import ./plane { Indices }
+import ./question { Direction }
+
+pub type Outcome = right | wrong(List<Mistake>) | revealed
+
+pub data Entry { direction: Direction, indices: Indices, outcome: Outcome }
+
+const most_entries = 100
+
+// The newest entry is first.
+pub type Logbook { pub readonly entries: List<Entry> = [] }
+pub Logbook is Json
+
+pub fn Logbook.new() -> Logbook { Logbook {} }
+
+pub fn Logbook.add(edit self, entry: Entry) {
+  @entries.insert(0, entry)
+  @entries.truncate(most_entries)
+}
+
+pub fn Logbook.right_count(self) -> Int { @entries.count(entry => entry.outcome is :right) }
+
+pub fn Logbook.count_of(self, mistake: Mistake) -> Int {
+  @entries.count(entry => entry.outcome is :wrong(found) and found.has(mistake))
+}
