@@ -1,4 +1,5 @@
 // A drill that goes between planes in a cell and their Miller indices.
+import locale
 import site
 import widgets/dialog
 import widgets/tabs
@@ -37,6 +38,7 @@ view Page() {
       >
         view label(item) { {say(item.label)} }
       </tabs.Tabs>
+      <OtherLanguage/>
     </header>
     <main>
       <tabs.Panel id="screens">
@@ -49,4 +51,13 @@ view Page() {
     </main>
     <dialog.ConfirmDialog/>
   </div>
+}
+
+// A static host goes by the file's name, and `stet run` by the query.
+view OtherLanguage() {
+  if locale.language() == "fr" {
+    <a class="language" href="index.html?lang=en" lang="en">"English"</a>
+  } else {
+    <a class="language" href="index.fr.html?lang=fr" lang="fr">"Français"</a>
+  }
 }
