@@ -63,6 +63,7 @@
   "site/src/words.Say.link: {way, select, naming {Set it as a plane to name} other {Set it as a plane to build}}": "{way, select, naming {En faire un plan à nommer} other {En faire un plan à tracer}}",
   "site/src/words.Say.score: {total, plural, =0 {No questions yet} one {{right} of 1 right at the first try} other {{right} of the last # right at the first try}}": "{total, plural, =0 {Aucune question pour l’instant} one {{right} sur 1 du premier coup} other {{right} sur les # dernières du premier coup}}",
   "site/src/words.Say.how_help_fades: A step is worked for you until you get it right. It then becomes a hint, which goes after three more right first tries with no working on show. Only a question that tests the step counts. A mistake brings its working back.": "Une étape est faite pour vous jusqu’à ce que vous la réussissiez. Elle devient alors un rappel, qui disparaît après trois autres réussites du premier coup sans calcul affiché. Seule compte une question qui met l’étape à l’épreuve. Une erreur fait revenir son calcul.",
+  "site/src/words.Say.tally: Mistakes at the first try": "Erreurs au premier essai",
   "site/src/words.Say.plane_column: Plane": "Plan",
   "site/src/words.Say.outcome_column: First try": "Premier essai",
   "site/src/words.Say.was_shown: Solution shown": "Solution affichée",

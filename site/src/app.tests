@@ -15,3 +15,17 @@ test "the drill can be done in French, with the same progress" {
   tab.click("English")
   expect tab.is_visible("Name this plane")
 }
+
+test "every screen fits a small phone, in the longer language" {
+  tab = open_tab(each("/?lang=fr&name=-2/3,1/3,inf", "/?lang=fr&build=-3,2,0"))
+  tab.resize(340, 700)
+  for name in ["S’exercer", "Explorer", "Bilan"] {
+    tab.click(name)
+    expect not tab.overflows_horizontally(css("html"))
+  }
+}
+
+test "random use doesn't break the page" {
+  set_time_limit(120s)
+  open_tab(each("/", "/?build=1,-2,0")).run_random_steps(60)
+}

@@ -41,11 +41,11 @@ pub fn Angles.edge_on(self, normal: Point) -> Angles {
 
 // The first is the textbook's, with a toward the reader, b to the right and c up.
 const usual_views = [
-  Angles { yaw: 0.39, pitch: 0.36 },
-  Angles { yaw: 1.18, pitch: 0.36 },
+  Angles { yaw: 0.53, pitch: 0.46 },
+  Angles { yaw: -0.53, pitch: 0.46 },
   Angles { yaw: 0.4, pitch: 0.7 },
-  Angles { yaw: -0.39, pitch: 0.36 },
-  Angles { yaw: 1.96, pitch: 0.36 },
+  Angles { yaw: 1.04, pitch: 0.46 },
+  Angles { yaw: 2.1, pitch: 0.46 },
   Angles { yaw: -0.9, pitch: 0.6 },
 ]
 

@@ -17,7 +17,9 @@ text { text-anchor: middle; dominant-baseline: central; font-weight: 700 }
 .origin circle { fill: white }
 .origin text { fill: var(--night); font-size: 16px }
 
-.bead { fill: var(--night); stroke: var(--axis-bright); stroke-width: 2.5 }
+.origin > *, .crossing circle { scale: var(--enlarged) }
+
+.bead { r: calc(5.5px * var(--enlarged)); fill: var(--night); stroke: var(--axis-bright); stroke-width: 2.5 }
 .crossing circle { fill: var(--axis-bright); stroke: white; stroke-width: 3 }
 .crossing rect { fill: var(--axis-bright) }
 .crossing text { fill: var(--night); font-size: 21px }

@@ -57,7 +57,9 @@ view FixedAxes(crossings: Triple<Value>, pose: Pose, has_labels: Bool) {
 }
 
 view MovableAxes(crossings: Triple<Value>, camera: Camera, targets: Triple<Value>?) {
-  for axis in Axis.all { <Rail axis={axis} camera={camera}/> }
+  for axis in Axis.all {
+    <Rail axis={axis} crossing={crossings.at(axis)} camera={camera}/>
+  }
   <Origin camera={camera}/>
   for axis in Axis.all {
     if targets is some(places) {
@@ -91,7 +93,7 @@ view Frame(pose: Pose, is_near: Bool) {
 // An axis, which runs through the cell and out on its positive side. `side` is where the middle of
 // the cell is along it.
 view Arrow(axis: Axis, camera: Camera, side: F64) {
-  edge = Edge { from: along(axis, side - 0.5), to: along(axis, side + 0.82) }
+  edge = Edge { from: along(axis, side - 0.5), to: along(axis, side + 0.76) }
   tip = camera.project(edge.to)
   heading = camera.heading(axis)
   across = camera.beside(axis) * 7.0

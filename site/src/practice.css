@@ -1,4 +1,5 @@
 header { display: flex; flex-wrap: wrap; align-items: center; justify-content: space-between; gap: 0.25rem; margin-bottom: 0.25rem }
+header button { padding-inline: 0.55rem; font-size: 0.8rem }
 .notice { margin: 0 0 0.5rem; color: var(--destructive); font-size: 0.93rem; text-align: center }
 .buttons { display: flex; gap: 0.5rem; margin-top: 0.4rem }
 .buttons .primary { flex: 1 }

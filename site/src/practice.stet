@@ -147,5 +147,8 @@ view Buttons() {
 
 fn go_on() {
   drill.next()
+
+  // On a phone, the keyboard would cover a plane that hasn't been seen yet.
+  if Window.matches_media("(pointer: coarse)") { return Window.scroll_into_view("stage") }
   Window.focus(if @is_naming { "index-a" } else { "crossing-a" })
 }

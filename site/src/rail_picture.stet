@@ -6,7 +6,7 @@ import ./geometry { Edge, along }
 import ./paths { moved_to, strokes }
 import ./rail { spot_for, stops }
 
-pub view Rail(axis: Axis, camera: Camera) {
+pub view Rail(axis: Axis, crossing: Value, camera: Camera) {
   (start, end) = (stops[0].distance, stops[stops.size - 1].distance)
 
   <g class="rail axis-{axis.name}">
@@ -22,14 +22,14 @@ pub view Rail(axis: Axis, camera: Camera) {
         transform={moved_to(spot_for(stop.crossing, axis, camera))}
       >
         <circle r="3.5"/>
-        if stop.distance.abs() >= 1.0 {
+        if stop.distance.abs() >= 1.0 and stop.crossing != crossing {
           <text transform={moved_to(camera.beside(axis) * 20.0)}>{stop.crossing.text()}</text>
         }
       </g>
     }
     <text
       class="name"
-      transform={moved_to(camera.project(along(axis, end)) - camera.beside(axis) * 36.0)}
+      transform={moved_to(camera.project(along(axis, end)) - camera.beside(axis) * 46.0)}
     >
       {axis.name}
     </text>

@@ -19,12 +19,13 @@ pub view Record() {
     </header>
     <Meter standing={drill.standing}/>
     <p>{say(:how_help_fades)}</p>
+    <h3>{say(:tally)}</h3>
     <dl class="sheet tally">
       for mistake in Mistake.all {
         <div><dt>{say(name_of(mistake))}</dt><dd>{drill.history.count_of(mistake)}</dd></div>
       }
     </dl>
-    <Questions entries={drill.history.entries}/>
+    <div class="sheet questions"><Questions entries={drill.history.entries}/></div>
   </div>
 }
 

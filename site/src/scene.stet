@@ -2,7 +2,7 @@
 import ./axes { Triple }
 import ./camera { Angles, Camera }
 import ./fraction { Value, whole }
-import ./geometry { Cell, Edge, Point, middle, normal_of, point_of }
+import ./geometry { Cell, Edge, Point, along, middle, normal_of, point_of }
 import ./plane { Plane }
 
 // The picture is a square of this size.
@@ -27,7 +27,8 @@ pub data Pose { camera: Camera, cell: Cell, normal: Point }
 pub fn Scene.pose(self, angles: Angles) -> Pose {
   cell = Cell.holding(@crossings)
   camera = match @markers {
-    :dots(_) => Camera { angles, target: cell.center, zoom: 280.0 }
+    // The cell sits a little low, to leave room for the arrow of c.
+    :dots(_) => Camera { angles, target: cell.center + along(:c, 0.08), zoom: 280.0 }
     // The origin stays put, so that a rail doesn't move under the pointer.
     :handles(_) => Camera { angles, target: Point.zero(), zoom: 195.0 }
   }

@@ -8,5 +8,16 @@
   font: 1.3rem var(--font-math);
 }
 
-input { width: 100%; height: 1.6rem; min-height: 0; --primary: var(--axis); --primary-text: var(--axis) }
+input { width: 100%; height: 1.6rem; min-height: 0 }
+
+/* The track has a dot for each of the 14 stops. */
+input::-webkit-slider-runnable-track {
+  background:
+    radial-gradient(circle at 0.5rem 50%, var(--axis) 2px, transparent 2.5px) 0 0 / calc((100% - 1rem) / 13) 100%,
+    linear-gradient(var(--input), var(--input)) center / calc(100% - 1rem) 1px no-repeat;
+}
+
+input::-webkit-slider-thumb { background: var(--axis); border-color: var(--axis); border-image: none; box-shadow: none }
+input::-moz-range-progress { background: none }
+input::-moz-range-thumb { background: var(--axis); border-color: var(--axis) }
 b { text-align: right }

@@ -123,7 +123,7 @@ pub view Stage(scene: Scene, number: Int = 0, on.move: (Axis, Value)) {
     @angles = @angles.turned(right * radians_per_key, down * radians_per_key)
   }
 
-  <div class="stage dark">
+  <div id="stage" class="stage dark">
     <svg
       viewBox="{-picture_size / 2.0} {-picture_size / 2.0} {picture_size} {picture_size}"
       role="img"

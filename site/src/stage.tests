@@ -20,37 +20,39 @@ test "the plane is drawn through its crossings, with beads that divide the edges
   expect has_corners(tab, ".plane", [a, b, c])
   expect tab.texts(css(".crossing text")) == ["1", "−1/2", "2/3"]
 
-  // An edge is 280 long, and is seen from 1.18 radians round and 0.36 up.
-  expect is_close(a - origin, vectors.vec2(-258.9, 37.6))
-  expect is_close(b - origin, vectors.vec2(-53.3, -45.6))
-  expect is_close(c - origin, vectors.vec2(0.0, -174.7))
+  // An edge is 280 long, and is seen from −0.53 radians round and 0.46 up.
+  expect is_close(a - origin, vectors.vec2(141.5, 107.3))
+  expect is_close(b - origin, vectors.vec2(-120.8, 31.4))
+  expect is_close(c - origin, vectors.vec2(0.0, -167.3))
   expect tab.count(css(".bead")) == 3
   expect is_close(spot_of(tab, ".axis-c .bead:first-child"), origin.mix(c, 0.5))
 }
 
+fn edge_a(tab: BrowserTab) -> Spot { spot_of(tab, ".axis-a .crossing") - spot_of(tab, ".origin") }
+
 test "the arrow keys turn the cell, and Reset view turns it back" {
   tab = open_plane()
-  before = spot_of(tab, ".axis-a .crossing")
+  before = edge_a(tab)
   tab.press_in(css(frame), "right")
   wait(1s)
-  expect spot_of(tab, ".axis-a .crossing").x > before.x + 10.0
+  expect is_close(edge_a(tab), vectors.vec2(176.1, 96.7))
   tab.click("Reset view")
   wait(1s)
-  expect spot_of(tab, ".axis-a .crossing") == before
+  expect edge_a(tab) == before
 }
 
 test "a drag turns the cell until it's let go" {
   tab = open_plane()
-  before = spot_of(tab, ".axis-a .crossing")
+  before = edge_a(tab)
   tab.point_at(css(frame), 40.0, 40.0)
   tab.pointer_down()
   tab.point_at(css(frame), 90.0, 40.0)
   tab.pointer_up()
-  turned = spot_of(tab, ".axis-a .crossing")
+  turned = edge_a(tab)
   expect turned.x > before.x + 40.0
   tab.point_at(css(frame), 200.0, 40.0)
   wait(1s)
-  expect spot_of(tab, ".axis-a .crossing") == turned
+  expect edge_a(tab) == turned
 }
 
 test "Edge on makes the plane a line" {

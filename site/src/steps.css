@@ -18,4 +18,8 @@ i { margin-right: 0.3rem; font-weight: 400 }
 .blank input { height: 2rem; min-height: 0; min-width: 0; width: 100%; background: var(--sheet); color: inherit; font: inherit }
 .tick { position: absolute; right: 0.4rem; display: flex }
 
+@media (max-width: 32rem) {
+  .worked .by-axis { display: flex; flex-wrap: wrap }
+}
+
 @keyframes arrive { from { opacity: 0 } }
