@@ -35,6 +35,7 @@ test "all three mistakes are recognized in a built plane, and their working retu
   expect pips(tab) == [4, 0, 0, 0, 4] and tab.count(css(".target")) == 0
   expect lines(tab, :reciprocals) == ["a 1 → 1", "b −2 → −1/2"]
   expect lines(tab, :parallel) == ["c 0 → ∞"]
+  expect lines(tab, :signs) == ["b −2 → b < 0"]
 }
 
 test "when building, the crossings are the last step" {

@@ -8,7 +8,7 @@ test "a beginner sees every step worked out" {
   expect lines(tab, :crossings) == ["a 2/3", "b −1/2", "c ∞"]
   expect lines(tab, :reciprocals) == ["a 2/3 → 3/2", "b −1/2 → −2"]
   expect lines(tab, :parallel) == ["c ∞ → 0"]
-  expect lines(tab, :signs) == ["b −1/2 → −2"]
+  expect lines(tab, :signs) == ["b −1/2 → k < 0"]
   expect lines(tab, :fractions) == ["a 3/2 × 2 = 3", "b −2 × 2 = −4", "c 0 × 2 = 0"]
   expect tab.texts(css(".crossing text")) == ["2/3", "−1/2"]
 }
@@ -46,7 +46,7 @@ test "mastered help is gone, and a relapse brings back that step's alone" {
   tab = open_with([4, 4, 4, 4, 4], "/?name=1,-1/2,inf")
   expect helped(tab).is_empty() and tab.is_visible(css(".unaided"))
   answer(tab, "1 2 0")
-  expect helped(tab) == ["Signs"] and lines(tab, :signs) == ["b −1/2 → −2"]
+  expect helped(tab) == ["Signs"] and lines(tab, :signs) == ["b −1/2 → k < 0"]
   expect tab.texts(css(".meter small"))
     == ["Mastered", "Mastered", "Mastered", "Worked for you", "Mastered"]
   answer(tab, "1 -2 0")

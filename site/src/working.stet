@@ -21,7 +21,11 @@ pub fn line(question: Question, step: Step, axis: Axis) -> Text? {
     :crossings => crossing.text()
     :reciprocals if crossing is :finite(_) => flipped
     :parallel if crossing is :infinite => flipped
-    :signs if crossing.is_negative() => flipped
+    // This gives only the sign, since the reciprocal is another step's to show.
+    :signs if crossing.is_negative() => {
+      sought = if question.direction == :naming { axis.index } else { axis.name }
+      "{given.text()} → {sought} < 0"
+    }
     :fractions => {
       index = whole(question.plane.indices.at(axis))
       "{crossing.reciprocal().text()} × {question.plane.multiplier().text()} = {index.text()}"
