@@ -2,7 +2,7 @@
 import ./axes { Triple }
 import ./fraction { Value }
 import ./marking { Verdict }
-import ./progress { Help, Progress, Step }
+import ./progress { Help, Progress, Step, mastery }
 import ./question { Question }
 
 pub data Marked { answer: Triple<Value>, verdict: Verdict }
@@ -32,6 +32,10 @@ pub fn Attempt.help(self, step: Step, progress: Progress) -> Help {
   if @is_revealed { :worked } else { progress.help(step) }
 }
 
+fn Attempt.has_working(self, progress: Progress) -> Bool {
+  Step.all.any(step => @help(step, progress) == :worked)
+}
+
 pub fn Attempt.submit(edit self, answer: Triple<Value>, edit progress: Progress) {
   spec verdict = (old @question).mark(answer)
   claim if old @is_over() {
@@ -54,13 +58,28 @@ pub fn Attempt.submit(edit self, answer: Triple<Value>, edit progress: Progress)
     }
   }
 
+  // And with no working on show, such an answer always does move it on.
+  claim if old @is_untried() and verdict is :right and not (old self).has_working(old progress) {
+    every step: Step {
+      if @question.tests(step) {
+        progress.streak(step) == min((old progress).streak(step) + 1, mastery)
+      }
+    }
+  }
+
+  // Help never goes for an answer that could have been copied from the working.
+  claim if (old self).has_working(old progress) {
+    every step: Step {
+      if progress.help(step) == :gone { (old progress).help(step) == :gone }
+    }
+  }
+
   if @is_over() { return }
   marked = Marked { answer, verdict: @question.mark(answer) }
   match marked.verdict {
     :wrong(mistakes) => progress.relapse(mistakes)
     :right => if @is_untried() {
-      had_working = Step.all.any(step => @help(step, progress) == :worked)
-      progress.credit(Step.all.filter(step => @question.tests(step)), had_working)
+      progress.credit(Step.all.filter(step => @question.tests(step)), @has_working(progress))
     }
   }
 

@@ -1,5 +1,5 @@
 // Marks an answer, in either direction.
-import ./axes { Triple, triple }
+import ./axes { Axis, Triple, triple }
 import ./fraction { Value }
 import ./mistakes { Mistake, diagnose }
 import ./parallel { are_parallel, fits_just_the_parallel }
@@ -35,6 +35,11 @@ pub fn mark_crossings(plane: Plane, placed: Triple<Value>) -> Verdict {
 
 pub fn whole_numbers(values: Triple<Value>) -> Indices? {
   claim (result is not none) == values.all(it => it.is_whole())
+  claim every axis in Axis.all {
+    if result is some(numbers) and values.at(axis) is :finite(given) {
+      numbers.at(axis) == given.top
+    }
+  }
 
   Triple { a: :finite(a), b: :finite(b), c: :finite(c) } = values else return none
   if values.all(it => it.is_whole()) { triple(a.top, b.top, c.top) } else { none }
