@@ -8,5 +8,5 @@ dl.tally { display: grid; grid-template-columns: repeat(auto-fit, minmax(6rem, 1
 .tally div { display: flex; flex-direction: column-reverse; justify-content: start }
 dt { margin: 0; color: var(--muted-foreground); font-size: 0.85rem; line-height: 1.3 }
 dd { margin: 0; font: 700 2rem var(--font-math) }
-.questions { --background: var(--sheet) }
+.questions :global(:is(tr, th, td)) { background: var(--sheet) }
 .plane { font-size: 1.15rem }
