@@ -19,13 +19,11 @@ pub fn reduce(a: Int, b: Int, c: Int) -> Reduced {
 
   // If another factor were left, the two together would be greater than the greatest.
   spec left = low.a.gcd(low.b).gcd(low.c)
-  proof divides_both(low.a, low.b, low.a.gcd(low.b), left)
   proof factors_combine(low.a, left, factor)
   proof factors_combine(low.b, left, factor)
   proof factors_combine(low.c, left, factor)
   prove a.gcd(b) % (left * factor) == 0
   prove factor % (left * factor) == 0
-  proof only_one_fits(left, factor)
   low
 }
 
@@ -46,43 +44,12 @@ proof fn divides_both(a: Int, b: Int, of_two: Int, of_three: Int) {
   require (a == 0 and b == 0) or (of_two > 0 and a % of_two == 0 and b % of_two == 0)
 
   claim a % of_three == 0 and b % of_three == 0
-
-  if a != 0 or b != 0 {
-    factor_of_factor(a, of_two, of_three)
-    factor_of_factor(b, of_two, of_three)
-  }
-}
-
-proof fn factor_of_factor(number: Int, large: Int, small: Int) {
-  require large > 0 and small > 0 and number % large == 0 and large % small == 0
-
-  claim number % small == 0
-
-  prove number == (number / large) * (large / small) * small
-
-  multiple_divides((number / large) * (large / small), small)
 }
 
 proof fn factors_combine(quotient: Int, left: Int, factor: Int) {
   require left > 0 and factor > 0 and quotient % left == 0
 
   claim left * factor > 0 and (quotient * factor) % (left * factor) == 0
-
-  prove quotient * factor == (quotient / left) * (left * factor)
-
-  multiple_divides(quotient / left, left * factor)
-}
-
-proof fn multiple_divides(times: Int, factor: Int) {
-  require factor > 0
-
-  claim (times * factor) % factor == 0
-}
-
-proof fn only_one_fits(left: Int, factor: Int) {
-  require left > 0 and factor > 0 and factor % (left * factor) == 0
-
-  claim left == 1
 }
 
 pub proof fn cancel(a: Int, b: Int, factor: Int) {

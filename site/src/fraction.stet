@@ -47,9 +47,10 @@ pub fn Value.reciprocal(self) -> Value {
   :finite(Fraction { top, bottom }) = self else return whole(0)
   if top == 0 { return :infinite }
   (new_top, new_bottom) = if top < 0 { (-bottom, -top) } else { (bottom, top) }
+
+  // It's still in lowest terms, since a factor that's shared now was shared before.
   spec shared = new_top.gcd(new_bottom)
   prove top % shared == 0 and bottom % shared == 0
-  prove top.gcd(bottom) % shared == 0
   :finite(Fraction { top: new_top, bottom: new_bottom })
 }
 

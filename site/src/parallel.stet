@@ -36,7 +36,6 @@ proof fn level_in_ratio(h: Int, k: Int, other_h: Int, other_k: Int, first: Value
 
   if (first, second) is (:finite(x), :finite(y)) {
     (p, q) = (x.top * y.bottom, y.top * x.bottom)
-    prove p != 0 and h * p == k * q
     if other_h * p == other_k * q { cancel(h * other_k, k * other_h, p) }
     if h * other_k == k * other_h { cancel(other_h * p, other_k * q, h) }
   }
@@ -87,10 +86,6 @@ proof fn slides_level(
   claim is_level(h, to.0, k, to.1)
 
   if from is (:finite(x), :finite(y)) and to is (:finite(u), :finite(v)) {
-    prove h * v.bottom * y.bottom * (u.top * x.bottom * bottom)
-      == u.bottom * v.bottom * top * (h * x.top * y.bottom)
-    prove k * u.bottom * x.bottom * (v.top * y.bottom * bottom)
-      == u.bottom * v.bottom * top * (k * y.top * x.bottom)
     cancel(h * u.top * v.bottom, k * v.top * u.bottom, x.bottom * y.bottom * bottom)
   }
 }

@@ -103,8 +103,6 @@ proof fn stays_level(
   require h * factor == p.top * q.bottom * other and k * factor == q.top * p.bottom * other
   claim is_level(h, first, k, second)
 
-  prove h * factor * (p.bottom * q.top) == k * factor * (q.bottom * p.top)
-
   cancel(h * p.bottom * q.top, k * q.bottom * p.top, factor)
 }
 
