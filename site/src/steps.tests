@@ -1,5 +1,5 @@
 import test_tabs { css, open_tab }
-import ./student { answer, helped, lines, open_with, pips }
+import ./student { answer, helped, lines, open_with, pips, remarks, verdict }
 
 with test_tabs
 
@@ -53,6 +53,54 @@ test "mastered help is gone, and a relapse brings back that step's alone" {
   expect pips(tab) == [4, 4, 4, 0, 4]
   tab.reload()
   expect helped(tab) == ["Signs"] and pips(tab) == [4, 4, 4, 0, 4]
+}
+
+test "crossings that are typed as indices bring back the working for reciprocals" {
+  tab = open_with([4, 4, 4, 4, 4], "/?name=1/2,1/2,inf")
+  answer(tab, "1/2 1/2 0")
+  expect remarks(tab) == [
+    "Skipped reciprocals. Your numbers follow the crossings themselves. Turn each one upside down first.",
+  ]
+  expect pips(tab) == [4, 0, 4, 4, 4] and helped(tab) == ["Reciprocals"]
+  expect lines(tab, :reciprocals) == ["a 1/2 → 2", "b 1/2 → 2"]
+  tab.click("Record")
+  expect tab.texts(css(".tally div")) == [
+    "Wrong crossing 0",
+    "Skipped reciprocals 1",
+    "Mishandled parallel axis 0",
+    "Lost sign 0",
+    "Fractions not cleared 0",
+  ]
+}
+
+test "copied crossings are skipped reciprocals, as fractions or as decimals" {
+  (crossings, typed) = each(("2/3,inf,2/3", "2/3 0 2/3"), ("1/2,inf,inf", "0,5 0 0"))
+  tab = open_with([4, 4, 4, 4, 4], "/?name={crossings}")
+  answer(tab, typed)
+  expect tab.texts(css(".feedback strong")) == ["Skipped reciprocals."]
+  expect pips(tab) == [4, 0, 4, 4, 4]
+}
+
+test "other mistakes are named beside copied crossings" {
+  tab = open_with([4, 4, 4, 4, 4], "/?name=-1/3,1/3,inf")
+  answer(tab, "1/3 1/3 inf")
+  expect tab.texts(css(".feedback strong"))
+    == ["Skipped reciprocals.", "Mishandled parallel axis.", "Lost sign."]
+  expect pips(tab) == [4, 0, 0, 0, 4]
+}
+
+test "fractions that aren't the crossings bring back the working for whole numbers" {
+  (crossings, typed) = each(("2/3,inf,2/3", "3/2 0 3/2"), ("1,1/2,1", "1/2 1 1/2"))
+  tab = open_with([4, 4, 4, 4, 4], "/?name={crossings}")
+  answer(tab, typed)
+  expect tab.texts(css(".feedback strong")) == ["Fractions not cleared."]
+  expect pips(tab) == [4, 4, 4, 4, 0]
+}
+
+test "an answer that needs no reciprocals is right, but doesn't move that step on" {
+  tab = open_with([2, 2, 2, 2, 2], "/?name=1/2,1/2,inf")
+  answer(tab, "1 1 0")
+  expect verdict(tab) == "Right: (1 1 0)" and pips(tab) == [2, 2, 3, 2, 2]
 }
 
 test "the last step to be mastered is celebrated" {
