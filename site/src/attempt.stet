@@ -1,9 +1,9 @@
 // A student's work on one question, and what it does to their progress.
 import ./axes { Triple }
 import ./fraction { Value }
-import ./marking { Verdict }
+import ./marking { Verdict, copies_fractional_crossings }
 import ./progress { Help, Progress, Step, mastery }
-import ./question { Question }
+import ./question { Question, can_skip_reciprocals }
 
 pub data Marked { answer: Triple<Value>, verdict: Verdict }
 
@@ -51,11 +51,25 @@ pub fn Attempt.submit(edit self, answer: Triple<Value>, edit progress: Progress)
     }
   }
 
+  // Typing the crossings as the indices brings back the reciprocals, and isn't held against the
+  // step for whole numbers.
+  claim if not old @is_over()
+      and @question.direction == :naming
+      and copies_fractional_crossings(@question.plane, answer) {
+    progress.help(:reciprocals) == :worked
+      and progress.streak(:fractions) == (old progress).streak(:fractions)
+  }
+
   // A step moves on only for a right first try, at a question that would have caught its mistake.
   claim every step: Step {
     if progress.streak(step) > (old progress).streak(step) {
       old @is_untried() and verdict is :right and @question.tests(step)
     }
+  }
+
+  // So Reciprocals never moves on for a plane that can be named without them.
+  claim if progress.streak(:reciprocals) > (old progress).streak(:reciprocals) {
+    not can_skip_reciprocals(@question.plane)
   }
 
   // And with no working on show, such an answer always does move it on.

@@ -1,3 +1,5 @@
+import ./mistakes { Mistake }
+
 // There are nine crossings for each axis, less the choice of three infinities.
 expect questions(:naming).size == 728
 
@@ -45,5 +47,29 @@ test "after a relapse, the next question tests that step on another plane" {
     expect probe.step == step and probe.question.direction == :building
     expect not (last is some(plane) and plane.fits(probe.question.plane.indices))
     last = probe.question.plane
+  }
+}
+
+test "on every plane, fractional crossings that are copied are skipped reciprocals" {
+  for_parallel = each(whole(0), whole(1), ratio(1, 2), Value.infinite)
+  drops_signs = each(false, true)
+  for question in questions(:naming) {
+    crossings = question.plane.crossings
+    if crossings.all(it => it.is_whole() or it is :infinite) { continue }
+    typed = crossings.map(it => if it is :infinite {
+      for_parallel
+    } else if drops_signs {
+      it.abs()
+    } else {
+      it
+    })
+
+    var expected: List<Mistake> = [:skipped_reciprocals]
+    if question.needs(:parallel) and not for_parallel.is_zero() {
+      expected.push(:mishandled_parallel)
+    }
+
+    if drops_signs and question.tests(:signs) { expected.push(:lost_sign) }
+    expect question.mark(typed) == :wrong(expected)
   }
 }

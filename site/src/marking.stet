@@ -11,6 +11,11 @@ pub type Verdict = right | wrong(List<Mistake>)
 pub fn mark_indices(plane: Plane, typed: Triple<Value>) -> Verdict {
   claim (result is :right)
     == (whole_numbers(typed) is some(given) and are_parallel(plane.indices, given))
+  claim if copies_fractional_crossings(plane, typed) {
+    result is :wrong(found)
+      and found.has(:skipped_reciprocals)
+      and not found.has(:uncleared_fractions)
+  }
 
   if whole_numbers(typed) is some(given) {
     proof fits_just_the_parallel(plane, plane.indices, given)
@@ -18,6 +23,21 @@ pub fn mark_indices(plane: Plane, typed: Triple<Value>) -> Verdict {
   }
 
   :wrong(diagnose(plane, typed, needs_whole: true))
+}
+
+// Whether each index is its own crossing, signs aside, and one at least is a fraction. An axis is
+// left out if it's parallel, or was given 0 or ∞.
+pub spec fn copies_fractional_crossings(plane: Plane, typed: Triple<Value>) -> Bool {
+  (every axis in Axis.all {
+    if has_sizes(plane, typed, axis) { typed.at(axis).abs() == plane.crossings.at(axis).abs() }
+  })
+    and (any axis in Axis.all {
+      has_sizes(plane, typed, axis) and not typed.at(axis).is_whole()
+    })
+}
+
+spec fn has_sizes(plane: Plane, typed: Triple<Value>, axis: Axis) -> Bool {
+  plane.crossings.at(axis) is :finite(_) and typed.at(axis) is :finite(index) and index.top != 0
 }
 
 // Marks the crossings that a student placed, having been given the plane's indices.

@@ -1,10 +1,10 @@
 // A question, and which steps it puts to the test.
 import json { Json }
-import ./axes { Triple }
+import ./axes { Axis, Triple }
 import ./fraction { Value, whole }
 import ./marking { Verdict, mark_crossings, mark_indices }
 import ./mistakes { Mistake }
-import ./plane { Plane }
+import ./plane { Indices, Plane }
 import ./progress { Step }
 
 // The student either names a plane that's drawn, or builds one from its indices.
@@ -58,12 +58,32 @@ pub fn Question.needs(self, step: Step) -> Bool {
 // Whether this step's mistake would be caught, and known for what it is. A step can be needed but
 // not tested: (1 1 0) comes out the same without reciprocals.
 pub fn Question.tests(self, step: Step) -> Bool {
+  claim if result and step == :reciprocals { not can_skip_reciprocals(@plane) }
+
   @mark(@answer_with(step.mistake)) == :wrong([step.mistake])
+}
+
+// Whether a student could skip the reciprocals, clear the fractions, and still be right.
+pub spec fn can_skip_reciprocals(plane: Plane) -> Bool {
+  any cleared: Indices {
+    any factor: Int { is_multiple(plane, cleared, factor) and plane.fits(cleared) }
+  }
+}
+
+// Whether the indices are the crossings multiplied by `factor`, with 0 for a parallel axis.
+spec fn is_multiple(plane: Plane, indices: Indices, factor: Int) -> Bool {
+  every axis in Axis.all {
+    match plane.crossings.at(axis) {
+      :finite(crossing) => indices.at(axis) * crossing.bottom == factor * crossing.top
+      :infinite => indices.at(axis) == 0
+    }
+  }
 }
 
 // A question that's meant to test one step.
 pub type Probe { pub readonly question: Question, pub readonly step: Step }
   claim @question.mark(@question.answer_with(@step.mistake)) == :wrong([@step.mistake])
+  claim if @step == :reciprocals { not can_skip_reciprocals(@question.plane) }
 
 pub fn Probe.of(question: Question, step: Step) -> Probe? {
   if question.tests(step) { Probe { question, step } } else { none }
