@@ -1,9 +1,11 @@
 // A student's work on one question, and what it does to their progress.
 import ./axes { Triple }
 import ./fraction { Value }
-import ./marking { Verdict, copies_fractional_crossings }
+import ./marking { Verdict }
+import ./mistakes { copies_fractional_crossings }
 import ./progress { Help, Progress, Step, mastery }
-import ./question { Question, can_skip_reciprocals }
+import ./question { Question }
+import ./skipping { can_skip_reciprocals }
 
 pub data Marked { answer: Triple<Value>, verdict: Verdict }
 

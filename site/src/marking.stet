@@ -1,7 +1,7 @@
 // Marks an answer, in either direction.
 import ./axes { Axis, Triple, triple }
 import ./fraction { Value }
-import ./mistakes { Mistake, diagnose }
+import ./mistakes { Mistake, copies_fractional_crossings, diagnose }
 import ./parallel { are_parallel, fits_just_the_parallel }
 import ./plane { Indices, Plane }
 
@@ -23,21 +23,6 @@ pub fn mark_indices(plane: Plane, typed: Triple<Value>) -> Verdict {
   }
 
   :wrong(diagnose(plane, typed, needs_whole: true))
-}
-
-// Whether each index is its own crossing, signs aside, and one at least is a fraction. An axis is
-// left out if it's parallel, or was given 0 or ∞.
-pub spec fn copies_fractional_crossings(plane: Plane, typed: Triple<Value>) -> Bool {
-  (every axis in Axis.all {
-    if has_sizes(plane, typed, axis) { typed.at(axis).abs() == plane.crossings.at(axis).abs() }
-  })
-    and (any axis in Axis.all {
-      has_sizes(plane, typed, axis) and not typed.at(axis).is_whole()
-    })
-}
-
-spec fn has_sizes(plane: Plane, typed: Triple<Value>, axis: Axis) -> Bool {
-  plane.crossings.at(axis) is :finite(_) and typed.at(axis) is :finite(index) and index.top != 0
 }
 
 // Marks the crossings that a student placed, having been given the plane's indices.

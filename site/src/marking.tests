@@ -22,6 +22,25 @@ test "skipped reciprocals are recognized, with the fractions cleared or not" {
   expect placed("1 1/2 1/3", each("1 2 3", "1/3 2/3 1")) == :wrong([:skipped_reciprocals])
 }
 
+test "only crossings that are copied exactly are told apart from fractions" {
+  expect typed("1/2 1/2 inf", each("1/2 1/2 0", "-1/2 -1/2 0", "2/4 .50 0"))
+    == :wrong([:skipped_reciprocals])
+  expect typed("1/2 1/2 inf", "1/4 1/4 0") == :wrong([:uncleared_fractions])
+  expect typed("1/3 inf inf", "0.333 0 0") == :wrong([:uncleared_fractions])
+}
+
+test "a 0 or an ∞ on an axis that's crossed doesn't hide copied crossings" {
+  expect typed("1/2 1/2 1", "1/2 1/2 0") == :wrong([:skipped_reciprocals, :mishandled_parallel])
+  expect typed("1/2 1/2 1", "1/2 1/2 inf") == :wrong([:wrong_crossing, :skipped_reciprocals])
+  expect typed("1/2 1 inf", "1/2 inf inf")
+    == :wrong([:wrong_crossing, :skipped_reciprocals, :mishandled_parallel])
+}
+
+test "copied crossings are looked for only when naming, and only with a fraction" {
+  expect placed("1/2 1 inf", "2 inf inf") == :wrong([:mishandled_parallel])
+  expect typed("1 1 inf", "1 1 inf") == :wrong([:mishandled_parallel])
+}
+
 test "a sign that's lost or moved is recognized" {
   expect typed("1 -1/2 -1", each("1 2 1", "1 -2 1", "-1 2 -1")) == :wrong([:lost_sign])
   expect placed("1 -1/2 inf", "1 1/2 inf") == :wrong([:lost_sign])

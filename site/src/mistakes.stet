@@ -22,19 +22,46 @@ pub fn Mistake.indices_for(self, plane: Plane) -> Triple<Value> {
   }
 }
 
+// Whether each index is its own crossing, signs aside, and one at least is a fraction. An axis is
+// left out if it's parallel, or was given 0 or ∞.
+pub spec fn copies_fractional_crossings(plane: Plane, typed: Triple<Value>) -> Bool {
+  (every axis in Axis.all {
+    if has_sizes(plane, typed, axis) { typed.at(axis).abs() == plane.crossings.at(axis).abs() }
+  })
+    and (any axis in Axis.all {
+      has_sizes(plane, typed, axis) and not typed.at(axis).is_whole()
+    })
+}
+
+spec fn has_sizes(plane: Plane, typed: Triple<Value>, axis: Axis) -> Bool {
+  plane.crossings.at(axis) is :finite(_) and typed.at(axis) is :finite(index) and index.top != 0
+}
+
 // An axis that both the plane and the answer cross, with the right reciprocal and the given index.
 data Pair { right: Fraction, given: Fraction }
 
 // Compares an answer's indices with the plane's reciprocals. Sizes, zeros and signs are looked at
 // separately, so that several mistakes in one answer are all found.
 pub fn diagnose(plane: Plane, given: Triple<Value>, needs_whole: Bool) -> List<Mistake> {
+  claim if needs_whole and copies_fractional_crossings(plane, given) {
+    result.has(:skipped_reciprocals) and not result.has(:uncleared_fractions)
+  }
+
   pairs = Axis.all.filter_map(axis => pair(plane.reciprocals().at(axis), given.at(axis)))
   has_fractions = needs_whole and pairs.any(it => it.given.bottom != 1)
+  misses_a_crossing =
+    Axis.all.any(axis => given.at(axis) is :infinite and plane.crossings.at(axis) is :finite(_))
+
+  prove if copies_fractional_crossings(plane, given) { pairs.all(is_copied) }
+  prove if copies_fractional_crossings(plane, given) { pairs.any(it => it.given.bottom != 1) }
 
   var found = List<Mistake>()
-  if Axis.all.any(axis => given.at(axis) is :infinite and plane.crossings.at(axis) is :finite(_)) {
-    found.push(:wrong_crossing)
-  } else if mistake_in_sizes(pairs, has_fractions) is some(mistake) {
+  if misses_a_crossing { found.push(:wrong_crossing) }
+
+  // Ratios can't tell this one, since equal crossings are in the same ratio as their reciprocals.
+  if has_fractions and pairs.all(is_copied) {
+    found.push(:skipped_reciprocals)
+  } else if not misses_a_crossing and mistake_in_sizes(pairs, has_fractions) is some(mistake) {
     found.push(mistake)
   }
 
@@ -51,6 +78,11 @@ pub fn axes_with_wrong_zero(plane: Plane, given: Triple<Value>) -> List<Axis> {
 fn pair(reciprocal: Value, index: Value) -> Pair? {
   (:finite(right), :finite(given)) = (reciprocal, index) else return none
   if right.top == 0 or given.top == 0 { none } else { Pair { right, given } }
+}
+
+// Whether, signs aside, the given index is the crossing itself.
+fn is_copied(it: Pair) -> Bool {
+  it.given.top.abs() == it.right.bottom and it.given.bottom == it.right.top.abs()
 }
 
 fn mistake_in_sizes(pairs: [Pair], has_fractions: Bool) -> Mistake? {

@@ -1,11 +1,12 @@
 // A question, and which steps it puts to the test.
 import json { Json }
-import ./axes { Axis, Triple }
+import ./axes { Triple }
 import ./fraction { Value, whole }
 import ./marking { Verdict, mark_crossings, mark_indices }
 import ./mistakes { Mistake }
-import ./plane { Indices, Plane }
+import ./plane { Plane }
 import ./progress { Step }
+import ./skipping { can_skip_reciprocals, has_equal_crossings }
 
 // The student either names a plane that's drawn, or builds one from its indices.
 pub type Direction = naming | building
@@ -60,24 +61,8 @@ pub fn Question.needs(self, step: Step) -> Bool {
 pub fn Question.tests(self, step: Step) -> Bool {
   claim if result and step == :reciprocals { not can_skip_reciprocals(@plane) }
 
+  if step == :reciprocals and has_equal_crossings(@plane) { return false }
   @mark(@answer_with(step.mistake)) == :wrong([step.mistake])
-}
-
-// Whether a student could skip the reciprocals, clear the fractions, and still be right.
-pub spec fn can_skip_reciprocals(plane: Plane) -> Bool {
-  any cleared: Indices {
-    any factor: Int { is_multiple(plane, cleared, factor) and plane.fits(cleared) }
-  }
-}
-
-// Whether the indices are the crossings multiplied by `factor`, with 0 for a parallel axis.
-spec fn is_multiple(plane: Plane, indices: Indices, factor: Int) -> Bool {
-  every axis in Axis.all {
-    match plane.crossings.at(axis) {
-      :finite(crossing) => indices.at(axis) * crossing.bottom == factor * crossing.top
-      :infinite => indices.at(axis) == 0
-    }
-  }
 }
 
 // A question that's meant to test one step.
