@@ -30,7 +30,16 @@ pub fn ratio(top: Int, bottom: Int) -> Value {
 
 pub fn whole(number: Int) -> Value { ratio(number, 1) }
 
-pub fn Value.is_zero(self) -> Bool { self is :finite(fraction) and fraction.top == 0 }
+pub fn Value.is_zero(self) -> Bool {
+  claim if result { @is_whole() }
+
+  prove if self is :finite(fraction) and fraction.top == 0 {
+    fraction.top % fraction.bottom == 0 and fraction.bottom % fraction.bottom == 0
+  }
+
+  self is :finite(fraction) and fraction.top == 0
+}
+
 pub fn Value.is_negative(self) -> Bool { self is :finite(fraction) and fraction.top < 0 }
 pub fn Value.is_whole(self) -> Bool { self is :finite(fraction) and fraction.bottom == 1 }
 

@@ -1,9 +1,12 @@
 // Marks an answer, in either direction.
 import ./axes { Axis, Triple, triple }
+import ./factors { cancel }
 import ./fraction { Value }
-import ./mistakes { Mistake, copies_fractional_crossings, diagnose }
+import ./mistakes { Mistake, are_level, copies_fractional_crossings, diagnose }
 import ./parallel { are_parallel, fits_just_the_parallel }
-import ./plane { Indices, Plane }
+import ./plane { Indices, Plane, is_level }
+
+part proofs/marking
 
 pub type Verdict = right | wrong(List<Mistake>)
 
@@ -11,6 +14,7 @@ pub type Verdict = right | wrong(List<Mistake>)
 pub fn mark_indices(plane: Plane, typed: Triple<Value>) -> Verdict {
   claim (result is :right)
     == (whole_numbers(typed) is some(given) and are_parallel(plane.indices, given))
+  claim if result is :wrong(found) { not found.is_empty() }  // Else no help would come back.
   claim if copies_fractional_crossings(plane, typed) {
     result is :wrong(found)
       and found.has(:skipped_reciprocals)
@@ -29,10 +33,16 @@ pub fn mark_indices(plane: Plane, typed: Triple<Value>) -> Verdict {
 pub fn mark_crossings(plane: Plane, placed: Triple<Value>) -> Verdict {
   claim (result is :right)
     == (Plane.through(placed) is some(built) and are_parallel(built.indices, plane.indices))
+  claim if result is :wrong(found) { not found.is_empty() }
 
   if Plane.through(placed) is some(built) {
     proof fits_just_the_parallel(built, built.indices, plane.indices)
     if built.fits(plane.indices) { return :right }
+
+    spec (indices, real) = (plane.indices, plane.crossings)
+    proof level_when_built(indices.a, indices.b, real.a, real.b, placed.a, placed.b)
+    proof level_when_built(indices.a, indices.c, real.a, real.c, placed.a, placed.c)
+    proof level_when_built(indices.b, indices.c, real.b, real.c, placed.b, placed.c)
   }
 
   :wrong(diagnose(plane, placed.map(it => it.reciprocal()), needs_whole: false))

@@ -1,7 +1,10 @@
 // The usual mistakes: what answer each one gives, and which of them explain a wrong answer.
 import ./axes { Axis, Triple }
+import ./factors { cancel }
 import ./fraction { Fraction, Value, whole }
 import ./plane { Plane }
+
+part proofs/mistakes
 
 pub type Mistake =
   | wrong_crossing
@@ -37,6 +40,28 @@ spec fn has_sizes(plane: Plane, typed: Triple<Value>, axis: Axis) -> Bool {
   plane.crossings.at(axis) is :finite(_) and typed.at(axis) is :finite(index) and index.top != 0
 }
 
+// Whether the given indices, whole or not, have the plane's own tilt: they're 0 just on its
+// parallel axes, and hx = ky = lz on the others.
+pub spec fn has_the_tilt(plane: Plane, given: Triple<Value>) -> Bool {
+  (every axis in Axis.all {
+    given.at(axis) is :finite(index) and (index.top == 0) == (plane.crossings.at(axis) is :infinite)
+  })
+    and are_level(given.a, plane.crossings.a, given.b, plane.crossings.b)
+    and are_level(given.a, plane.crossings.a, given.c, plane.crossings.c)
+    and are_level(given.b, plane.crossings.b, given.c, plane.crossings.c)
+}
+
+pub spec fn are_level(
+  index: Value,
+  crossing: Value,
+  other_index: Value,
+  other_crossing: Value,
+) -> Bool {
+  (:finite(h), :finite(x), :finite(k), :finite(y)) =
+    (index, crossing, other_index, other_crossing) else return true
+  h.top * x.top * k.bottom * y.bottom == k.top * y.top * h.bottom * x.bottom
+}
+
 // An axis that both the plane and the answer cross, with the right reciprocal and the given index.
 data Pair { right: Fraction, given: Fraction }
 
@@ -46,6 +71,10 @@ pub fn diagnose(plane: Plane, given: Triple<Value>, needs_whole: Bool) -> List<M
   claim if needs_whole and copies_fractional_crossings(plane, given) {
     result.has(:skipped_reciprocals) and not result.has(:uncleared_fractions)
   }
+
+  // An answer gets off with no mistake only if there's nothing wrong with it.
+  claim if result.is_empty() { has_the_tilt(plane, given) }
+  claim if result.is_empty() and needs_whole { given.all(it => it.is_whole()) }
 
   pairs = Axis.all.filter_map(axis => pair(plane.reciprocals().at(axis), given.at(axis)))
   has_fractions = needs_whole and pairs.any(it => it.given.bottom != 1)
@@ -67,11 +96,47 @@ pub fn diagnose(plane: Plane, given: Triple<Value>, needs_whole: Bool) -> List<M
 
   if not axes_with_wrong_zero(plane, given).is_empty() { found.push(:mishandled_parallel) }
   if has_sign_mistake(pairs) { found.push(:lost_sign) }
+
+  prove every axis in Axis.all {
+    if pair(plane.crossings.at(axis).reciprocal(), given.at(axis)) is some(it) { pairs.has(it) }
+  }
+
+  prove if found.is_empty() {
+    every axis in Axis.all {
+      given.at(axis).is_zero() == (plane.crossings.at(axis) is :infinite)
+    }
+  }
+
+  prove if found.is_empty() {
+    every p in pairs {
+      every q in pairs { are_sized_alike(p, q) and is_flipped(p) == is_flipped(q) }
+    }
+  }
+
+  prove every axis in Axis.all {
+    if given.at(axis).is_zero() { given.at(axis).is_whole() }
+  }
+
+  prove if found.is_empty() and needs_whole {
+    every p in pairs { p.given.bottom == 1 }
+  }
+
+  prove if found.is_empty() and needs_whole {
+    every axis in Axis.all { given.at(axis).is_whole() }
+  }
+
+  proof alike_is_level(given.a, plane.crossings.a, given.b, plane.crossings.b)
+  proof alike_is_level(given.a, plane.crossings.a, given.c, plane.crossings.c)
+  proof alike_is_level(given.b, plane.crossings.b, given.c, plane.crossings.c)
   found
 }
 
 // The axes that are parallel but weren't given 0, or that were given 0 but aren't parallel.
 pub fn axes_with_wrong_zero(plane: Plane, given: Triple<Value>) -> List<Axis> {
+  claim every axis in Axis.all {
+    result.has(axis) == (given.at(axis).is_zero() != (plane.crossings.at(axis) is :infinite))
+  }
+
   Axis.all.filter(axis => given.at(axis).is_zero() != (plane.crossings.at(axis) is :infinite))
 }
 
@@ -86,7 +151,20 @@ fn is_copied(it: Pair) -> Bool {
 }
 
 fn mistake_in_sizes(pairs: [Pair], has_fractions: Bool) -> Mistake? {
+  claim if result is none { not has_fractions }
+  claim if result is none {
+    every p in pairs {
+      every q in pairs { are_sized_alike(p, q) }
+    }
+  }
+
   if follows(pairs, it => (it.top, it.bottom)) {
+    prove every p in pairs {
+      every q in pairs { are_sized_alike(p, q) }
+    } by {
+      one_scale(p, q)
+    }
+
     return if has_fractions { :uncleared_fractions } else { none }
   }
 
@@ -100,15 +178,22 @@ fn mistake_in_sizes(pairs: [Pair], has_fractions: Bool) -> Mistake? {
 // Whether, signs aside, the given indices are in the same ratio as the fractions that `method`
 // makes from the right ones.
 fn follows(pairs: [Pair], method: fn(Fraction) -> (Int, Int)) -> Bool {
-  scales = pairs.map(it => {
-    (top, bottom) = method(it.right)
-    Fraction((it.given.top * bottom).abs(), (it.given.bottom * top).abs())
-  })
-
+  scales = pairs.map(it => scale_of(it.given, method(it.right)))
   scales.all(scale => scale == scales[0])
+}
+
+fn scale_of(given: Fraction, made: (Int, Int)) -> Fraction {
+  (top, bottom) = made
+  Fraction((given.top * bottom).abs(), (given.bottom * top).abs())
 }
 
 // Changing every sign gives a parallel plane, so it's a mistake only to change some of them.
 fn has_sign_mistake(pairs: [Pair]) -> Bool {
-  0 < pairs.count(it => (it.right.top < 0) != (it.given.top < 0)) < pairs.size
+  claim result == any p in pairs {
+    any q in pairs { is_flipped(p) != is_flipped(q) }
+  }
+
+  0 < pairs.count(is_flipped) < pairs.size
 }
+
+fn is_flipped(it: Pair) -> Bool { (it.right.top < 0) != (it.given.top < 0) }
