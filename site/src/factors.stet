@@ -57,3 +57,25 @@ pub proof fn cancel(a: Int, b: Int, factor: Int) {
 
   claim a == b
 }
+
+// Euclid's lemma, by his algorithm: what divides both a × c and b × c divides c.
+pub proof fn euclid(a: Int, b: Int, c: Int, divisor: Int) {
+  require a >= 0 and b >= 0
+  require a.gcd(b) == 1 and divisor > 0 and (a * c) % divisor == 0 and (b * c) % divisor == 0
+
+  claim c % divisor == 0
+
+  decreases b
+
+  if b == 0 {
+    prove a % a == 0
+    return
+  }
+
+  shared = b.gcd(a % b)
+  prove a == (a / b) * b + a % b
+  prove a % shared == 0
+  prove 1 % shared == 0
+  prove (a % b) * c == a * c - (a / b) * (b * c)
+  euclid(b, a % b, c, divisor)
+}

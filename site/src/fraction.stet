@@ -1,6 +1,6 @@
 // Exact fractions. Every crossing and index is worked out with these, and never with a float.
 import ./axes { Triple, triple }
-import ./factors { reduce }
+import ./factors { cancel, euclid, reduce }
 
 // The sign is on top, and there's no common factor, so equal fractions have equal fields.
 pub type Fraction { pub readonly top: Int, pub readonly bottom: Int }
@@ -17,6 +17,21 @@ pub fn Fraction.new(top: Int, bottom: Int) -> Fraction {
 
   low = if bottom < 0 { reduce(-top, -bottom, 0) } else { reduce(top, bottom, 0) }
   Fraction { top: low.a, bottom: low.b }
+}
+
+// If x is a / b and y is c / d, they're equal just when ad = cb.
+pub proof fn equal_just_if_in_ratio(x: Fraction, a: Int, b: Int, y: Fraction, c: Int, d: Int) {
+  require a >= 0 and b > 0 and x.top * b == a * x.bottom
+  require c >= 0 and d > 0 and y.top * d == c * y.bottom
+
+  claim (x == y) == (a * d == c * b)
+
+  if x == y { cancel(a * d, c * b, x.bottom) }
+  if a * d == c * b {
+    cancel(x.top * y.bottom, y.top * x.bottom, b * d)
+    euclid(x.top, x.bottom, y.bottom, x.bottom)
+    euclid(y.top, y.bottom, x.bottom, y.bottom)
+  }
 }
 
 // A crossing, a reciprocal or an index. A plane crosses an axis that it's parallel to at infinity.

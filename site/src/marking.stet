@@ -2,7 +2,10 @@
 import ./axes { Axis, Triple, triple }
 import ./factors { cancel }
 import ./fraction { Value }
-import ./mistakes { Mistake, are_level, copies_fractional_crossings, diagnose }
+import ./mistakes {
+  Mistake, are_level, copies_fractional_crossings, diagnose, loses_a_sign, mishandles_parallel,
+  follows_crossings, skips_reciprocals,
+}
 import ./parallel { are_parallel, fits_just_the_parallel }
 import ./plane { Indices, Plane, is_level }
 
@@ -10,11 +13,22 @@ part proofs/marking
 
 pub type Verdict = right | wrong(List<Mistake>)
 
+pub spec fn Verdict.names(self, mistake: Mistake) -> Bool {
+  self is :wrong(found) and found.has(mistake)
+}
+
 // Marks the indices that a student typed for a plane.
 pub fn mark_indices(plane: Plane, typed: Triple<Value>) -> Verdict {
   claim (result is :right)
     == (whole_numbers(typed) is some(given) and are_parallel(plane.indices, given))
   claim if result is :wrong(found) { not found.is_empty() }  // Else no help would come back.
+  claim result.names(:mishandled_parallel) == mishandles_parallel(plane, typed)
+  claim result.names(:lost_sign) == loses_a_sign(plane, typed)
+  claim if result is :wrong(_) and skips_reciprocals(plane, typed) {
+    result.names(:skipped_reciprocals)
+  }
+
+  claim if result.names(:skipped_reciprocals) { follows_crossings(plane, typed) }
   claim if copies_fractional_crossings(plane, typed) {
     result is :wrong(found)
       and found.has(:skipped_reciprocals)
@@ -23,6 +37,7 @@ pub fn mark_indices(plane: Plane, typed: Triple<Value>) -> Verdict {
 
   if whole_numbers(typed) is some(given) {
     proof fits_just_the_parallel(plane, plane.indices, given)
+    proof fit_keeps_signs(plane, given)
     if plane.fits(given) { return :right }
   }
 
@@ -34,9 +49,22 @@ pub fn mark_crossings(plane: Plane, placed: Triple<Value>) -> Verdict {
   claim (result is :right)
     == (Plane.through(placed) is some(built) and are_parallel(built.indices, plane.indices))
   claim if result is :wrong(found) { not found.is_empty() }
+  claim result.names(:mishandled_parallel) == any axis in Axis.all {
+    (placed.at(axis) is :infinite) != (plane.crossings.at(axis) is :infinite)
+  }
+
+  claim result.names(:lost_sign) == loses_a_sign(plane, placed)
+
+  spec implied = implied_indices(placed)
+  claim if result is :wrong(_) and skips_reciprocals(plane, implied) {
+    result.names(:skipped_reciprocals)
+  }
+
+  claim if result.names(:skipped_reciprocals) { follows_crossings(plane, implied) }
 
   if Plane.through(placed) is some(built) {
     proof fits_just_the_parallel(built, built.indices, plane.indices)
+    proof fit_keeps_signs(built, plane.indices)
     if built.fits(plane.indices) { return :right }
 
     spec (indices, real) = (plane.indices, plane.crossings)
@@ -45,7 +73,13 @@ pub fn mark_crossings(plane: Plane, placed: Triple<Value>) -> Verdict {
     proof level_when_built(indices.b, indices.c, real.b, real.c, placed.b, placed.c)
   }
 
-  :wrong(diagnose(plane, placed.map(it => it.reciprocal()), needs_whole: false))
+  :wrong(diagnose(plane, implied_indices(placed), needs_whole: false))
+}
+
+fn implied_indices(placed: Triple<Value>) -> Triple<Value> {
+  claim every axis in Axis.all { result.at(axis) == placed.at(axis).reciprocal() }
+
+  placed.map(it => it.reciprocal())
 }
 
 pub fn whole_numbers(values: Triple<Value>) -> Indices? {

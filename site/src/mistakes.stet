@@ -1,7 +1,7 @@
 // The usual mistakes: what answer each one gives, and which of them explain a wrong answer.
 import ./axes { Axis, Triple }
 import ./factors { cancel }
-import ./fraction { Fraction, Value, whole }
+import ./fraction { Fraction, Value, equal_just_if_in_ratio, whole }
 import ./plane { Plane }
 
 part proofs/mistakes
@@ -36,6 +36,71 @@ pub spec fn copies_fractional_crossings(plane: Plane, typed: Triple<Value>) -> B
     })
 }
 
+// Whether a parallel axis was given anything but 0, or an axis that's crossed was given 0.
+pub spec fn mishandles_parallel(plane: Plane, given: Triple<Value>) -> Bool {
+  any axis in Axis.all {
+    given.at(axis).is_zero() != (plane.crossings.at(axis) is :infinite)
+  }
+}
+
+// Whether one of an answer's numbers has the sign of its crossing, and another doesn't.
+pub spec fn loses_a_sign(plane: Plane, answer: Triple<Value>) -> Bool {
+  (any axis in Axis.all {
+    has_sizes(plane, answer, axis) and keeps_sign(plane, answer, axis)
+  })
+    and (any axis in Axis.all {
+      has_sizes(plane, answer, axis) and not keeps_sign(plane, answer, axis)
+    })
+}
+
+spec fn keeps_sign(plane: Plane, answer: Triple<Value>, axis: Axis) -> Bool {
+  answer.at(axis).is_negative() == plane.crossings.at(axis).is_negative()
+}
+
+// Whether, signs aside, the indices are in the same ratio as the crossings themselves.
+pub spec fn follows_crossings(plane: Plane, given: Triple<Value>) -> Bool {
+  every first in Axis.all {
+    every second in Axis.all {
+      if has_sizes(plane, given, first) and has_sizes(plane, given, second) {
+        are_in_ratio(
+          given.at(first),
+          plane.crossings.at(first),
+          given.at(second),
+          plane.crossings.at(second),
+        )
+      }
+    }
+  }
+}
+
+// Whether h / x and k / y have the same size.
+spec fn are_in_ratio(
+  index: Value,
+  crossing: Value,
+  other_index: Value,
+  other_crossing: Value,
+) -> Bool {
+  (:finite(h), :finite(x), :finite(k), :finite(y)) =
+    (index, crossing, other_index, other_crossing) else return true
+  (h.top * x.bottom).abs() * (k.bottom * y.top).abs()
+    == (k.top * y.bottom).abs() * (h.bottom * x.top).abs()
+}
+
+// Whether the indices follow the crossings, on axes where that isn't to follow the reciprocals too.
+pub spec fn skips_reciprocals(plane: Plane, given: Triple<Value>) -> Bool {
+  follows_crossings(plane, given)
+    and (every axis in Axis.all {
+      given.at(axis) is :finite(_) or plane.crossings.at(axis) is :infinite
+    })
+    and any first in Axis.all {
+      any second in Axis.all {
+        has_sizes(plane, given, first)
+          and has_sizes(plane, given, second)
+          and plane.crossings.at(first).abs() != plane.crossings.at(second).abs()
+      }
+    }
+}
+
 spec fn has_sizes(plane: Plane, typed: Triple<Value>, axis: Axis) -> Bool {
   plane.crossings.at(axis) is :finite(_) and typed.at(axis) is :finite(index) and index.top != 0
 }
@@ -63,7 +128,7 @@ pub spec fn are_level(
 }
 
 // An axis that both the plane and the answer cross, with the right reciprocal and the given index.
-data Pair { right: Fraction, given: Fraction }
+data Pair { right: Fraction, given: Fraction } where right.top != 0 and given.top != 0
 
 // Compares an answer's indices with the plane's reciprocals. Sizes, zeros and signs are looked at
 // separately, so that several mistakes in one answer are all found.
@@ -72,11 +137,18 @@ pub fn diagnose(plane: Plane, given: Triple<Value>, needs_whole: Bool) -> List<M
     result.has(:skipped_reciprocals) and not result.has(:uncleared_fractions)
   }
 
+  // The three main mistakes are named whenever they're made, and never otherwise.
+  claim if skips_reciprocals(plane, given) { result.has(:skipped_reciprocals) }
+  claim if result.has(:skipped_reciprocals) { follows_crossings(plane, given) }
+  claim result.has(:mishandled_parallel) == mishandles_parallel(plane, given)
+  claim result.has(:lost_sign) == loses_a_sign(plane, given)
+
   // An answer gets off with no mistake only if there's nothing wrong with it.
   claim if result.is_empty() { has_the_tilt(plane, given) }
   claim if result.is_empty() and needs_whole { given.all(it => it.is_whole()) }
 
   pairs = Axis.all.filter_map(axis => pair(plane.reciprocals().at(axis), given.at(axis)))
+  prove are_pairs_of(plane, given, pairs)
   has_fractions = needs_whole and pairs.any(it => it.given.bottom != 1)
   misses_a_crossing =
     Axis.all.any(axis => given.at(axis) is :infinite and plane.crossings.at(axis) is :finite(_))
@@ -97,37 +169,10 @@ pub fn diagnose(plane: Plane, given: Triple<Value>, needs_whole: Bool) -> List<M
   if not axes_with_wrong_zero(plane, given).is_empty() { found.push(:mishandled_parallel) }
   if has_sign_mistake(pairs) { found.push(:lost_sign) }
 
-  prove every axis in Axis.all {
-    if pair(plane.crossings.at(axis).reciprocal(), given.at(axis)) is some(it) { pairs.has(it) }
-  }
-
-  prove if found.is_empty() {
-    every axis in Axis.all {
-      given.at(axis).is_zero() == (plane.crossings.at(axis) is :infinite)
-    }
-  }
-
-  prove if found.is_empty() {
-    every p in pairs {
-      every q in pairs { are_sized_alike(p, q) and is_flipped(p) == is_flipped(q) }
-    }
-  }
-
-  prove every axis in Axis.all {
-    if given.at(axis).is_zero() { given.at(axis).is_whole() }
-  }
-
-  prove if found.is_empty() and needs_whole {
-    every p in pairs { p.given.bottom == 1 }
-  }
-
-  prove if found.is_empty() and needs_whole {
-    every axis in Axis.all { given.at(axis).is_whole() }
-  }
-
-  proof alike_is_level(given.a, plane.crossings.a, given.b, plane.crossings.b)
-  proof alike_is_level(given.a, plane.crossings.a, given.c, plane.crossings.c)
-  proof alike_is_level(given.b, plane.crossings.b, given.c, plane.crossings.c)
+  proof signs_by_axis(plane, given, pairs)
+  proof tilt_by_axis(plane, given, pairs)
+  proof whole_by_axis(plane, given, pairs)
+  proof ratio_by_axis(plane, given, pairs)
   found
 }
 
@@ -151,20 +196,11 @@ fn is_copied(it: Pair) -> Bool {
 }
 
 fn mistake_in_sizes(pairs: [Pair], has_fractions: Bool) -> Mistake? {
-  claim if result is none { not has_fractions }
-  claim if result is none {
-    every p in pairs {
-      every q in pairs { are_sized_alike(p, q) }
-    }
-  }
+  claim result != :mishandled_parallel and result != :lost_sign
+  claim (result is none) == (are_reciprocals(pairs) and not has_fractions)
+  claim (result == :skipped_reciprocals) == (are_crossings(pairs) and not are_reciprocals(pairs))
 
   if follows(pairs, it => (it.top, it.bottom)) {
-    prove every p in pairs {
-      every q in pairs { are_sized_alike(p, q) }
-    } by {
-      one_scale(p, q)
-    }
-
     return if has_fractions { :uncleared_fractions } else { none }
   }
 
@@ -178,11 +214,27 @@ fn mistake_in_sizes(pairs: [Pair], has_fractions: Bool) -> Mistake? {
 // Whether, signs aside, the given indices are in the same ratio as the fractions that `method`
 // makes from the right ones.
 fn follows(pairs: [Pair], method: fn(Fraction) -> (Int, Int)) -> Bool {
+  claim result == every p in pairs {
+    every q in pairs {
+      have_one_scale(p.given, method(p.right), q.given, method(q.right))
+    }
+  }
+
   scales = pairs.map(it => scale_of(it.given, method(it.right)))
+  prove every i, p in pairs {
+    every j, q in pairs {
+      (scales[i] == scales[j]) == have_one_scale(p.given, method(p.right), q.given, method(q.right))
+    }
+  } by {
+    scales_agree(scales[i], p.given, method(p.right), scales[j], q.given, method(q.right))
+  }
+
   scales.all(scale => scale == scales[0])
 }
 
 fn scale_of(given: Fraction, made: (Int, Int)) -> Fraction {
+  claim is_scale(result, given, made)
+
   (top, bottom) = made
   Fraction((given.top * bottom).abs(), (given.bottom * top).abs())
 }

@@ -14,3 +14,33 @@ proof fn level_when_built(h: Int, k: Int, x: Value, y: Value, built_x: Value, bu
     cancel(h * u.top * v.bottom, k * v.top * u.bottom, p.top * q.bottom)
   }
 }
+
+// Indices that fit a plane have the signs of all its crossings, or of none.
+proof fn fit_keeps_signs(plane: Plane, indices: Indices) {
+  claim if plane.fits(indices) {
+    every first in Axis.all {
+      every second in Axis.all {
+        if indices.at(first) != 0 and indices.at(second) != 0 {
+          ((indices.at(first) < 0) == plane.crossings.at(first).is_negative())
+            == ((indices.at(second) < 0) == plane.crossings.at(second).is_negative())
+        }
+      }
+    }
+  }
+
+  level_keeps_signs(indices.a, plane.crossings.a, indices.b, plane.crossings.b)
+  level_keeps_signs(indices.a, plane.crossings.a, indices.c, plane.crossings.c)
+  level_keeps_signs(indices.b, plane.crossings.b, indices.c, plane.crossings.c)
+}
+
+proof fn level_keeps_signs(h: Int, x: Value, k: Int, y: Value) {
+  claim if h != 0
+      and k != 0
+      and x is :finite(p)
+      and y is :finite(q)
+      and p.top != 0
+      and q.top != 0
+      and is_level(h, x, k, y) {
+    ((h < 0) == (p.top < 0)) == ((k < 0) == (q.top < 0))
+  }
+}
