@@ -19,6 +19,31 @@ test "every question tests just the mistakes that would change its plane" {
   }
 }
 
+// A student who puts every crossing at a corner writes only 1, −1 and 0. If the crossings all have
+// one bottom, that's either right or, as for 1/3 and 2/3, the reciprocals with their bottoms
+// dropped.
+test "a question tests the crossings just if two of them are in different parts of an edge" {
+  for question in questions(each(Direction.naming, Direction.building)) {
+    Triple { a, b, c } = question.plane.crossings.map(it => it.text().replace("−", ""))
+    parts = [a, b, c].filter(it => it != "∞").map(it => Text(it.cut('/').1 else "1"))
+    expect question.tests(:crossings) == (Set.of(parts).size > 1)
+  }
+}
+
+// No other crossing that's asked has a reciprocal that isn't whole.
+test "a question tests whole numbers just if it's a plane to name that crosses at 2/3" {
+  for question in questions(each(Direction.naming, Direction.building)) {
+    has_two_thirds = question.plane.crossings.any(it => it.text() is "2/3" | "−2/3")
+    expect question.tests(:fractions) == (question.direction == :naming and has_two_thirds)
+  }
+}
+
+// These are counted by hand, as the questions less those that can't catch the mistake.
+test "each step has the number of questions that it should" {
+  counts = Step.all.map(step => questions(:naming).count(it => it.tests(step)))
+  expect counts == [728 - 124 - 26 - 26, 728 - 4 * 26, 728 - 512, 728 - 2 * 124, 728 - 342]
+}
+
 test "whichever steps are still worked out, a step has questions from more than one family" {
   direction = each(Direction.naming, Direction.building)
   for step in Step.all {

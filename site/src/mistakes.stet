@@ -15,6 +15,11 @@ pub type Mistake =
 
 // The indices from a student who makes this mistake and no other.
 pub fn Mistake.indices_for(self, plane: Plane) -> Triple<Value> {
+  claim every axis in Axis.all {
+    result.at(axis) is :finite(given)
+      and @gives(given, plane.crossings.at(axis), plane.indices.at(axis))
+  }
+
   match self {
     // This student takes every crossing to be at a corner of the cell.
     :wrong_crossing => plane.indices.map(index => whole(index.clamp(-1, 1)))
@@ -22,6 +27,20 @@ pub fn Mistake.indices_for(self, plane: Plane) -> Triple<Value> {
     :mishandled_parallel => plane.indices.map(index => whole(if index == 0 { 1 } else { index }))
     :lost_sign => plane.indices.map(index => whole(index.abs()))
     :uncleared_fractions => plane.reciprocals()
+  }
+}
+
+// Whether this mistake writes `given` for an axis with this crossing, where `index` is right.
+spec fn Mistake.gives(self, given: Fraction, crossing: Value, index: Int) -> Bool {
+  written = (given.top, given.bottom)
+  :finite(x) = crossing
+    else return written == if self == :mishandled_parallel { (1, 1) } else { (0, 1) }
+  match self {
+    :wrong_crossing => written == if x.top < 0 { (-1, 1) } else { (1, 1) }
+    :skipped_reciprocals => given == x
+    :mishandled_parallel => written == (index, 1)
+    :lost_sign => written == if x.top < 0 { (-index, 1) } else { (index, 1) }
+    :uncleared_fractions => given.top * x.top == given.bottom * x.bottom
   }
 }
 

@@ -1,12 +1,19 @@
 // A question, and which steps it puts to the test.
 import json { Json }
-import ./axes { Triple }
+import ./axes { Axis, Triple }
+import ./factors { cancel }
 import ./fraction { Value, whole }
-import ./marking { Verdict, mark_crossings, mark_indices }
+import ./marking { Verdict, mark_crossings, mark_indices, whole_numbers }
+import ./parallel { fits_just_the_parallel }
 import ./mistakes { Mistake }
-import ./plane { Plane }
+import ./plane { Indices, Plane, is_level }
 import ./progress { Step }
-import ./skipping { can_skip_reciprocals, has_equal_crossings }
+import ./skipping {
+  can_skip_reciprocals, equal_sizes_are_ones, sizes_follow_crossings, has_equal_crossings,
+  has_equal_sizes, are_one_size,
+}
+
+part proofs/question
 
 // The student either names a plane that's drawn, or builds one from its indices.
 pub type Direction = naming | building
@@ -60,14 +67,32 @@ pub fn Question.needs(self, step: Step) -> Bool {
 // not tested: (1 1 0) comes out the same without reciprocals.
 pub fn Question.tests(self, step: Step) -> Bool {
   claim if result and step == :reciprocals { not can_skip_reciprocals(@plane) }
+  claim if result { @needs(step) }
+  claim if result { @has_a_trap(step) }
 
+  proof sizes_follow_crossings(@plane, @plane.indices)
   if step == :reciprocals and has_equal_crossings(@plane) { return false }
   @mark(@answer_with(step.mistake)) == :wrong([step.mistake])
+}
+
+// What a question must have in it to catch a student who can't do this step. This goes by the plane
+// alone, and not by the marking or by what a mistake is thought to give.
+spec fn Question.has_a_trap(self, step: Step) -> Bool {
+  crossings = @plane.crossings
+  match step {
+    :crossings => @plane.indices.any(index => index.abs() > 1)
+    :reciprocals => not has_equal_sizes(@plane.indices)
+    :parallel => crossings.any(it => it is :infinite)
+    :signs => @plane.indices.any(index => index < 0) and @plane.indices.any(index => index > 0)
+    :fractions =>
+      @direction == :naming and crossings.any(it => it is :finite(x) and x.top.abs() != 1)
+  }
 }
 
 // A question that's meant to test one step.
 pub type Probe { pub readonly question: Question, pub readonly step: Step }
   claim @question.mark(@question.answer_with(@step.mistake)) == :wrong([@step.mistake])
+  claim @question.tests(@step)
   claim if @step == :reciprocals { not can_skip_reciprocals(@question.plane) }
 
 pub fn Probe.of(question: Question, step: Step) -> Probe? {
@@ -79,4 +104,37 @@ pub proof fn mistake_never_passes(probe: Probe, answer: Triple<Value>) {
   require probe.question.mark(answer) is :right
 
   claim answer != probe.question.answer_with(probe.step.mistake)
+}
+
+// Whether an answer shows that the student did this step, whatever else they did.
+spec fn Question.shows_skill(self, step: Step, answer: Triple<Value>) -> Bool {
+  match step {
+    // Somewhere it's not just a corner of the cell.
+    :crossings => answer.any(it => it is :finite(x) and (x.top.abs() > 1 or x.bottom > 1))
+    :reciprocals => any axis in Axis.all {
+      @plane.crossings.at(axis) is :finite(_) and answer.at(axis) != @givens().at(axis)
+    }
+    :parallel =>
+      answer.any(it => if @direction == :naming { it.is_zero() } else { it is :infinite })
+    :signs =>
+      answer.any(it => it.is_negative()) and answer.any(it => it is :finite(x) and x.top > 0)
+    :fractions => answer.all(it => it.is_whole()) and answer != @plane.reciprocals()
+  }
+}
+
+// Nobody passes a test of a step without doing that step.
+pub proof fn passing_takes_the_skill(question: Question, step: Step, answer: Triple<Value>) {
+  require question.tests(step) and question.mark(answer) is :right
+
+  claim question.shows_skill(step, answer)
+
+  if step is :crossings | :reciprocals and not question.shows_skill(step, answer) {
+    if question.direction == :naming {
+      named_without_skill(question.plane, step, answer)
+    } else {
+      built_without_skill(question.plane, step, answer)
+    }
+
+    equal_sizes_are_ones(question.plane)
+  }
 }

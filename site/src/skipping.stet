@@ -62,3 +62,52 @@ proof fn level_multiples(h: Int, first: Value, k: Int, second: Value, factor: In
     prove p == q or p == -q
   }
 }
+
+// Whether all the indices but 0 have one size.
+pub spec fn has_equal_sizes(indices: Indices) -> Bool {
+  Triple { a, b, c } = indices
+  are_one_size(a, b) and are_one_size(a, c) and are_one_size(b, c)
+}
+
+pub spec fn are_one_size(h: Int, k: Int) -> Bool { h == 0 or k == 0 or h == k or h == -k }
+
+// A plane's crossings are equally far just when its indices have one size.
+pub proof fn sizes_follow_crossings(plane: Plane, indices: Indices) {
+  require plane.fits(indices)
+
+  claim has_equal_crossings(plane) == has_equal_sizes(indices)
+
+  Triple { a, b, c } = plane.crossings
+  level_sizes(indices.a, a, indices.b, b)
+  level_sizes(indices.a, a, indices.c, c)
+  level_sizes(indices.b, b, indices.c, c)
+}
+
+// The same for two of the axes.
+proof fn level_sizes(h: Int, first: Value, k: Int, second: Value) {
+  require not first.is_zero() and not second.is_zero() and is_level(h, first, k, second)
+  require (h == 0) == (first is :infinite) and (k == 0) == (second is :infinite)
+
+  claim are_equally_far(first, second) == are_one_size(h, k)
+
+  if (first, second) is (:finite(x), :finite(y)) {
+    (p, q) = (x.top * y.bottom, y.top * x.bottom)
+    if h == k { cancel(p, q, h) }
+    if h == -k { cancel(p, -q, h) }
+    if p == q { cancel(h, k, p) }
+    if p == -q { cancel(h, -k, p) }
+  }
+}
+
+// In lowest terms, that one size is 1.
+pub proof fn equal_sizes_are_ones(plane: Plane) {
+  require has_equal_sizes(plane.indices)
+
+  claim plane.indices.all(index => index.abs() <= 1)
+
+  Triple { a, b, c } = plane.indices
+  size = max(a.abs(), max(b.abs(), c.abs()))
+  prove size > 0 and a % size == 0 and b % size == 0 and c % size == 0
+  prove a.gcd(b) % size == 0
+  prove 1 % size == 0
+}

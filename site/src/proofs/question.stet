@@ -1,0 +1,71 @@
+// A right answer that's all corners, or is just the given numbers, has indices of one size.
+part of question
+
+proof fn named_without_skill(plane: Plane, step: Step, answer: Triple<Value>) {
+  require step is :crossings | :reciprocals and mark_indices(plane, answer) is :right
+  require not Question { direction: :naming, plane }.shows_skill(step, answer)
+
+  claim has_equal_sizes(plane.indices)
+
+  if whole_numbers(answer) is some(given) {
+    fits_just_the_parallel(plane, plane.indices, given)
+    if step == :reciprocals { own_crossings(plane, given) }
+    prove has_equal_sizes(given)
+    sizes_in_ratio(given.a, given.b, plane.indices.a, plane.indices.b)
+    sizes_in_ratio(given.a, given.c, plane.indices.a, plane.indices.c)
+    sizes_in_ratio(given.b, given.c, plane.indices.b, plane.indices.c)
+  }
+}
+
+proof fn built_without_skill(plane: Plane, step: Step, answer: Triple<Value>) {
+  require step is :crossings | :reciprocals and mark_crossings(plane, answer) is :right
+  require not Question { direction: :building, plane }.shows_skill(step, answer)
+
+  claim has_equal_sizes(plane.indices)
+
+  if Plane.through(answer) is some(built) {
+    fits_just_the_parallel(built, built.indices, plane.indices)
+    if step == :reciprocals {
+      own_crossings(built, plane.indices)
+    } else {
+      corners(built, plane.indices)
+    }
+  }
+}
+
+spec fn is_own_crossing(index: Int, crossing: Value) -> Bool {
+  if crossing is :finite(x) { x.top == index and x.bottom == 1 } else { true }
+}
+
+proof fn own_crossings(plane: Plane, indices: Indices) {
+  require plane.fits(indices)
+  require every axis in Axis.all { is_own_crossing(indices.at(axis), plane.crossings.at(axis)) }
+
+  claim has_equal_sizes(indices)
+
+  equal_squares(indices.a, indices.b)
+  equal_squares(indices.a, indices.c)
+  equal_squares(indices.b, indices.c)
+}
+
+proof fn corners(plane: Plane, indices: Indices) {
+  require plane.fits(indices)
+  require every axis in Axis.all {
+    if plane.crossings.at(axis) is :finite(x) { (x.top == 1 or x.top == -1) and x.bottom == 1 }
+  }
+
+  claim has_equal_sizes(indices)
+}
+
+proof fn equal_squares(h: Int, k: Int) {
+  claim if h * h == k * k { h == k or h == -k }
+}
+
+proof fn sizes_in_ratio(h: Int, k: Int, other_h: Int, other_k: Int) {
+  require h * other_k == k * other_h and (h == 0) == (other_h == 0) and (k == 0) == (other_k == 0)
+
+  claim if are_one_size(h, k) { are_one_size(other_h, other_k) }
+
+  if h != 0 and h == k { cancel(other_h, other_k, h) }
+  if h != 0 and h == -k { cancel(other_h, -other_k, h) }
+}
