@@ -1,4 +1,5 @@
 import ./mistakes { Mistake }
+import ./progress { Streak }
 
 // There are nine crossings for each axis, less the choice of three infinities.
 expect questions(:naming).size == 728
@@ -54,6 +55,24 @@ test "whichever steps are still worked out, a step has questions from more than 
       .filter(it => it.tests(step) and not brings_in_another(it, step, Progress()))
     expect pool.any(it => not it.plane.fits(pool[0].plane.indices))
   }
+}
+
+test "any student gets a question on their weakest step, after any plane" (
+  streaks: [Streak; 5],
+  direction: Direction,
+  last: (i8, i8, i8),
+  seed: Int,
+) {
+  var progress = Progress(), rng = random.new(seed)
+  for step in Step.all {
+    for _ in 0..streaks[Int(step)] { progress.credit([step], had_working: false) }
+  }
+
+  plane = Plane.named(triple(last.0 % 4, last.1 % 4, last.2 % 4).map(it => Int(it)))
+  probe = pick(progress, direction, plane, edit rng)
+  expect streaks[Int(probe.step)] == streaks[..if direction == :naming { 5 } else { 4 }].min()
+  expect probe.question.direction == direction and probe.question.tests(probe.step)
+  expect not (plane is some(before) and before.fits(probe.question.plane.indices))
 }
 
 test "a beginner starts with no zeros, signs or fractions" {

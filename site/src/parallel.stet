@@ -14,6 +14,17 @@ pub spec fn are_parallel(u: Indices, v: Indices) -> Bool {
     and u.b * v.c == u.c * v.b
 }
 
+pub proof fn parallel_to_the_same(u: Indices, v: Indices, w: Indices) {
+  require are_parallel(u, v) and are_parallel(u, w)
+
+  claim are_parallel(v, w)
+
+  not_zero = if u.a != 0 { u.a } else if u.b != 0 { u.b } else { u.c }
+  cancel(v.a * w.b, v.b * w.a, not_zero)
+  cancel(v.a * w.c, v.c * w.a, not_zero)
+  cancel(v.b * w.c, v.c * w.b, not_zero)
+}
+
 pub proof fn fits_just_the_parallel(plane: Plane, known: Indices, other: Indices) {
   require plane.fits(known)
 

@@ -96,6 +96,9 @@ pub type Probe { pub readonly question: Question, pub readonly step: Step }
   claim if @step == :reciprocals { not can_skip_reciprocals(@question.plane) }
 
 pub fn Probe.of(question: Question, step: Step) -> Probe? {
+  claim (result is not none) == question.tests(step)
+  claim if result is some(probe) { probe.question == question and probe.step == step }
+
   if question.tests(step) { Probe { question, step } } else { none }
 }
 
