@@ -3,13 +3,28 @@ import locale
 import site
 import widgets/dialog
 import widgets/tabs
+import ./attempt { Attempt }
 import ./drill
 import ./explore { Explore }
+import ./logbook { Logbook }
 import ./practice { Practice }
+import ./progress { Progress }
 import ./record { Record }
 import ./words { Say, say }
 
 const config = site.Config { base: "./" }
+
+// Whatever a handler does, only these three functions save anything.
+claim never uses Storage.set except [drill.mark_and_save, drill.record_first_try, drill.start_over]
+
+// Progress changes only when an answer is marked, or when the student agrees to start over.
+claim never uses Progress.credit except [Attempt.submit]
+claim never uses Progress.relapse except [Attempt.submit]
+claim never uses Attempt.submit except [drill.mark_and_save]
+claim never uses drill.mark_and_save except [drill.submit]
+claim before drill.start_over() { dialog.confirm returned true }
+
+claim never uses Logbook.add except [drill.record_first_try]
 
 table Screen | label: Say {
   practice   | :practice

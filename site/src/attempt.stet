@@ -1,6 +1,7 @@
 // A student's work on one question, and what it does to their progress.
 import ./axes { Triple }
 import ./fraction { Value }
+import ./logbook { Entry, Outcome }
 import ./marking { Verdict }
 import ./mistakes { copies_fractional_crossings }
 import ./progress { Help, Progress, Step, mastery }
@@ -13,9 +14,32 @@ pub type Attempt {
   pub readonly question: Question,
   pub readonly latest: Marked? = none,
   pub readonly is_revealed: Bool = false,
+  // How the first try went, which is what the record keeps.
+  pub readonly first: Outcome? = none,
+}
+  claim (@first is none) == (@latest is none and not @is_revealed)
+  // Nothing swaps the question, or rewrites its first try.
+  claim every method {
+    @question == old @question and (old @first is none or @first == old @first)
+  }
+
+pub fn Attempt.new(question: Question) -> Attempt {
+  claim result.question == question and result.is_untried()
+
+  Attempt { question }
 }
 
-pub fn Attempt.new(question: Question) -> Attempt { Attempt { question } }
+// The question's entry in the record, once it's been tried.
+pub fn Attempt.entry(self) -> Entry? {
+  claim (result is none) == @is_untried()
+  claim if result is some(entry) {
+    entry.direction == @question.direction
+      and entry.indices == @question.plane.indices
+      and entry.outcome == @first
+  }
+
+  Entry { direction: @question.direction, indices: @question.plane.indices, outcome: try @first }
+}
 
 pub fn Attempt.is_solved(self) -> Bool { @latest is some(marked) and marked.verdict is :right }
 pub fn Attempt.is_over(self) -> Bool { @is_revealed or @is_solved() }
@@ -23,7 +47,12 @@ pub fn Attempt.is_untried(self) -> Bool { @latest is none and not @is_revealed }
 
 // Asking for the solution earns nothing and costs nothing.
 pub fn Attempt.give_up(edit self) {
-  if not @is_over() { @is_revealed = true }
+  claim @is_over() and @latest == old @latest
+  claim if old @is_untried() { @first == :revealed }
+
+  if @is_over() { return }
+  @first = @first else :revealed
+  @is_revealed = true
 }
 
 // The help to show with a step of this question.
@@ -45,6 +74,10 @@ pub fn Attempt.submit(edit self, answer: Triple<Value>, edit progress: Progress)
   }
 
   claim if not old @is_over() { @latest == Marked { answer, verdict } }
+
+  claim if old @is_untried() {
+    @first == if verdict is :wrong(found) { Outcome.wrong(found) } else { Outcome.right }
+  }
 
   // Each mistake brings back its step's working at once.
   claim if not old @is_over() and verdict is :wrong(mistakes) {
@@ -97,6 +130,10 @@ pub fn Attempt.submit(edit self, answer: Triple<Value>, edit progress: Progress)
     :right => if @is_untried() {
       progress.credit(Step.all.filter(step => @question.tests(step)), @has_working(progress))
     }
+  }
+
+  if @first is none {
+    @first = if marked.verdict is :wrong(found) { :wrong(found) } else { :right }
   }
 
   @latest = marked

@@ -7,7 +7,7 @@ import ./axes { Axis, Triple, triple }
 import ./bank
 import ./fraction { Value, ratio }
 import ./link { linked_question }
-import ./logbook { Entry, Logbook, Outcome }
+import ./logbook { Logbook }
 import ./plane { Plane }
 import ./progress { Help, Progress, Step }
 import ./question { Direction, Question }
@@ -67,6 +67,8 @@ pub fn next() {
 }
 
 fn ask(question: Question) {
+  claim @current.question == question and @current.is_untried() and @number == old @number + 1
+
   @current = Attempt(question)
   @placed = unmoved
   @number += 1
@@ -83,37 +85,56 @@ pub fn type_index(axis: Axis, text: Str) { @typed.at(axis) = text }
 pub fn type_note(step: Step, axis: Axis, text: Str) { @notes[(step, axis)] = text }
 
 pub fn submit(answer: Triple<Value>) {
-  log_first_try(
-    if @current.question.mark(answer) is :wrong(found) { :wrong(found) } else { :right }
-  )
-  before = @current
-  earlier = @standing
-  @current = @saved.change(it => {
-    var after = before
-    after.submit(answer, edit it)
-    after
-  })
+  claim any mark_and_save(given) returned after { given == answer and move_on(after) called }
 
+  earlier = @standing
+  move_on(mark_and_save(answer))
   changed = Step.all.filter(step => Int(@standing.help(step)) > Int(earlier.help(step)))
   @faded = Map.of(changed, step => (step, @standing.help(step)))
   forget_link()
 }
 
 pub fn give_up() {
-  log_first_try(:revealed)
-  @current.give_up()
+  claim if old @current.is_untried() { record_first_try called }
+
+  var after = copy @current
+  after.give_up()
+  move_on(after)
   forget_link()
 }
 
-fn log_first_try(outcome: Outcome) {
-  if not @current.is_untried() { return }
-  entry = Entry {
-    direction: @current.question.direction,
-    indices: @current.question.plane.indices,
-    outcome,
-  }
+// Saves what this answer does to the student's progress, and returns the attempt that has it.
+fn mark_and_save(answer: Triple<Value>) -> Attempt {
+  spec earlier = old @current
+  claim result.question == earlier.question and not result.is_untried()
+  claim if not earlier.is_over() { result.latest?.answer == answer }
 
+  before = @current
+  @saved.change(it => {
+    var after = before
+    after.submit(answer, edit it)
+    after
+  })
+}
+
+// A question is recorded when it stops being untried.
+fn move_on(after: Attempt) {
+  proved require not after.is_untried()
+  claim @current == after
+  claim if old @current.is_untried() { record_first_try(after) called }
+
+  if @current.is_untried() { record_first_try(after) } else { @current = after }
+}
+
+// This needs an untried question and leaves a tried one, so it can't record a question twice.
+fn record_first_try(after: Attempt) {
+  proved require @current.is_untried() and not after.is_untried()
+  claim @current == after
+  claim any Logbook.add(_, added) returned _ { added == after.entry() }
+
+  entry = after.entry() else panic("a question that's been tried has an entry")
   @saved_log.change(it => it.add(entry))
+  @current = after
 }
 
 // Clears the bench for the next student.

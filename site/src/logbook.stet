@@ -17,6 +17,9 @@ pub Logbook is Json
 pub fn Logbook.new() -> Logbook { Logbook {} }
 
 pub fn Logbook.add(edit self, entry: Entry) {
+  // Just one entry is added, and only those past the hundredth are lost.
+  claim @entries == [entry] + (old @entries)[..min(old @entries.size, 99)]
+
   @entries.insert(0, entry)
   @entries.truncate(most_entries)
 }
