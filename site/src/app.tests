@@ -1,4 +1,4 @@
-import test_tabs { BrowserTab, css, open_tab }
+import test_tabs { css, open_tab }
 import ./student
 
 with test_tabs
@@ -30,41 +30,11 @@ test "random use doesn't break the page" {
   open_tab(each("/", "/?build=1,-2,0")).run_random_steps(60)
 }
 
-// Answers the open question from what the page shows, by arithmetic of its own.
-fn solve(tab: BrowserTab) {
-  if tab.is_visible("Name this plane") {
-    label = tab.attribute(css(".stage > svg"), "aria-label") else panic("the picture has no label")
-    crossings = label
-      .replace(".", ",")
-      .replace(" and", ",")
-      .split_text("= ")
-      .list()[1..]
-      .map(it => Text(it.cut(',').0))
-    student.answer(tab, crossings.map(it => "{six_over(it)}").join(" "))
-  } else {
-    indices = tab.texts(css("h2 .index"))
-    crossings = indices.map(it => if it == "0" { "inf" } else { "1/{it}".replace("1/−", "-1/") })
-    student.build(tab, crossings.join(" "))
-  }
-}
-
-fn six_over(crossing: Str) -> Int {
-  size = match crossing.replace("−", "") {
-    "1/3" => 18
-    "1/2" => 12
-    "2/3" => 9
-    "1" => 6
-    else => 0
-  }
-
-  if crossing.starts_with("−") { -size } else { size }
-}
-
 test "a student goes from the first screen to having no help at all" {
   set_time_limit(120s)
   tab = open_tab("/")
   for _ in 0..26 {
-    solve(tab)
+    student.solve(tab)
     tab.click("Next plane")
   }
 

@@ -45,3 +45,33 @@ pub fn build(tab: BrowserTab, crossings: Str) {
   slide(tab, crossings)
   tab.click("Check")
 }
+
+// Answers the open question from what the page shows, by arithmetic of its own.
+pub fn solve(tab: BrowserTab) {
+  if tab.is_visible("Name this plane") {
+    label = tab.attribute(css(".stage > svg"), "aria-label") else panic("the picture has no label")
+    crossings = label
+      .replace(".", ",")
+      .replace(" and", ",")
+      .split_text("= ")
+      .list()[1..]
+      .map(it => Text(it.cut(',').0))
+    answer(tab, crossings.map(it => "{six_over(it)}").join(" "))
+  } else {
+    indices = tab.texts(css("h2 .index"))
+    crossings = indices.map(it => if it == "0" { "inf" } else { "1/{it}".replace("1/−", "-1/") })
+    build(tab, crossings.join(" "))
+  }
+}
+
+fn six_over(crossing: Str) -> Int {
+  size = match crossing.replace("−", "") {
+    "1/3" => 18
+    "1/2" => 12
+    "2/3" => 9
+    "1" => 6
+    else => 0
+  }
+
+  if crossing.starts_with("−") { -size } else { size }
+}

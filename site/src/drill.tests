@@ -1,0 +1,155 @@
+// Compares the record and the meter with a plain model, over whatever a student might do.
+import test_tabs { BrowserTab, css, open_tab }
+import ./student
+
+with test_tabs
+
+type Move =
+  | get_right
+  | get_wrong
+  | leave_unfinished
+  | show_me
+  | switch_direction
+  | follow_link
+  | reload
+  | start_over(is_sure: Bool)
+
+type Moves = List<Move> where it.size <= 8
+
+// What the record and the meter should show, and whether the open question is in the record.
+data Model { rows: List<Text> = [], pips: List<Int>, is_recorded: Bool = false }
+
+// In the order of the steps.
+const mistake_names: List<Text> = [
+  "Wrong crossing",
+  "Skipped reciprocals",
+  "Mishandled parallel axis",
+  "Lost sign",
+  "Fractions not cleared",
+]
+
+fn is_naming(tab: BrowserTab) -> Bool { tab.is_visible("Name this plane") }
+
+fn Model.record(edit self, tab: BrowserTab, outcome: Str) {
+  if not @is_recorded {
+    @rows.insert(0, "{if is_naming(tab) { "Name" } else { "Build" }} {outcome}")
+  }
+
+  @is_recorded = true
+}
+
+fn Model.follow(edit self, tab: BrowserTab, move: Move) {
+  if tab.is_visible("Next plane")
+      and move is :get_right | :get_wrong | :leave_unfinished | :show_me {
+    tab.click("Next plane")
+    @is_recorded = false
+  }
+
+  match move {
+    :get_right => {
+      student.solve(tab)
+      if not @is_recorded {
+        pips = student.pips(tab)
+        expect every i in 0..5 { 0 <= pips[i] - @pips[i] <= 1 }
+        @pips = pips
+      }
+
+      @record(tab, "✓ Correct")
+    }
+    :get_wrong => {
+      // Neither of these is right for any question.
+      if is_naming(tab) { student.answer(tab, "5 -7 11") } else { student.build(tab, "2 0 -3") }
+      named = tab.texts(css(".feedback strong")).map(it => it.replace(".", ""))
+      expect not named.is_empty()
+      for i, name in mistake_names {
+        if named.has(name) { @pips[i] = 0 }
+      }
+
+      @record(tab, named.join(" · "))
+    }
+    :leave_unfinished => {
+      if is_naming(tab) { student.answer(tab, "1 x 1") } else { student.build(tab, "2/3 2/3 2/3") }
+      expect tab.count(css(".notice")) == 1
+    }
+    :show_me => {
+      tab.click("Show me")
+      @record(tab, "Solution shown")
+    }
+    :switch_direction => {
+      tab.click(if is_naming(tab) { "Build" } else { "Name" })
+      @is_recorded = false
+    }
+    :follow_link => {
+      tab.click("Explore")
+      tab.click("Set it as a plane to name")
+      @is_recorded = false
+    }
+    :reload => {
+      tab.reload()
+      @is_recorded = false
+    }
+    :start_over(is_sure) => {
+      tab.click("Record")
+      tab.click("New student")
+      tab.click(if is_sure { "Erase" } else { "Cancel" })
+      if is_sure { self = Model { pips: [0, 0, 0, 0, 0] } }
+    }
+  }
+}
+
+fn expect_to_agree(moves: [Move]) {
+  var model = Model { pips: [2, 3, 4, 3, 2] }
+  tab = student.open_with(model.pips, "/?name=1,-1/2,inf")
+  for move in moves {
+    model.follow(tab, move)
+    tab.click("Record")
+    rows = tab.texts(css("tbody tr")).filter_map(row => row.cut_text(") ").1.map(it => Text(it)))
+    expect rows == model.rows and student.pips(tab) == model.pips
+    tab.click("Practice")
+  }
+}
+
+test "the record and the meter agree with a plain model" (moves: Moves) {
+  set_time_limit(5m)
+  expect_to_agree(moves)
+}
+
+test "they agree after each kind of move, on a question that's been tried and on one that hasn't" {
+  set_time_limit(120s)
+  move = each(
+    Move.get_right,
+    Move.get_wrong,
+    Move.leave_unfinished,
+    Move.show_me,
+    Move.switch_direction,
+    Move.follow_link,
+    Move.reload,
+    Move.start_over(false),
+    Move.start_over(true),
+  )
+  expect_to_agree([move, :get_wrong, move, :get_right])
+}
+
+test "two tabs each record their own question once" {
+  first = open_tab("/?name=1,-1,1")
+  second = open_tab("/?build=1,1,0")
+  student.answer(first, "1 1 1")
+  second.click("Show me")
+  student.answer(first, "1 -1 1")
+  for tab in [first, second] {
+    tab.click("Record")
+    expect tab.texts(css("tbody tr")) == ["(1 1 0) Build Solution shown", "(1 −1 1) Name Lost sign"]
+  }
+}
+
+test "an answer in one tab doesn't bring back what another has erased" {
+  first = student.open_with([3, 3, 3, 3, 3], "/?name=1,1/2,1")
+  student.answer(first, "1 3 1")
+  second = open_tab("/")
+  second.click("Record")
+  second.click("New student")
+  second.click("Erase")
+  student.answer(first, "1 2 1")
+  first.click("Record")
+  expect student.pips(first) == [0, 0, 0, 0, 0] and first.texts(css("h2")) == ["No questions yet"]
+}
