@@ -58,12 +58,17 @@ pub fn Attempt.give_up(edit self) {
 // The help to show with a step of this question.
 pub fn Attempt.help(self, step: Step, progress: Progress) -> Help {
   claim if @question.needs(step) and not @is_over() { result == progress.help(step) }
+  claim if not @question.needs(step) or @is_solved() { result == :gone }
 
   if not @question.needs(step) or @is_solved() { return :gone }
   if @is_revealed { :worked } else { progress.help(step) }
 }
 
 fn Attempt.has_working(self, progress: Progress) -> Bool {
+  claim if not @is_over() {
+    result == any step: Step { @question.needs(step) and progress.streak(step) == 0 }
+  }
+
   Step.all.any(step => @help(step, progress) == :worked)
 }
 
@@ -79,11 +84,31 @@ pub fn Attempt.submit(edit self, answer: Triple<Value>, edit progress: Progress)
     @first == if verdict is :wrong(found) { Outcome.wrong(found) } else { Outcome.right }
   }
 
-  // Each mistake brings back its step's working at once.
+  // Each mistake brings back its step's working at once, and the other steps are left alone.
   claim if not old @is_over() and verdict is :wrong(mistakes) {
     every step: Step {
-      if mistakes.has(step.mistake) { progress.help(step) == :worked }
+      if mistakes.has(step.mistake) {
+        progress.help(step) == :worked
+      } else {
+        progress.streak(step) == (old progress).streak(step)
+      }
     }
+  }
+
+  // This question shows that working only if it has something to do at that step.
+  claim if not old @is_over() and verdict is :wrong(mistakes) {
+    every step: Step {
+      if mistakes.has(step.mistake) { (@help(step, progress) == :worked) == @question.needs(step) }
+    }
+  }
+
+  // Nobody keeps all their mastery after a wrong answer, or loses any for a right one.
+  claim if not old @is_over() and verdict is :wrong(_) {
+    any step: Step { progress.streak(step) == 0 }
+  }
+
+  claim if verdict is :right {
+    every step: Step { progress.streak(step) >= (old progress).streak(step) }
   }
 
   // Typing the crossings as the indices brings back the reciprocals, and isn't held against the
@@ -113,6 +138,13 @@ pub fn Attempt.submit(edit self, answer: Triple<Value>, edit progress: Progress)
       if @question.tests(step) {
         progress.streak(step) == min((old progress).streak(step) + 1, mastery)
       }
+    }
+  }
+
+  // Even with working on show, a step is no longer worked out once it's been got right.
+  claim if old @is_untried() and verdict is :right {
+    every step: Step {
+      if @question.tests(step) { progress.help(step) != :worked }
     }
   }
 

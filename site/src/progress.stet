@@ -40,6 +40,7 @@ pub fn Progress.streak(self, step: Step) -> Streak { @streaks.get(step) else 0 }
 
 pub fn Progress.help(self, step: Step) -> Help {
   claim (result == :gone) == (@streak(step) == mastery)
+  claim (result == :worked) == (@streak(step) == 0)
 
   help_at(@streak(step))
 }

@@ -55,6 +55,14 @@ pub fn Question.answer_with(self, mistake: Mistake) -> Triple<Value> {
 
 // Whether there's anything to do at this step.
 pub fn Question.needs(self, step: Step) -> Bool {
+  claim result == match step {
+    :crossings | :reciprocals => true
+    :parallel => @plane.indices.any(index => index == 0)
+    :signs => @plane.indices.any(index => index < 0)
+    :fractions =>
+      @direction == :naming and @plane.crossings.any(it => it is :finite(x) and x.top.abs() != 1)
+  }
+
   match step {
     :crossings | :reciprocals => true
     :parallel => @plane.crossings.any(it => it is :infinite)

@@ -1,4 +1,5 @@
 import test_tabs { css, open_tab }
+import ./progress { Step }
 import ./student { answer, helped, lines, open_with, pips, remarks, verdict }
 
 with test_tabs
@@ -95,6 +96,34 @@ test "fractions that aren't the crossings bring back the working for whole numbe
   answer(tab, typed)
   expect tab.texts(css(".feedback strong")) == ["Fractions not cleared."]
   expect pips(tab) == [4, 4, 4, 4, 0]
+}
+
+test "a mistake at a step that the question doesn't need is worked out on a later one" {
+  (typed, name, step) = each(
+    ("1/2 1 1/2", "Fractions not cleared.", Step.fractions),
+    ("1 2 0", "Mishandled parallel axis.", Step.parallel),
+    ("1 -2 1", "Lost sign.", Step.signs),
+  )
+  tab = open_with([4, 4, 4, 4, 4], "/?name=1,1/2,1")
+  answer(tab, typed)
+  expect tab.texts(css(".feedback strong")) == [name] and helped(tab).is_empty()
+  expect pips(tab) == Step.all.map(it => if it == step { 0 } else { 4 })
+
+  answer(tab, "1 2 1")
+  tab.click("Name")
+  tab.click("Next plane")
+  expect tab.count(css(".step")) == 1 and not lines(tab, step).is_empty()
+}
+
+test "a wrong crossing is explained, and brings back the crossings in the picture too" {
+  tab = open_with([4, 4, 4, 4, 4], "/?name=1,1/2,1")
+  expect tab.count(css(".crossing text")) == 0
+  answer(tab, "1 3 1")
+  expect remarks(tab) == [
+    "Wrong crossing. Those indices have another tilt. Read again where the plane meets each axis.",
+  ]
+  expect pips(tab) == [0, 4, 4, 4, 4] and lines(tab, :crossings) == ["a 1", "b 1/2", "c 1"]
+  expect tab.texts(css(".crossing text")) == ["1", "1/2", "1"]
 }
 
 test "an answer that needs no reciprocals is right, but doesn't move that step on" {
