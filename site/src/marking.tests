@@ -1,3 +1,4 @@
+import ./fraction { ratio }
 import ./samples { plane_at, values }
 
 fn typed(crossings: Str, indices: Str) -> Verdict {
@@ -74,6 +75,17 @@ test "sizes that no method explains are put down to the crossings" {
 
 test "the largest numbers that can be typed are marked" {
   expect typed("2/3 -1/3 1", "999999/999998 -.000001 999999") == :wrong([:wrong_crossing])
+}
+
+type Typed = Int where -999_999 <= it <= 999_999
+type Bottom = Int where 0 <= it <= 1_000_000
+
+// The proofs say nothing about a number that overflows.
+test "nothing that can be typed overflows the marking" (answer: Triple<(Typed, Bottom)>) {
+  given =
+    answer.map(((top, bottom)) => if bottom == 0 { Value.infinite } else { ratio(top, bottom) })
+  plane = plane_at(each("2/3 -1/3 1/2", "1/3 1/3 -1/3", "-2/3 inf 1"))
+  expect mark_indices(plane, given) != :wrong([])
 }
 
 test "every wrong answer gets a reason" {

@@ -108,11 +108,43 @@ proof fn stays_level(
 
 // What the reciprocals are multiplied by to give the indices.
 pub fn Plane.multiplier(self) -> Value {
+  claim result is :finite(factor) and every axis in Axis.all {
+    if @crossings.at(axis) is :finite(x) {
+      factor.top * x.bottom == @indices.at(axis) * x.top * factor.bottom
+    }
+  }
+
   for axis in Axis.all {
     if @crossings.at(axis) is :finite(crossing) {
-      return :finite(Fraction(@indices.at(axis) * crossing.top, crossing.bottom))
+      factor = Fraction(@indices.at(axis) * crossing.top, crossing.bottom)
+      prove every other in Axis.all {
+        if @crossings.at(other) is :finite(x) {
+          factor.top * x.bottom == @indices.at(other) * x.top * factor.bottom
+        }
+      } by {
+        same_multiplier(
+          factor,
+          @indices.at(axis),
+          crossing,
+          @indices.at(other),
+          @crossings.at(other),
+        )
+      }
+
+      return :finite(factor)
     }
   }
 
   panic("a plane crosses at least one axis")
+}
+
+// What takes one reciprocal to its index does the same on any axis that's level with it.
+proof fn same_multiplier(factor: Fraction, h: Int, x: Fraction, k: Int, second: Value) {
+  require factor.top * x.bottom == h * x.top * factor.bottom and is_level(h, :finite(x), k, second)
+
+  claim if second is :finite(y) { factor.top * y.bottom == k * y.top * factor.bottom }
+
+  if second is :finite(y) {
+    cancel(factor.top * y.bottom, k * y.top * factor.bottom, x.bottom)
+  }
 }

@@ -1,4 +1,5 @@
 import ./bank
+import ./drill { unmoved }
 import ./progress { Step }
 
 expect stops == stops.sorted_by(stop => stop.distance)
@@ -10,4 +11,9 @@ test "the rails can reach every answer, and every mistake that's tested" {
       expect answer.all(crossing => stops.any(stop => stop.crossing == crossing))
     }
   }
+}
+
+// The page won't mark the handles until they've moved, so it would refuse such an answer.
+test "the handles never start on a right answer" {
+  expect bank.questions(:building).all(question => question.mark(unmoved) != :right)
 }
