@@ -67,15 +67,7 @@ pub proof fn euclid(a: Int, b: Int, c: Int, divisor: Int) {
 
   decreases b
 
-  if b == 0 {
-    prove a % a == 0
-    return
-  }
+  if b == 0 { return }
 
-  shared = b.gcd(a % b)
-  prove a == (a / b) * b + a % b
-  prove a % shared == 0
-  prove 1 % shared == 0
-  prove (a % b) * c == a * c - (a / b) * (b * c)
   euclid(b, a % b, c, divisor)
 }

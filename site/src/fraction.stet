@@ -26,7 +26,6 @@ pub proof fn equal_just_if_in_ratio(x: Fraction, a: Int, b: Int, y: Fraction, c:
 
   claim (x == y) == (a * d == c * b)
 
-  if x == y { cancel(a * d, c * b, x.bottom) }
   if a * d == c * b {
     cancel(x.top * y.bottom, y.top * x.bottom, b * d)
     euclid(x.top, x.bottom, y.bottom, x.bottom)
@@ -47,10 +46,6 @@ pub fn whole(number: Int) -> Value { ratio(number, 1) }
 
 pub fn Value.is_zero(self) -> Bool {
   claim if result { @is_whole() }
-
-  prove if self is :finite(fraction) and fraction.top == 0 {
-    fraction.top % fraction.bottom == 0 and fraction.bottom % fraction.bottom == 0
-  }
 
   self is :finite(fraction) and fraction.top == 0
 }

@@ -20,9 +20,11 @@ pub proof fn parallel_to_the_same(u: Indices, v: Indices, w: Indices) {
   claim are_parallel(v, w)
 
   not_zero = if u.a != 0 { u.a } else if u.b != 0 { u.b } else { u.c }
+
+  // Each part of v × w is 0 once it's multiplied by one of u's indices.
   cancel(v.a * w.b, v.b * w.a, not_zero)
   cancel(v.a * w.c, v.c * w.a, not_zero)
-  cancel(v.b * w.c, v.c * w.b, not_zero)
+  cancel(v.b * w.c, v.c * w.b, not_zero)  // The third part, likewise.
 }
 
 pub proof fn fits_just_the_parallel(plane: Plane, known: Indices, other: Indices) {

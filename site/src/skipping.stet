@@ -93,9 +93,9 @@ proof fn level_sizes(h: Int, first: Value, k: Int, second: Value) {
   if (first, second) is (:finite(x), :finite(y)) {
     (p, q) = (x.top * y.bottom, y.top * x.bottom)
     if h == k { cancel(p, q, h) }
-    if h == -k { cancel(p, -q, h) }
+    if h == -k { cancel(p, -q, h) }  // The same, with opposite signs.
     if p == q { cancel(h, k, p) }
-    if p == -q { cancel(h, -k, p) }
+    if p == -q { cancel(h, -k, p) }  // And again.
   }
 }
 
@@ -108,6 +108,4 @@ pub proof fn equal_sizes_are_ones(plane: Plane) {
   Triple { a, b, c } = plane.indices
   size = max(a.abs(), max(b.abs(), c.abs()))
   prove size > 0 and a % size == 0 and b % size == 0 and c % size == 0
-  prove a.gcd(b) % size == 0
-  prove 1 % size == 0
 }

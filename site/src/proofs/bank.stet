@@ -50,7 +50,6 @@ proof fn one_always_suits(
 
   if list.first_where(it => it.direction == direction and it.first.step == step) is some(two) {
     (first, second) = (two.first.question, two.second.question)
-    prove first.tests(step) and second.tests(step)
     prove not brings_in_another(first, step, progress)
     prove not brings_in_another(second, step, progress)
     if last is some(plane)

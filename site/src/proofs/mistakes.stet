@@ -88,8 +88,6 @@ proof fn ratio_is_own_reciprocal(m: Int, n: Int, u: Int, v: Int) {
   require m > 0 and n > 0 and u > 0 and v > 0 and m * v == n * u and m * u == n * v
 
   claim u == v
-
-  cancel(u, v, m + n)
 }
 
 // The lemmas below take facts about the list of pairs back to the axes that it came from.

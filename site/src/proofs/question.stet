@@ -10,7 +10,6 @@ proof fn named_without_skill(plane: Plane, step: Step, answer: Triple<Value>) {
   if whole_numbers(answer) is some(given) {
     fits_just_the_parallel(plane, plane.indices, given)
     if step == :reciprocals { own_crossings(plane, given) }
-    prove has_equal_sizes(given)
     sizes_in_ratio(given.a, given.b, plane.indices.a, plane.indices.b)
     sizes_in_ratio(given.a, given.c, plane.indices.a, plane.indices.c)
     sizes_in_ratio(given.b, given.c, plane.indices.b, plane.indices.c)
@@ -43,9 +42,10 @@ proof fn own_crossings(plane: Plane, indices: Indices) {
 
   claim has_equal_sizes(indices)
 
+  // hx = ky becomes h² = k².
   equal_squares(indices.a, indices.b)
-  equal_squares(indices.a, indices.c)
-  equal_squares(indices.b, indices.c)
+  equal_squares(indices.a, indices.c)  // And h² = l².
+  equal_squares(indices.b, indices.c)  // And k² = l².
 }
 
 proof fn corners(plane: Plane, indices: Indices) {
@@ -65,7 +65,4 @@ proof fn sizes_in_ratio(h: Int, k: Int, other_h: Int, other_k: Int) {
   require h * other_k == k * other_h and (h == 0) == (other_h == 0) and (k == 0) == (other_k == 0)
 
   claim if are_one_size(h, k) { are_one_size(other_h, other_k) }
-
-  if h != 0 and h == k { cancel(other_h, other_k, h) }
-  if h != 0 and h == -k { cancel(other_h, -other_k, h) }
 }
