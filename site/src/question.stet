@@ -133,7 +133,7 @@ spec fn Question.shows_skill(self, step: Step, answer: Triple<Value>) -> Bool {
   }
 }
 
-// Nobody passes a test of a step without doing that step.
+// A question that tests a step can't be passed by leaving that step out.
 pub proof fn passing_takes_the_skill(question: Question, step: Step, answer: Triple<Value>) {
   require question.tests(step) and question.mark(answer) is :right
 
