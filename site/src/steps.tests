@@ -98,7 +98,7 @@ test "fractions that aren't the crossings bring back the working for whole numbe
   expect pips(tab) == [4, 4, 4, 4, 0]
 }
 
-test "a mistake at a step that the question doesn't need is worked out on a later one" {
+test "a mistake at a step that the question doesn't need is worked out, there and on a later one" {
   (typed, name, step) = each(
     ("1/2 1 1/2", "Fractions not cleared.", Step.fractions),
     ("1 2 0", "Mishandled parallel axis.", Step.parallel),
@@ -106,7 +106,8 @@ test "a mistake at a step that the question doesn't need is worked out on a late
   )
   tab = open_with([4, 4, 4, 4, 4], "/?name=1,1/2,1")
   answer(tab, typed)
-  expect tab.texts(css(".feedback strong")) == [name] and helped(tab).is_empty()
+  expect tab.texts(css(".feedback strong")) == [name] and not tab.is_visible(css(".unaided"))
+  expect tab.count(css(".step")) == 1 and not lines(tab, step).is_empty()
   expect pips(tab) == Step.all.map(it => if it == step { 0 } else { 4 })
 
   answer(tab, "1 2 1")
