@@ -95,10 +95,12 @@ pub fn Attempt.submit(edit self, answer: Triple<Value>, edit progress: Progress)
     }
   }
 
-  // This question shows that working only if it has something to do at that step.
+  // That working is on show with this very question, and a further mistake doesn't take it away.
   claim if not old @is_over() and verdict is :wrong(mistakes) {
     every step: Step {
-      if mistakes.has(step.mistake) { (@help(step, progress) == :worked) == @question.needs(step) }
+      if mistakes.has(step.mistake) or (old self).help(step, old progress) == :worked {
+        @help(step, progress) == :worked
+      }
     }
   }
 
