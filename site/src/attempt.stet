@@ -3,7 +3,7 @@ import ./axes { Triple }
 import ./fraction { Value }
 import ./logbook { Entry, Outcome }
 import ./marking { Verdict }
-import ./mistakes { copies_fractional_crossings }
+import ./mistakes { Mistake, copies_fractional_crossings }
 import ./progress { Help, Progress, Step, mastery }
 import ./question { Question }
 import ./skipping { can_skip_reciprocals }
@@ -16,8 +16,11 @@ pub type Attempt {
   pub readonly is_revealed: Bool = false,
   // How the first try went, which is what the record keeps.
   pub readonly first: Outcome? = none,
+  // Those of every try so far.
+  mistakes: Set<Mistake> = Set(),
 }
   claim (@first is none) == (@latest is none and not @is_revealed)
+  claim if @latest is none { @mistakes.is_empty() }
   // Nothing swaps the question, or rewrites its first try.
   claim every method {
     @question == old @question and (old @first is none or @first == old @first)
@@ -55,17 +58,23 @@ pub fn Attempt.give_up(edit self) {
   @is_revealed = true
 }
 
+// A step can go wrong where there's nothing to do at it, as with a stray minus.
+fn Attempt.involves(self, step: Step) -> Bool {
+  @question.needs(step) or @mistakes.has(step.mistake)
+}
+
 // The help to show with a step of this question.
 pub fn Attempt.help(self, step: Step, progress: Progress) -> Help {
   claim if @question.needs(step) and not @is_over() { result == progress.help(step) }
-  claim if not @question.needs(step) or @is_solved() { result == :gone }
+  claim if not @involves(step) or @is_solved() { result == :gone }
+  claim if progress.help(step) == :gone and not @is_revealed { result == :gone }
 
-  if not @question.needs(step) or @is_solved() { return :gone }
+  if not @involves(step) or @is_solved() { return :gone }
   if @is_revealed { :worked } else { progress.help(step) }
 }
 
 fn Attempt.has_working(self, progress: Progress) -> Bool {
-  claim if not @is_over() {
+  claim if @is_untried() {
     result == any step: Step { @question.needs(step) and progress.streak(step) == 0 }
   }
 
@@ -160,7 +169,10 @@ pub fn Attempt.submit(edit self, answer: Triple<Value>, edit progress: Progress)
   if @is_over() { return }
   marked = Marked { answer, verdict: @question.mark(answer) }
   match marked.verdict {
-    :wrong(mistakes) => progress.relapse(mistakes)
+    :wrong(found) => {
+      progress.relapse(found)
+      for mistake in found { @mistakes.add(mistake) }
+    }
     :right => if @is_untried() {
       progress.credit(Step.all.filter(step => @question.tests(step)), @has_working(progress))
     }

@@ -1,6 +1,6 @@
 import test_tabs { css, open_tab }
 import ./progress { Step }
-import ./student { answer, helped, lines, open_with, pips, remarks, verdict }
+import ./student { answer, build, helped, lines, open_with, pips, remarks, verdict }
 
 with test_tabs
 
@@ -114,6 +114,22 @@ test "a mistake at a step that the question doesn't need is worked out, there an
   tab.click("Name")
   tab.click("Next plane")
   expect tab.count(css(".step")) == 1 and not lines(tab, step).is_empty()
+}
+
+test "the working for a stray 0 or minus shows that the plane has none" {
+  tab = open_with([4, 4, 4, 4, 4], "/?name=1,1/2,1")
+  answer(tab, "1 -2 0")
+  expect lines(tab, :parallel) == ["a 1 → h ≠ 0", "b 1/2 → k ≠ 0", "c 1 → l ≠ 0"]
+  expect lines(tab, :signs) == ["a 1 → h > 0", "b 1/2 → k > 0", "c 1 → l > 0"]
+
+  tab.visit("/?build=1,2,3")
+  expect helped(tab).is_empty()
+  build(tab, "1 1/2 inf")
+  expect lines(tab, :parallel) == ["a 1 → a ≠ ∞", "b 2 → b ≠ ∞", "c 3 → c ≠ ∞"]
+
+  tab.visit("/?build=1,2,0")
+  build(tab, "1 -1/2 inf")
+  expect lines(tab, :signs) == ["a 1 → a > 0", "b 2 → b > 0"]
 }
 
 test "a wrong crossing is explained, and brings back the crossings in the picture too" {

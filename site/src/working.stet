@@ -12,20 +12,26 @@ pub fn order(direction: Direction) -> List<Step> {
   }
 }
 
-// What a step does on one axis, or none if it does nothing there.
+// What a step does on one axis, or none if it does nothing there. If the plane has no parallel
+// axis, or no minus, that step's working is for a student who gave it one.
 pub fn line(question: Question, step: Step, axis: Axis) -> Text? {
   crossing = question.plane.crossings.at(axis)
   given = question.givens().at(axis)
   flipped = "{given.text()} → {given.reciprocal().text()}"
+  (sought, if_parallel) = if question.direction == :naming {
+    (axis.index, "0")
+  } else {
+    (axis.name, "∞")
+  }
+
   match step {
     :crossings => crossing.text()
     :reciprocals if crossing is :finite(_) => flipped
     :parallel if crossing is :infinite => flipped
-    // This gives only the sign, since the reciprocal is another step's to show.
-    :signs if crossing.is_negative() => {
-      sought = if question.direction == :naming { axis.index } else { axis.name }
-      "{given.text()} → {sought} < 0"
-    }
+    // These don't give the reciprocal, since that's another step's to show.
+    :parallel if not question.needs(step) => "{given.text()} → {sought} ≠ {if_parallel}"
+    :signs if crossing.is_negative() => "{given.text()} → {sought} < 0"
+    :signs if crossing is :finite(_) and not question.needs(step) => "{given.text()} → {sought} > 0"
     :fractions => {
       index = whole(question.plane.indices.at(axis))
       "{crossing.reciprocal().text()} × {question.plane.multiplier().text()} = {index.text()}"
