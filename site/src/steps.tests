@@ -149,6 +149,13 @@ test "an answer that needs no reciprocals is right, but doesn't move that step o
   expect verdict(tab) == "Right: (1 1 0)" and pips(tab) == [2, 2, 3, 2, 2]
 }
 
+test "an answer that's right with the bottoms just dropped doesn't move Whole numbers on" {
+  // The reciprocals are 3/2, 3/2 and 0.
+  tab = open_with([4, 4, 4, 4, 3], "/?name=2/3,2/3,inf")
+  answer(tab, "3 3 0")
+  expect verdict(tab) == "Right: (3 3 0)" and pips(tab) == [4, 4, 4, 4, 3]
+}
+
 test "the last step to be mastered is celebrated" {
   tab = open_with([4, 4, 4, 3, 4], "/?name=1,-1/2,inf")
   answer(tab, "1 -2 0")
