@@ -39,6 +39,56 @@ test "a question tests whole numbers just if it's a plane to name that crosses a
   }
 }
 
+// The ways that a student gets a step wrong on one axis, as the index that they write for it.
+table Slip            | step: Step {
+  reads_a_corner      | :crossings
+  copies_the_crossing | :reciprocals
+  clears_the_crossing | :reciprocals
+  gives_one           | :parallel
+  gives_infinity      | :parallel
+  drops_the_minus     | :signs
+  adds_a_minus        | :signs
+  keeps_the_fraction  | :fractions
+  drops_the_bottom    | :fractions
+}
+
+fn Slip.index_for(self, crossing: Value) -> Value {
+  :finite(x) = crossing else return match self {
+    :gives_one => whole(1)
+    :gives_infinity => Value.infinite
+    else => whole(0)
+  }
+
+  // Six times a crossing, or its reciprocal, is always whole.
+  sign = x.top.clamp(-1, 1)
+  size = 6 * x.bottom / x.top.abs()
+  match self {
+    :reads_a_corner => whole(sign)
+    :copies_the_crossing => crossing
+    :clears_the_crossing => ratio(6 * x.top, x.bottom)
+    :gives_one | :gives_infinity => whole(sign * size)
+    :drops_the_minus => whole(size)
+    :adds_a_minus => whole(-size)
+    :keeps_the_fraction => ratio(x.bottom, x.top)
+    :drops_the_bottom => whole(sign * x.bottom)
+  }
+}
+
+test "a question that tests a step catches each way of getting it wrong, and names that step" {
+  slip = each(Slip.all)
+  for question in questions(each(Direction.naming, Direction.building)) {
+    if not question.tests(slip.step) { continue }
+    indices = question.plane.crossings.map(crossing => slip.index_for(crossing))
+    answer = if question.direction == :naming {
+      indices
+    } else {
+      indices.map(it => it.reciprocal())
+    }
+
+    expect question.mark(answer) == :wrong([slip.step.mistake])
+  }
+}
+
 // These are counted by hand, as the questions less those that can't catch the mistake.
 test "each step has the number of questions that it should" {
   counts = Step.all.map(step => questions(:naming).count(it => it.tests(step)))

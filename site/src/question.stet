@@ -129,8 +129,29 @@ spec fn Question.shows_skill(self, step: Step, answer: Triple<Value>) -> Bool {
       answer.any(it => if @direction == :naming { it.is_zero() } else { it is :infinite })
     :signs =>
       answer.any(it => it.is_negative()) and answer.any(it => it is :finite(x) and x.top > 0)
-    :fractions => answer.all(it => it.is_whole()) and answer != @plane.reciprocals()
+    :fractions => answer.all(it => it.is_whole()) and any first in Axis.all {
+      any second in Axis.all {
+        differ_from_tops(
+          answer.at(first),
+          @plane.crossings.at(first),
+          answer.at(second),
+          @plane.crossings.at(second),
+        )
+      }
+    }
   }
+}
+
+// Whether two indices have sizes that aren't in the ratio of their reciprocals' tops.
+spec fn differ_from_tops(
+  index: Value,
+  crossing: Value,
+  other_index: Value,
+  other_crossing: Value,
+) -> Bool {
+  (:finite(h), :finite(x), :finite(k), :finite(y)) =
+    (index, crossing, other_index, other_crossing) else return false
+  h.top.abs() * y.bottom != k.top.abs() * x.bottom
 }
 
 // A question that tests a step can't be passed by leaving that step out.
