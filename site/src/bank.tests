@@ -32,10 +32,12 @@ test "a question tests the crossings just if two of them are in different parts 
 }
 
 // No other crossing that's asked has a reciprocal that isn't whole.
-test "a question tests whole numbers just if it's a plane to name that crosses at 2/3" {
+test "a question tests whole numbers just if it's a plane to name that crosses at 2/3 and elsewhere" {
   for question in questions(each(Direction.naming, Direction.building)) {
     has_two_thirds = question.plane.crossings.any(it => it.text() is "2/3" | "−2/3")
-    expect question.tests(:fractions) == (question.direction == :naming and has_two_thirds)
+    has_another = question.plane.crossings.any(it => it.text() is not "2/3" | "−2/3" | "∞")
+    expect question.tests(:fractions)
+      == (question.direction == :naming and has_two_thirds and has_another)
   }
 }
 
@@ -92,7 +94,7 @@ test "a question that tests a step catches each way of getting it wrong, and nam
 // These are counted by hand, as the questions less those that can't catch the mistake.
 test "each step has the number of questions that it should" {
   counts = Step.all.map(step => questions(:naming).count(it => it.tests(step)))
-  expect counts == [728 - 124 - 26 - 26, 728 - 4 * 26, 728 - 512, 728 - 2 * 124, 728 - 342]
+  expect counts == [728 - 124 - 26 - 26, 728 - 4 * 26, 728 - 512, 728 - 2 * 124, 728 - 342 - 26]
 }
 
 test "whichever steps are still worked out, a step has questions from more than one family" {

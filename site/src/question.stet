@@ -10,7 +10,7 @@ import ./plane { Indices, Plane, is_level }
 import ./progress { Step }
 import ./skipping {
   can_skip_reciprocals, equal_sizes_are_ones, sizes_follow_crossings, has_equal_crossings,
-  has_equal_sizes, are_one_size,
+  has_equal_sizes, are_one_size, has_one_bottom,
 }
 
 part proofs/question
@@ -80,6 +80,7 @@ pub fn Question.tests(self, step: Step) -> Bool {
 
   proof sizes_follow_crossings(@plane, @plane.indices)
   if step == :reciprocals and has_equal_crossings(@plane) { return false }
+  if step == :fractions and has_one_bottom(@plane) { return false }
   @mark(@answer_with(step.mistake)) == :wrong([step.mistake])
 }
 
@@ -92,8 +93,11 @@ spec fn Question.has_a_trap(self, step: Step) -> Bool {
     :reciprocals => not has_equal_sizes(@plane.indices)
     :parallel => crossings.any(it => it is :infinite)
     :signs => @plane.indices.any(index => index < 0) and @plane.indices.any(index => index > 0)
-    :fractions =>
-      @direction == :naming and crossings.any(it => it is :finite(x) and x.top.abs() != 1)
+    :fractions => @direction == :naming
+      and crossings.any(
+        it => it is :finite(x)
+          and crossings.any(other => other is :finite(y) and x.top.abs() != y.top.abs())
+      )
   }
 }
 
@@ -169,4 +173,6 @@ pub proof fn passing_takes_the_skill(question: Question, step: Step, answer: Tri
 
     equal_sizes_are_ones(question.plane)
   }
+
+  if step == :fractions { named_by_multiplying(question.plane, answer) }
 }

@@ -1,4 +1,5 @@
-// The planes that can be named without taking reciprocals, and so say nothing about that step.
+// The planes that can be named without taking reciprocals, or without multiplying them, and so say
+// nothing about that step.
 import ./axes { Axis, Triple }
 import ./factors { cancel }
 import ./fraction { Value }
@@ -61,6 +62,17 @@ proof fn level_multiples(h: Int, first: Value, k: Int, second: Value, factor: In
     cancel(p * p, q * q, factor)
     prove p == q or p == -q
   }
+}
+
+// Whether the reciprocals, 0 aside, all have the same bottom. Just dropping it is then right.
+pub fn has_one_bottom(plane: Plane) -> Bool {
+  Triple { a, b, c } = plane.crossings
+  share_a_top(a, b) and share_a_top(a, c) and share_a_top(b, c)
+}
+
+fn share_a_top(first: Value, second: Value) -> Bool {
+  (:finite(x), :finite(y)) = (first, second) else return true
+  x.top.abs() == y.top.abs()
 }
 
 // Whether all the indices but 0 have one size.

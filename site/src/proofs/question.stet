@@ -1,6 +1,7 @@
-// A right answer that's all corners, or is just the given numbers, has indices of one size.
+// Why a question that tests a step can't be passed without it.
 part of question
 
+// A right answer that's all corners, or is just the given numbers, has indices of one size.
 proof fn named_without_skill(plane: Plane, step: Step, answer: Triple<Value>) {
   require step is :crossings | :reciprocals and mark_indices(plane, answer) is :right
   require not Question { direction: :naming, plane }.shows_skill(step, answer)
@@ -65,4 +66,33 @@ proof fn sizes_in_ratio(h: Int, k: Int, other_h: Int, other_k: Int) {
   require h * other_k == k * other_h and (h == 0) == (other_h == 0) and (k == 0) == (other_k == 0)
 
   claim if are_one_size(h, k) { are_one_size(other_h, other_k) }
+}
+
+// Right indices are in the ratio of the reciprocals' tops only if the bottoms are the same.
+proof fn named_by_multiplying(plane: Plane, answer: Triple<Value>) {
+  require mark_indices(plane, answer) is :right and not has_one_bottom(plane)
+
+  claim Question { direction: :naming, plane }.shows_skill(:fractions, answer)
+
+  if whole_numbers(answer) is some(given) {
+    fits_just_the_parallel(plane, plane.indices, given)
+    real = plane.crossings
+    tops_in_ratio(given.a, real.a, given.b, real.b)
+    tops_in_ratio(given.a, real.a, given.c, real.c)
+    tops_in_ratio(given.b, real.b, given.c, real.c)
+  }
+}
+
+// The same for two of the axes.
+proof fn tops_in_ratio(h: Int, first: Value, k: Int, second: Value) {
+  require is_level(h, first, k, second) and (h == 0) == (first is :infinite)
+
+  claim if (first, second) is (:finite(x), :finite(y))
+      and h.abs() * y.bottom == k.abs() * x.bottom {
+    x.top.abs() == y.top.abs()
+  }
+
+  if (first, second) is (:finite(x), :finite(y)) and h.abs() * y.bottom == k.abs() * x.bottom {
+    cancel(x.top.abs(), y.top.abs(), h.abs() * y.bottom)
+  }
 }
