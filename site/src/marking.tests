@@ -37,6 +37,12 @@ test "a 0 or an ∞ on an axis that's crossed doesn't hide copied crossings" {
     == :wrong([:wrong_crossing, :skipped_reciprocals, :mishandled_parallel])
 }
 
+test "nor does it hide crossings whose fractions were cleared, or handles that follow the indices" {
+  expect typed("1 1/2 1", "2 1 0") == :wrong([:skipped_reciprocals, :mishandled_parallel])
+  expect typed("1 1/2 1", "2 1 inf") == :wrong([:wrong_crossing, :skipped_reciprocals])
+  expect placed("1 1/2 1/3", "1 2 0") == :wrong([:wrong_crossing, :skipped_reciprocals])
+}
+
 test "copied crossings are looked for only when naming, and only with a fraction" {
   expect placed("1/2 1 inf", "2 inf inf") == :wrong([:mishandled_parallel])
   expect typed("1 1 inf", "1 1 inf") == :wrong([:mishandled_parallel])
