@@ -107,17 +107,13 @@ spec fn are_in_ratio(
 
 // Whether the indices follow the crossings, on axes where that isn't to follow the reciprocals too.
 pub spec fn skips_reciprocals(plane: Plane, given: Triple<Value>) -> Bool {
-  follows_crossings(plane, given)
-    and (every axis in Axis.all {
-      given.at(axis) is :finite(_) or plane.crossings.at(axis) is :infinite
-    })
-    and any first in Axis.all {
-      any second in Axis.all {
-        has_sizes(plane, given, first)
-          and has_sizes(plane, given, second)
-          and plane.crossings.at(first).abs() != plane.crossings.at(second).abs()
-      }
+  follows_crossings(plane, given) and any first in Axis.all {
+    any second in Axis.all {
+      has_sizes(plane, given, first)
+        and has_sizes(plane, given, second)
+        and plane.crossings.at(first).abs() != plane.crossings.at(second).abs()
     }
+  }
 }
 
 spec fn has_sizes(plane: Plane, typed: Triple<Value>, axis: Axis) -> Bool {
