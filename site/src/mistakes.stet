@@ -177,8 +177,9 @@ pub fn diagnose(plane: Plane, given: Triple<Value>, needs_whole: Bool) -> List<M
   // Ratios can't tell this one, since equal crossings are in the same ratio as their reciprocals.
   if has_fractions and pairs.all(is_copied) {
     found.push(:skipped_reciprocals)
-  } else if not misses_a_crossing and mistake_in_sizes(pairs, has_fractions) is some(mistake) {
-    found.push(mistake)
+  } else if mistake_in_sizes(pairs, has_fractions) is some(mistake) {
+    // A missed crossing explains any other sizes.
+    if not misses_a_crossing or mistake == :skipped_reciprocals { found.push(mistake) }
   }
 
   if not axes_with_wrong_zero(plane, given).is_empty() { found.push(:mishandled_parallel) }
