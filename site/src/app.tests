@@ -16,6 +16,16 @@ test "the drill can be done in French, with the same progress" {
   expect tab.is_visible("Name this plane")
 }
 
+test "a plane that's set by a link stays set when the language changes" {
+  tab = open_tab("/?build=1,-2,0")
+  tab.click("Français")
+  expect tab.texts(css("h2")) == ["Tracez le plan (1 −2 0)"]
+
+  tab.visit("/?lang=fr&name=1,-1/2,inf")
+  tab.click("English")
+  expect student.lines(tab, :crossings) == ["a 1", "b −1/2", "c ∞"]
+}
+
 test "every screen fits a small phone, in the longer language" {
   tab = open_tab(each("/?lang=fr&name=-2/3,1/3,inf", "/?lang=fr&build=-3,2,0"))
   tab.resize(340, 700)
