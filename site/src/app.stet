@@ -1,5 +1,6 @@
 // A drill that goes between planes in a cell and their Miller indices.
 import locale
+import router
 import site
 import widgets/dialog
 import widgets/tabs
@@ -68,11 +69,16 @@ view Page() {
   </div>
 }
 
-// A static host goes by the file's name, and `stet run` by the query.
+// A static host goes by the file's name, and `stet run` by the query. The rest of the query is
+// kept, since it may set the question.
 view OtherLanguage() {
   if locale.language() == "fr" {
-    <a class="language" href="index.html?lang=en" lang="en">"English"</a>
+    <a class="language" href={router.with_current_query("./index.html?lang=en")} lang="en">
+      "English"
+    </a>
   } else {
-    <a class="language" href="index.fr.html?lang=fr" lang="fr">"Français"</a>
+    <a class="language" href={router.with_current_query("./index.fr.html?lang=fr")} lang="fr">
+      "Français"
+    </a>
   }
 }

@@ -24,6 +24,11 @@ test "a plane that's set by a link stays set when the language changes" {
   tab.visit("/?lang=fr&name=1,-1/2,inf")
   tab.click("English")
   expect student.lines(tab, :crossings) == ["a 1", "b −1/2", "c ∞"]
+
+  // But it isn't asked again once its answer has been seen.
+  tab.click("Show me")
+  tab.click("Français")
+  expect tab.address() == "/index.fr.html?lang=fr"
 }
 
 test "every screen fits a small phone, in the longer language" {
