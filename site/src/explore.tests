@@ -44,6 +44,15 @@ test "a link sets the plane as a question" {
   expect tab.texts(css("h2")) == ["Build the plane (3 −2 0)"]
 }
 
+test "a link to the open question goes back to it, with what's been typed" {
+  tab = open_explore()
+  tab.click("Set it as a plane to name")
+  tab.type("h", "2")
+  tab.click("Explore")
+  tab.click("Set it as a plane to name")
+  expect tab.texts(css("h2")) == ["Name this plane"] and tab.value("h") == "2"
+}
+
 test "a half-finished answer is still there after exploring" {
   tab = open_tab("/")
   tab.type("k", "-2")
