@@ -53,6 +53,35 @@ test "a link to the open question goes back to it, with what's been typed" {
   expect tab.texts(css("h2")) == ["Name this plane"] and tab.value("h") == "2"
 }
 
+type Visit = to_name | to_build | show_me | back | reload
+type Visits = List<Visit> where it.size <= 5
+
+test "a link always shows its question unanswered, whatever came before" (visits: Visits) {
+  set_time_limit(120s)
+  tab = open_tab("/")
+  var steps_back = 0
+  for visit in visits {
+    match visit {
+      :to_name | :to_build => {
+        address = tab.address()
+        tab.click("Explore")
+        tab.click("Set it as a plane to {if visit == :to_name { "name" } else { "build" }}")
+        expect tab.is_visible("Check")
+        expect tab.texts(css(".step-crossings .line"))
+          == if visit == :to_name { ["a 1", "b 2/3", "c 1"] } else { ["a 1/2", "b 1/3", "c 1/2"] }
+
+        if tab.address() != address { steps_back += 1 }
+      }
+      :show_me => if tab.is_visible("Show me") { tab.click("Show me") }
+      :back => if steps_back > 0 {
+        tab.back()
+        steps_back -= 1
+      }
+      :reload => tab.reload()
+    }
+  }
+}
+
 test "a half-finished answer is still there after exploring" {
   tab = open_tab("/")
   tab.type("k", "-2")
