@@ -60,7 +60,7 @@ view Page() {
       <tabs.Panel id="screens">
         match @screen {
           :practice => <Practice/>
-          :explore => <Explore/>
+          :explore => <Explore on.resume={@screen = :practice}/>
           :record => <Record/>
         }
       </tabs.Panel>

@@ -2,11 +2,13 @@
 import icons { Icon }
 import ./axes { Axis, triple }
 import ./camera { Angles }
+import ./drill
 import ./fraction { Value, ratio, whole }
 import ./geometry { Point, normal_of }
-import ./link { link_to }
+import ./link { link_to, linked_question }
 import ./notation { Miller }
 import ./plane { Indices, Plane }
+import ./question { Direction }
 import ./scene { Scene }
 import ./sliders { Sliders }
 import ./stage { Stage }
@@ -33,7 +35,8 @@ fn pick(indices: Indices) {
   @picks += 1
 }
 
-pub view Explore() {
+// `on.resume` is for a link to the question that the address already sets, which goes nowhere.
+pub view Explore(on.resume) {
   home = Angles.showing(@chosen.map(plane => normal_of(plane)) else Point.zero())
 
   <div class="bench">
@@ -64,7 +67,7 @@ pub view Explore() {
       </section>
       if @chosen is some(plane) { <Summary plane={plane}/> }
       <Classics/>
-      if @chosen is some(plane) { <Links plane={plane}/> }
+      if @chosen is some(plane) { <Links plane={plane} on.resume={on.resume()}/> }
     </div>
   </div>
 }
@@ -82,13 +85,21 @@ view Classics() {
   </section>
 }
 
-view Links(plane: Plane) {
+view Links(plane: Plane, on.resume) {
+  fn follow(direction: Direction, text: Str) {
+    if linked_question(direction, text) == drill.linked { on.resume() }
+  }
+
   <div class="links">
     if link_to(:naming, plane) is some(text) {
-      <a href="?name={text}"><Icon name={icons.link}/>{say(:link(:naming))}</a>
+      <a href="?name={text}" on.click={follow(:naming, text)}>
+        <Icon name={icons.link}/>{say(:link(:naming))}
+      </a>
     }
     if link_to(:building, plane) is some(text) {
-      <a href="?build={text}"><Icon name={icons.link}/>{say(:link(:building))}</a>
+      <a href="?build={text}" on.click={follow(:building, text)}>
+        <Icon name={icons.link}/>{say(:link(:building))}
+      </a>
     }
   </div>
 }

@@ -53,6 +53,14 @@ test "a link to the open question goes back to it, with what's been typed" {
   expect tab.texts(css("h2")) == ["Name this plane"] and tab.value("h") == "2"
 }
 
+test "so does a link to build it, though that plane is only parallel to Explore's" {
+  tab = open_explore()
+  tab.click("Set it as a plane to build")
+  tab.click("Explore")
+  tab.click("Set it as a plane to build")
+  expect tab.texts(css("h2")) == ["Build the plane (2 3 2)"]
+}
+
 type Visit = to_name | to_build | show_me | back | reload
 type Visits = List<Visit> where it.size <= 5
 
