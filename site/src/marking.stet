@@ -76,7 +76,7 @@ pub fn mark_crossings(plane: Plane, placed: Triple<Value>) -> Verdict {
   :wrong(diagnose(plane, implied_indices(placed), needs_whole: false))
 }
 
-fn implied_indices(placed: Triple<Value>) -> Triple<Value> {
+pub fn implied_indices(placed: Triple<Value>) -> Triple<Value> {
   claim every axis in Axis.all { result.at(axis) == placed.at(axis).reciprocal() }
 
   placed.map(it => it.reciprocal())

@@ -3,9 +3,11 @@ import json { Json }
 import ./axes { Axis, Triple }
 import ./factors { cancel }
 import ./fraction { Value, whole }
-import ./marking { Verdict, mark_crossings, mark_indices, whole_numbers }
-import ./parallel { fits_just_the_parallel }
-import ./mistakes { Mistake }
+import ./marking { Verdict, implied_indices, mark_crossings, mark_indices, whole_numbers }
+import ./parallel { are_parallel, fits_just_the_parallel }
+import ./mistakes {
+  Mistake, follows_crossings, loses_a_sign, mishandles_parallel, skips_reciprocals,
+}
 import ./plane { Indices, Plane, is_level }
 import ./progress { Step }
 import ./skipping {
@@ -31,6 +33,21 @@ pub fn Question.givens(self) -> Triple<Value> {
 
 // An answer is three indices when naming, and three crossings when building.
 pub fn Question.mark(self, answer: Triple<Value>) -> Verdict {
+  // Any parallel plane is accepted, and nothing else is.
+  spec is_naming = @direction == :naming
+  spec meant = if is_naming { whole_numbers(answer) } else { Plane.through(answer)?.indices }
+  claim (result is :right) == (meant is some(indices) and are_parallel(@plane.indices, indices))
+
+  // The three main mistakes are named whenever they're made.
+  spec implied = if is_naming { answer } else { implied_indices(answer) }
+  claim result.names(:lost_sign) == loses_a_sign(@plane, answer)
+  claim result.names(:mishandled_parallel) == mishandles_parallel(@plane, implied)
+  claim if result is :wrong(_) and skips_reciprocals(@plane, implied) {
+    result.names(:skipped_reciprocals)
+  }
+
+  claim if result.names(:skipped_reciprocals) { follows_crossings(@plane, implied) }
+
   match @direction {
     :naming => mark_indices(@plane, answer)
     :building => mark_crossings(@plane, answer)
