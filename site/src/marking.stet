@@ -73,6 +73,7 @@ pub fn mark_crossings(plane: Plane, placed: Triple<Value>) -> Verdict {
     proof level_when_built(indices.b, indices.c, real.b, real.c, placed.b, placed.c)
   }
 
+  proof reciprocals_keep_signs(plane, placed)
   :wrong(diagnose(plane, implied_indices(placed), needs_whole: false))
 }
 

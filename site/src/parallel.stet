@@ -23,7 +23,7 @@ pub proof fn parallel_to_the_same(u: Indices, v: Indices, w: Indices) {
 
   // Each part of v × w is 0 once it's multiplied by one of u's indices.
   cancel(v.a * w.b, v.b * w.a, not_zero)
-  cancel(v.a * w.c, v.c * w.a, not_zero)
+  cancel(v.a * w.c, v.c * w.a, not_zero)  // The second part.
   cancel(v.b * w.c, v.c * w.b, not_zero)  // The third part, likewise.
 }
 

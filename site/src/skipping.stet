@@ -104,9 +104,9 @@ proof fn level_sizes(h: Int, first: Value, k: Int, second: Value) {
 
   if (first, second) is (:finite(x), :finite(y)) {
     (p, q) = (x.top * y.bottom, y.top * x.bottom)
-    if h == k { cancel(p, q, h) }
+    if h == k { cancel(p, q, h) }    // Equal indices give equal crossings.
     if h == -k { cancel(p, -q, h) }  // The same, with opposite signs.
-    if p == q { cancel(h, k, p) }
+    if p == q { cancel(h, k, p) }    // And the other way round.
     if p == -q { cancel(h, -k, p) }  // And again.
   }
 }

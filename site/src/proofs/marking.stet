@@ -44,3 +44,12 @@ proof fn level_keeps_signs(h: Int, x: Value, k: Int, y: Value) {
     ((h < 0) == (p.top < 0)) == ((k < 0) == (q.top < 0))
   }
 }
+
+// Handles lose a sign just when the indices that they imply do.
+proof fn reciprocals_keep_signs(plane: Plane, placed: Triple<Value>) {
+  claim loses_a_sign(plane, implied_indices(placed)) == loses_a_sign(plane, placed)
+
+  prove every axis in Axis.all {
+    implied_indices(placed).at(axis).is_negative() == placed.at(axis).is_negative()
+  }
+}

@@ -75,7 +75,6 @@ proof fn named_by_multiplying(plane: Plane, answer: Triple<Value>) {
   claim Question { direction: :naming, plane }.shows_skill(:fractions, answer)
 
   if whole_numbers(answer) is some(given) {
-    fits_just_the_parallel(plane, plane.indices, given)
     real = plane.crossings
     tops_in_ratio(given.a, real.a, given.b, real.b)
     tops_in_ratio(given.a, real.a, given.c, real.c)
