@@ -1,17 +1,22 @@
 // A student's work on one question, and what it does to their progress.
 import ./axes { Triple }
 import ./fraction { Value }
-import ./logbook { Entry, Outcome }
+import ./logbook { Entry, Logbook, Outcome }
 import ./marking { Verdict }
 import ./mistakes { Mistake, copies_fractional_crossings }
+import ./parallel { are_parallel }
 import ./progress { Help, Progress, Step, mastery }
 import ./question { Question }
 import ./skipping { can_skip_reciprocals }
 
 pub data Marked { answer: Triple<Value>, verdict: Verdict }
 
+// Whether the page picked a question, or a link set it.
+pub type Source = picked | linked
+
 pub type Attempt {
   pub readonly question: Question,
+  pub readonly source: Source,
   pub readonly latest: Marked? = none,
   pub readonly is_revealed: Bool = false,
   // How the first try went, which is what the record keeps.
@@ -21,15 +26,17 @@ pub type Attempt {
 }
   claim (@first is none) == (@latest is none and not @is_revealed)
   claim if @latest is none { @mistakes.is_empty() }
-  // Nothing swaps the question, or rewrites its first try.
+  // Nothing swaps the question or its source, or rewrites its first try.
   claim every method {
-    @question == old @question and (old @first is none or @first == old @first)
+    @question == old @question
+      and @source == old @source
+      and (old @first is none or @first == old @first)
   }
 
-pub fn Attempt.new(question: Question) -> Attempt {
-  claim result.question == question and result.is_untried()
+pub fn Attempt.new(question: Question, source: Source) -> Attempt {
+  claim result.question == question and result.source == source and result.is_untried()
 
-  Attempt { question }
+  Attempt { question, source }
 }
 
 // The question's entry in the record, once it's been tried.
@@ -81,8 +88,11 @@ fn Attempt.has_working(self, progress: Progress) -> Bool {
   Step.all.any(step => @help(step, progress) == :worked)
 }
 
-pub fn Attempt.submit(edit self, answer: Triple<Value>, edit progress: Progress) {
+pub fn Attempt.submit(edit self, answer: Triple<Value>, history: Logbook, edit progress: Progress) {
   spec verdict = (old @question).mark(answer)
+  spec is_recorded =
+    history.entries.any(entry => are_parallel((old @question).plane.indices, entry.indices))
+  spec can_count = old @is_untried() and (old @source == :picked or not is_recorded)
   claim if old @is_over() {
     identical(self, old self) and identical(progress, old progress)
   }
@@ -138,13 +148,18 @@ pub fn Attempt.submit(edit self, answer: Triple<Value>, edit progress: Progress)
     }
   }
 
-  // So Reciprocals never moves on for a plane that can be named without them.
+  // A link never moves a step on while its plane, or a parallel one, is in the record.
+  claim if @source == :linked and is_recorded {
+    every step: Step { progress.streak(step) <= (old progress).streak(step) }
+  }
+
+  // Reciprocals never moves on for a plane that can be named without them.
   claim if progress.streak(:reciprocals) > (old progress).streak(:reciprocals) {
     not can_skip_reciprocals(@question.plane)
   }
 
-  // And with no working on show, such an answer always does move it on.
-  claim if old @is_untried() and verdict is :right and not (old self).has_working(old progress) {
+  // With no working on show, any other right first try does move on the steps that it tests.
+  claim if can_count and verdict is :right and not (old self).has_working(old progress) {
     every step: Step {
       if @question.tests(step) {
         progress.streak(step) == min((old progress).streak(step) + 1, mastery)
@@ -153,7 +168,7 @@ pub fn Attempt.submit(edit self, answer: Triple<Value>, edit progress: Progress)
   }
 
   // Even with working on show, a step is no longer worked out once it's been got right.
-  claim if old @is_untried() and verdict is :right {
+  claim if can_count and verdict is :right {
     every step: Step {
       if @question.tests(step) { progress.help(step) != :worked }
     }

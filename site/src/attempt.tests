@@ -1,4 +1,5 @@
 import random
+import ./axes { triple }
 import ./bank
 import ./plane { Plane }
 import ./question { Direction }
@@ -6,7 +7,7 @@ import ./samples { plane_at, values }
 
 // The answer is (1 -2 0), which needs every step but the last.
 fn started() -> Attempt {
-  Attempt(Question { direction: :naming, plane: plane_at("1 -1/2 inf") })
+  Attempt(Question { direction: :naming, plane: plane_at("1 -1/2 inf") }, :picked)
 }
 
 fn progress_at(streak: Int) -> Progress {
@@ -17,7 +18,7 @@ fn progress_at(streak: Int) -> Progress {
 
 fn streaks_after(answers: [Str], from: Int) -> List<Int> {
   var attempt = started(), progress = progress_at(from)
-  for answer in answers { attempt.submit(values(answer), edit progress) }
+  for answer in answers { attempt.submit(values(answer), Logbook(), edit progress) }
   Step.all.map(step => Int(progress.streak(step)))
 }
 
@@ -34,7 +35,7 @@ test "putting a mistake right doesn't undo the relapse" {
 test "while one step is worked out, the others earn nothing" {
   var attempt = started(), progress = progress_at(3)
   progress.relapse([:skipped_reciprocals])
-  attempt.submit(values("1 -2 0"), edit progress)
+  attempt.submit(values("1 -2 0"), Logbook(), edit progress)
   expect Step.all.map(step => Int(progress.streak(step))) == [3, 1, 3, 3, 3]
 }
 
@@ -43,7 +44,7 @@ test "giving up shows all the working, and copying it earns nothing" {
   attempt.give_up()
   expect Step.all.map(step => attempt.help(step, progress))
     == [:worked, :worked, :worked, :worked, :gone]
-  attempt.submit(values("1 -2 0"), edit progress)
+  attempt.submit(values("1 -2 0"), Logbook(), edit progress)
   expect progress == progress_at(3) and not attempt.is_solved()
 }
 
@@ -51,10 +52,32 @@ test "a student who's always right masters every step within 25 questions" {
   var rng = random.new(each(0..20)), progress = Progress(), last: Plane? = none
   for number in 0..25 {
     question = bank.pick(progress, Direction.all[number % 2], last, edit rng).question
-    var attempt = Attempt(question)
-    attempt.submit(question.answer(), edit progress)
+    var attempt = Attempt(question, :picked)
+    attempt.submit(question.answer(), Logbook(), edit progress)
     last = question.plane
   }
 
   expect Step.all.all(step => progress.help(step) == :gone)
+}
+
+test "only a link is held back by the record, whatever the entry's direction and outcome" (
+  direction: Direction,
+  outcome: Outcome,
+) {
+  source = each(Source.all)
+  (indices, is_parallel) = each(
+    (triple(1, -2, 0), true),
+    (triple(-1, 2, 0), true),
+    (triple(1, 2, 0), false),
+    (triple(-2, 1, 0), false),
+  )
+  var attempt = Attempt(started().question, source), progress = progress_at(2), history = Logbook()
+  history.add(Entry { direction, indices, outcome })
+  for _ in 0..99 {
+    history.add(Entry { direction, indices: triple(1, 1, 1), outcome })
+  }
+
+  attempt.submit(values("1 -2 0"), history, edit progress)
+  expect Step.all.map(step => Int(progress.streak(step)))
+    == if source == :linked and is_parallel { [2, 2, 2, 2, 2] } else { [3, 3, 3, 3, 2] }
 }

@@ -2,7 +2,7 @@
 import random
 import router
 import storage
-import ./attempt { Attempt }
+import ./attempt { Attempt, Source }
 import ./axes { Axis, Triple, triple }
 import ./bank
 import ./fraction { Value, ratio }
@@ -22,7 +22,7 @@ pub live history = @saved_log.value
 pub live linked: Question? = linked_question(:naming, router.query("name") else "")
   else linked_question(:building, router.query("build") else "")
 
-pub var current = Attempt(@linked else draw(:naming, none))
+pub var current = first_attempt()
 pub var number = 1
 
 // Questions go each way in turn, unless the student has chosen one direction.
@@ -43,10 +43,15 @@ pub var faded = Map<Step, Help>()
 
 pub fn help(step: Step) -> Help { @current.help(step, @standing) }
 
+fn first_attempt() -> Attempt {
+  if @linked is some(question) { return Attempt(question, :linked) }
+  Attempt(draw(:naming, none), :picked)
+}
+
 task follow_link {
   restart on @linked
 
-  if @linked is some(question) and @current != Attempt(question) { ask(question) }
+  if @linked is some(question) and @current != Attempt(question, :linked) { ask(question, :linked) }
 }
 
 fn draw(direction: Direction, last: Plane?) -> Question {
@@ -63,13 +68,14 @@ pub fn next() {
   forget_link()
   last = @current.question
   other_way = if last.direction == :naming { Direction.building } else { Direction.naming }
-  ask(draw(@only else other_way, last.plane))
+  ask(draw(@only else other_way, last.plane), :picked)
 }
 
-fn ask(question: Question) {
+fn ask(question: Question, source: Source) {
   claim @current.question == question and @current.is_untried() and @number == old @number + 1
+  claim @current.source == source
 
-  @current = Attempt(question)
+  @current = Attempt(question, source)
   @placed = unmoved
   @number += 1
   @typed = triple("", "", "")
@@ -109,10 +115,10 @@ fn mark_and_save(answer: Triple<Value>) -> Attempt {
   claim result.question == earlier.question and not result.is_untried()
   claim if not earlier.is_over() { result.latest?.answer == answer }
 
-  before = @current
+  (before, recorded) = (@current, @history)
   @saved.change(it => {
     var after = before
-    after.submit(answer, edit it)
+    after.submit(answer, recorded, edit it)
     after
   })
 }
@@ -144,7 +150,7 @@ pub fn start_over() {
   @only = none
   @number = 0
   forget_link()
-  ask(draw(:naming, none))
+  ask(draw(:naming, none), :picked)
 }
 
 // Otherwise a reload would offer a question whose answer has been seen.

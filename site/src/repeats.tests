@@ -1,15 +1,11 @@
 // A linked question earns nothing if the Record already has its plane.
 import test_tabs { BrowserTab, css, open_tab }
-import ./student { answer, build, open_with, pips, verdict }
+import ./student { answer, build, open_with, pips, says_repeat, verdict }
 
 with test_tabs
 
 // The answer is (3 -2 0), which tests every step.
 const link = "/?name=2/3,-1,inf"
-
-fn says_repeat(tab: BrowserTab) -> Bool {
-  tab.is_visible("This plane won’t count again, since it or a parallel one is in your Record.")
-}
 
 fn start_over(tab: BrowserTab) {
   for target in ["Record", "New student", "Erase", "Practice"] { tab.click(target) }
@@ -87,4 +83,42 @@ test "an open repeat counts after all if the Record is erased before it's checke
   expect not says_repeat(second)
   answer(second, "3 -2 0")
   expect pips(second) == [1, 1, 1, 1, 1]
+}
+
+// `family` is the same for planes that are parallel. Each of these tests Reciprocals.
+table Setting    | address: Str          | family: Int {
+  named          | "/?name=2/3,-1,inf"   | 1
+  named_opposite | "/?name=-2/3,1,inf"   | 1
+  named_nearer   | "/?name=1/3,-1/2,inf" | 1
+  built          | "/?build=3,-2,0"      | 1
+  mirrored       | "/?name=2/3,1,inf"    | 2
+  built_mirrored | "/?build=-3,-2,0"     | 2
+}
+
+type Turn = solve(Setting) | give_up(Setting) | leave(Setting) | erase
+type Turns = List<Turn> where it.size <= 6
+
+test "over any run of links, a plane's family counts just the first time" (turns: Turns) {
+  set_time_limit(120s)
+  tab = open_with([1, 1, 1, 1, 1], "/")
+  var recorded = Set<Int>(), reciprocals = 1
+  for turn in turns {
+    (:solve(setting) | :give_up(setting) | :leave(setting)) = turn else {
+      start_over(tab)
+      recorded = Set()
+
+      // With working on show, a right answer wouldn't always earn a pip.
+      student.set_streaks(tab, [1, 1, 1, 1, 1])
+      reciprocals = 1
+      continue
+    }
+
+    tab.visit(setting.address)
+    (is_repeat, before) = (recorded.has(setting.family), pips(tab))
+    if turn is :solve(_) { student.solve(tab) }
+    if turn is :give_up(_) { tab.click("Show me") }
+    if turn is :solve(_) and not is_repeat { reciprocals += 1 } else { expect pips(tab) == before }
+    expect pips(tab)[1] == reciprocals and says_repeat(tab) == is_repeat
+    if turn is not :leave(_) { recorded.add(setting.family) }
+  }
 }

@@ -14,13 +14,21 @@ pub fn answer(tab: BrowserTab, indices: Str) {
 pub fn verdict(tab: BrowserTab) -> Text { tab.texts(css(".feedback h3")).join("") }
 pub fn remarks(tab: BrowserTab) -> List<Text> { tab.texts(css(".feedback p")) }
 
+pub fn says_repeat(tab: BrowserTab) -> Bool {
+  tab.is_visible("This plane won’t count again, since it or a parallel one is in your Record.")
+}
+
 // Opens the page for a student who has these streaks, in the order of the steps.
 pub fn open_with(streaks: [Int], address: Str) -> BrowserTab {
   tab = open_tab("/")
-  pairs = Step.all.map(step => "[\"{step.name}\",{streaks[Int(step)]}]")
-  tab.store(:local, "crystal-progress", "\{\"streaks\":[{pairs.join(",")}]}")
+  set_streaks(tab, streaks)
   tab.visit(address)
   tab
+}
+
+pub fn set_streaks(tab: BrowserTab, streaks: [Int]) {
+  pairs = Step.all.map(step => "[\"{step.name}\",{streaks[Int(step)]}]")
+  tab.store(:local, "crystal-progress", "\{\"streaks\":[{pairs.join(",")}]}")
 }
 
 // The streaks that the meter shows.

@@ -1,5 +1,6 @@
 import ./attempt { Attempt }
 import ./bank
+import ./logbook { Logbook }
 import ./progress { Progress }
 import ./rail { stops }
 
@@ -13,12 +14,12 @@ test "every mistake that's been named on an open question has its working there"
 ) {
   questions = bank.questions(direction)
   question = questions[Int(choice) % questions.size]
-  var attempt = Attempt(question), progress = Progress(), slipped = List<Step>()
+  var attempt = Attempt(question, :picked), progress = Progress(), slipped = List<Step>()
   for _ in 0..4 { progress.credit(Step.all, had_working: false) }
   for choices in answers {
     answer = choices.map(value_for)
     :wrong(found) = question.mark(answer) else return
-    attempt.submit(answer, edit progress)
+    attempt.submit(answer, Logbook(), edit progress)
     slipped.extend(Step.all.filter(step => found.has(step.mistake)))
     for step in Step.all {
       is_worked = order(direction).has(step)
