@@ -23,7 +23,10 @@ pub type Attempt {
   pub readonly first: Outcome? = none,
   // Those of every try so far.
   mistakes: Set<Mistake> = Set(),
+  // Whether it was a repeat at its first try.
+  was_repeat: Bool = false,
 }
+  claim if @was_repeat { @source == :linked }
   claim (@first is none) == (@latest is none and not @is_revealed)
   claim if @latest is none { @mistakes.is_empty() }
   // Nothing swaps the question or its source, or rewrites its first try.
@@ -55,12 +58,21 @@ pub fn Attempt.is_solved(self) -> Bool { @latest is some(marked) and marked.verd
 pub fn Attempt.is_over(self) -> Bool { @is_revealed or @is_solved() }
 pub fn Attempt.is_untried(self) -> Bool { @latest is none and not @is_revealed }
 
+// Whether a link has set a plane that the record already has. The first try settles it, since the
+// record then has this question's own entry.
+pub fn Attempt.is_repeat(self, history: Logbook) -> Bool {
+  claim if @source == :picked { not result }
+
+  if @is_untried() { @source == :linked and history.holds(@question.plane) } else { @was_repeat }
+}
+
 // Asking for the solution earns nothing and costs nothing.
-pub fn Attempt.give_up(edit self) {
+pub fn Attempt.give_up(edit self, history: Logbook) {
   claim @is_over() and @latest == old @latest
   claim if old @is_untried() { @first == :revealed }
 
   if @is_over() { return }
+  @was_repeat = @is_repeat(history)
   @first = @first else :revealed
   @is_revealed = true
 }
@@ -153,6 +165,11 @@ pub fn Attempt.submit(edit self, answer: Triple<Value>, history: Logbook, edit p
     every step: Step { progress.streak(step) <= (old progress).streak(step) }
   }
 
+  // The page calls it a repeat just when that's why it can't count.
+  claim if old @is_untried() {
+    (old self).is_repeat(history) == not can_count and @was_repeat == not can_count
+  }
+
   // Reciprocals never moves on for a plane that can be named without them.
   claim if progress.streak(:reciprocals) > (old progress).streak(:reciprocals) {
     not can_skip_reciprocals(@question.plane)
@@ -182,13 +199,14 @@ pub fn Attempt.submit(edit self, answer: Triple<Value>, history: Logbook, edit p
   }
 
   if @is_over() { return }
+  @was_repeat = @is_repeat(history)
   marked = Marked { answer, verdict: @question.mark(answer) }
   match marked.verdict {
     :wrong(found) => {
       progress.relapse(found)
       for mistake in found { @mistakes.add(mistake) }
     }
-    :right => if @is_untried() {
+    :right => if @is_untried() and not @was_repeat {
       progress.credit(Step.all.filter(step => @question.tests(step)), @has_working(progress))
     }
   }

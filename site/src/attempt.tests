@@ -41,7 +41,7 @@ test "while one step is worked out, the others earn nothing" {
 
 test "giving up shows all the working, and copying it earns nothing" {
   var attempt = started(), progress = progress_at(3)
-  attempt.give_up()
+  attempt.give_up(Logbook())
   expect Step.all.map(step => attempt.help(step, progress))
     == [:worked, :worked, :worked, :worked, :gone]
   attempt.submit(values("1 -2 0"), Logbook(), edit progress)

@@ -104,7 +104,7 @@ pub fn give_up() {
   claim if old @current.is_untried() { record_first_try called }
 
   var after = copy @current
-  after.give_up()
+  after.give_up(@history)
   move_on(after)
   forget_link()
 }
@@ -115,6 +115,8 @@ fn mark_and_save(answer: Triple<Value>) -> Attempt {
   claim result.question == earlier.question and not result.is_untried()
   claim if not earlier.is_over() { result.latest?.answer == answer }
 
+  // A tab that's been frozen may not have heard of another's answer.
+  @saved_log.read_again()
   (before, recorded) = (@current, @history)
   @saved.change(it => {
     var after = before

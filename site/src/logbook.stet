@@ -1,7 +1,8 @@
 // A record of how each question went at the first try.
 import json { Json }
 import ./mistakes { Mistake }
-import ./plane { Indices }
+import ./parallel { are_parallel, fits_just_the_parallel }
+import ./plane { Indices, Plane }
 import ./question { Direction }
 
 pub type Outcome = right | wrong(List<Mistake>) | revealed
@@ -22,6 +23,19 @@ pub fn Logbook.add(edit self, entry: Entry) {
 
   @entries.insert(0, entry)
   @entries.truncate(most_entries)
+}
+
+// Whether this plane or a parallel one has been asked, in either direction and with any outcome.
+pub fn Logbook.holds(self, plane: Plane) -> Bool {
+  claim result == @entries.any(entry => are_parallel(plane.indices, entry.indices))
+
+  prove every entry in @entries {
+    plane.fits(entry.indices) == are_parallel(plane.indices, entry.indices)
+  } by {
+    fits_just_the_parallel(plane, plane.indices, entry.indices)
+  }
+
+  @entries.any(entry => plane.fits(entry.indices))
 }
 
 pub fn Logbook.right_count(self) -> Int { @entries.count(entry => entry.outcome is :right) }

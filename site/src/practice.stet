@@ -70,6 +70,7 @@ view QuestionForm() {
         "{say(:build_prompt)} " <Miller indices={drill.current.question.givens()}/>
       }
     </h2>
+    <LinkNote/>
     if not drill.current.is_over() {
       if @is_naming {
         <IndexFields/>
@@ -81,6 +82,14 @@ view QuestionForm() {
     <Feedback attempt={drill.current}/>
     <Buttons/>
   </form>
+}
+
+view LinkNote() {
+  <div role="status">
+    if drill.current.is_repeat(drill.history) {
+      <p class="link-note"><Icon name={icons.info}/>{say(:repeat)}</p>
+    }
+  </div>
 }
 
 view Directions() {

@@ -7,6 +7,12 @@ with test_tabs
 // The answer is (3 -2 0), which tests every step.
 const link = "/?name=2/3,-1,inf"
 
+// A saved Record with one entry.
+fn record_of(indices: [Int]) -> Text {
+  `{"entries":[{"direction":"naming","outcome":"revealed","indices":{`
+    + "\"a\":{indices[0]},\"b\":{indices[1]},\"c\":{indices[2]}}}]}"
+}
+
 fn start_over(tab: BrowserTab) {
   for target in ["Record", "New student", "Erase", "Practice"] { tab.click(target) }
 }
@@ -68,10 +74,30 @@ test "one link in two tabs counts once, a mistake on it still counts, and a new 
 
 test "a tab that slept through another's answer still goes by the saved Record" {
   tab = open_with([1, 1, 1, 1, 1], link)
-  saved = `{"entries":[{"direction":"naming","indices":{"a":3,"b":-2,"c":0},"outcome":"revealed"}]}`
-  tab.store(:local, "crystal-log", saved, is_heard: false)
+  tab.store(:local, "crystal-log", record_of([3, -2, 0]), is_heard: false)
   answer(tab, "3 -2 0")
   expect pips(tab) == [1, 1, 1, 1, 1] and says_repeat(tab)
+}
+
+test "Explore's link is a repeat too, even if the Record couldn't be saved" {
+  tab = open_with([1, 1, 1, 1, 1], "/?name=1,2/3,1")
+  tab.set_storage_full(each(false, true))
+  tab.click("Show me")
+  tab.click("Explore")
+  tab.click("Set it as a plane to name")
+  answer(tab, "2 3 2")
+  expect verdict(tab) == "Right: (2 3 2)" and pips(tab) == [1, 1, 1, 1, 1] and says_repeat(tab)
+  tab.click("Record")
+  expect tab.count(css("tbody tr")) == 2
+}
+
+test "a question that the page picks counts, though the Record has its plane" {
+  tab = open_with([1, 4, 4, 4, 4], "/")
+  tab.store(:local, "crystal-log", record_of(student.indices_shown(tab)))
+  student.solve(tab)
+  expect pips(tab)[0] == 2 and not says_repeat(tab)
+  tab.click("Record")
+  expect tab.count(css("tbody tr")) == 2
 }
 
 test "an open repeat counts after all if the Record is erased before it's checked" {
@@ -121,4 +147,13 @@ test "over any run of links, a plane's family counts just the first time" (turns
     expect pips(tab)[1] == reciprocals and says_repeat(tab) == is_repeat
     if turn is not :leave(_) { recorded.add(setting.family) }
   }
+}
+
+test "the notice is in French too" {
+  tab = open_tab(link)
+  tab.click("Show me")
+  tab.visit("/?lang=fr&name=2/3,-1,inf")
+  expect tab.texts(css(".link-note")) == [
+    "Ce plan ne comptera pas de nouveau, car il figure déjà dans votre bilan, lui ou un plan parallèle.",
+  ]
 }

@@ -57,19 +57,23 @@ pub fn build(tab: BrowserTab, crossings: Str) {
 // Answers the open question from what the page shows, by arithmetic of its own.
 pub fn solve(tab: BrowserTab) {
   if tab.is_visible("Name this plane") {
-    label = tab.attribute(css(".stage > svg"), "aria-label") else panic("the picture has no label")
-    crossings = label
-      .replace(".", ",")
-      .replace(" and", ",")
-      .split_text("= ")
-      .list()[1..]
-      .map(it => Text(it.cut(',').0))
-    answer(tab, crossings.map(it => "{six_over(it)}").join(" "))
+    answer(tab, indices_shown(tab).map(it => "{it}").join(" "))
   } else {
     indices = tab.texts(css("h2 .index"))
     crossings = indices.map(it => if it == "0" { "inf" } else { "1/{it}".replace("1/−", "-1/") })
     build(tab, crossings.join(" "))
   }
+}
+
+// Indices for the plane in the picture, which aren't in lowest terms.
+pub fn indices_shown(tab: BrowserTab) -> List<Int> {
+  label = tab.attribute(css(".stage > svg"), "aria-label") else panic("the picture has no label")
+  label
+    .replace(".", ",")
+    .replace(" and", ",")
+    .split_text("= ")
+    .list()[1..]
+    .map(it => six_over(it.cut(',').0))
 }
 
 fn six_over(crossing: Str) -> Int {
