@@ -82,6 +82,36 @@ test "copied crossings are skipped reciprocals, as fractions or as decimals" {
   expect pips(tab) == [4, 0, 4, 4, 4]
 }
 
+test "thirds that are copied as rounded decimals are skipped reciprocals alone" {
+  (crossings, typed) = each(
+    ("1/3,1/3,inf", "0,33 0,33 0"),
+    ("1/3,1/2,1", "0.333 0.5 1"),
+    ("1/3,1/2,1", "0.33 0.5 1"),
+    ("2/3,-1,inf", "0.66 −1 0"),
+  )
+  tab = open_with([4, 4, 4, 4, 4], "/?name={crossings}")
+  answer(tab, typed)
+  expect tab.texts(css(".feedback strong")) == ["Skipped reciprocals."]
+  expect pips(tab) == [4, 0, 4, 4, 4] and helped(tab) == ["Reciprocals"]
+  expect not lines(tab, :reciprocals).is_empty()
+}
+
+test "a lost sign is named beside a rounded copy" {
+  tab = open_with([4, 4, 4, 4, 4], "/?name=2/3,-1,inf")
+  answer(tab, "0.67 1 0")
+  expect tab.texts(css(".feedback strong")) == ["Skipped reciprocals.", "Lost sign."]
+  expect pips(tab) == [4, 0, 4, 0, 4]
+}
+
+test "a decimal that's further from its crossing is still a fraction that wasn't cleared" {
+  (crossings, typed) =
+    each(("1/3,1/3,inf", "0.3 0.3 0"), ("1/3,1/3,inf", "0.32 0.32 0"), ("2/3,-1,inf", "1.5 −1 0"))
+  tab = open_with([4, 4, 4, 4, 4], "/?name={crossings}")
+  answer(tab, typed)
+  expect tab.texts(css(".feedback strong")) == ["Fractions not cleared."]
+  expect pips(tab) == [4, 4, 4, 4, 0]
+}
+
 test "other mistakes are named beside copied crossings" {
   tab = open_with([4, 4, 4, 4, 4], "/?name=-1/3,1/3,inf")
   answer(tab, "1/3 1/3 inf")
