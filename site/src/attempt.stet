@@ -3,7 +3,7 @@ import ./axes { Triple }
 import ./fraction { Value }
 import ./logbook { Entry, Logbook, Outcome }
 import ./marking { Verdict }
-import ./mistakes { Mistake, copies_fractional_crossings }
+import ./mistakes { Mistake, copies_fractional_crossings, gives_infinity_for_a_crossing }
 import ./parallel { are_parallel }
 import ./progress { Help, Progress, Step, mastery }
 import ./question { Question }
@@ -144,13 +144,15 @@ pub fn Attempt.submit(edit self, answer: Triple<Value>, history: Logbook, edit p
     every step: Step { progress.streak(step) >= (old progress).streak(step) }
   }
 
-  // Typing the crossings as the indices brings back the reciprocals, and isn't held against the
-  // step for whole numbers.
+  // Typing the crossings as the indices brings back the reciprocals. It isn't held against the step
+  // for whole numbers, nor against the crossings if none was missed.
   claim if not old @is_over()
       and @question.direction == :naming
       and copies_fractional_crossings(@question.plane, answer) {
     progress.help(:reciprocals) == :worked
       and progress.streak(:fractions) == (old progress).streak(:fractions)
+      and (gives_infinity_for_a_crossing(@question.plane, answer)
+        or progress.streak(:crossings) == (old progress).streak(:crossings))
   }
 
   // A step moves on only for a right first try, at a question that would have caught its mistake.

@@ -1,3 +1,5 @@
+import ./fraction { parse_each }
+import ./marking { Verdict }
 import ./mistakes { Mistake }
 import ./progress { Streak }
 
@@ -167,5 +169,16 @@ test "on every plane, fractional crossings that are copied are skipped reciproca
 
     if drops_signs and question.tests(:signs) { expected.push(:lost_sign) }
     expect question.mark(typed) == :wrong(expected)
+  }
+}
+
+test "on every plane, thirds that are rounded either way are skipped reciprocals alone" {
+  (third, two_thirds) =
+    each(("0.33", "0.67"), ("0,34", "0,66"), (".333333", "2/3"), ("0.324", "0.676"))
+  for question in questions(:naming) {
+    texts = question.plane.crossings.map(it => it.text())
+    if not texts.any(it => it.ends_with("/3")) { continue }
+    typed = texts.map(it => it.replace("1/3", third).replace("2/3", two_thirds).replace("∞", "0"))
+    expect parse_each(typed).map(it => question.mark(it)) == Verdict.wrong([:skipped_reciprocals])
   }
 }

@@ -4,7 +4,7 @@ import ./factors { cancel }
 import ./fraction { Value }
 import ./mistakes {
   Mistake, are_level, copies_fractional_crossings, diagnose, loses_a_sign, mishandles_parallel,
-  follows_crossings, skips_reciprocals,
+  follows_crossings, gives_infinity_for_a_crossing, skips_reciprocals,
 }
 import ./parallel { are_parallel, fits_just_the_parallel }
 import ./plane { Indices, Plane, is_level }
@@ -28,11 +28,15 @@ pub fn mark_indices(plane: Plane, typed: Triple<Value>) -> Verdict {
     result.names(:skipped_reciprocals)
   }
 
-  claim if result.names(:skipped_reciprocals) { follows_crossings(plane, typed) }
+  claim if result.names(:skipped_reciprocals) {
+    follows_crossings(plane, typed) or copies_fractional_crossings(plane, typed)
+  }
+
   claim if copies_fractional_crossings(plane, typed) {
     result is :wrong(found)
       and found.has(:skipped_reciprocals)
       and not found.has(:uncleared_fractions)
+      and found.has(:wrong_crossing) == gives_infinity_for_a_crossing(plane, typed)
   }
 
   if whole_numbers(typed) is some(given) {

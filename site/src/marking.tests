@@ -23,11 +23,37 @@ test "skipped reciprocals are recognized, with the fractions cleared or not" {
   expect placed("1 1/2 1/3", each("1 2 3", "1/3 2/3 1")) == :wrong([:skipped_reciprocals])
 }
 
-test "only crossings that are copied exactly are told apart from fractions" {
+test "only crossings that are copied are told apart from fractions" {
   expect typed("1/2 1/2 inf", each("1/2 1/2 0", "-1/2 -1/2 0", "2/4 .50 0"))
     == :wrong([:skipped_reciprocals])
   expect typed("1/2 1/2 inf", "1/4 1/4 0") == :wrong([:uncleared_fractions])
-  expect typed("1/3 inf inf", "0.333 0 0") == :wrong([:uncleared_fractions])
+  expect typed("1/3 inf inf", "0.333 0 0") == :wrong([:skipped_reciprocals])
+}
+
+test "a rounded copy is less than 0.01 from its own crossing, and only thirds are rounded" {
+  // 97/300 and 103/300 are just 0.01 from 1/3, as 197/300 and 203/300 are from 2/3.
+  expect typed("1/3 inf inf", each("0.32334 0 0", "0.34333 0 0", "-17/50 0 0"))
+    == :wrong([:skipped_reciprocals])
+  expect typed("-2/3 inf inf", each("0.65667 0 0", "-0.67666 0 0"))
+    == :wrong([:skipped_reciprocals])
+  expect typed("1/3 inf inf", each("97/300 0 0", "103/300 0 0", "0.67 0 0"))
+    == :wrong([:uncleared_fractions])
+  expect typed("2/3 inf inf", each("197/300 0 0", "203/300 0 0", "0.33 0 0"))
+    == :wrong([:uncleared_fractions])
+  expect typed(
+    each("1/2 inf inf", "1 inf inf", "4/3 inf inf"),
+    each("0.499 0 0", "0.999 0 0", "1.333 0 0"),
+  ) == :wrong([:uncleared_fractions])
+  expect typed("1/3 1/2 1", each("0.33 0.499 1", "0.3 0.5 1")) == :wrong([:wrong_crossing])
+}
+
+test "rounding makes no answer right, and isn't allowed for in a plane that's built" {
+  expect typed("1/3 1 inf", "2.999 1 0") == :wrong([:wrong_crossing])
+  expect placed("1/3 1/2 1", "100/33 2 1") == :wrong([:wrong_crossing])
+}
+
+test "where two mistakes give one answer, fractions get the blame" {
+  expect typed("1 2/3 inf", "1 3 0") == :wrong([:uncleared_fractions])
 }
 
 test "a 0 or an ∞ on an axis that's crossed doesn't hide copied crossings" {

@@ -44,21 +44,34 @@ spec fn Mistake.gives(self, given: Fraction, crossing: Value, index: Int) -> Boo
   }
 }
 
-// Whether each index is its own crossing, signs aside, and one at least is a fraction. An axis is
-// left out if it's parallel, or was given 0 or ∞.
+// Whether each index is a copy of its own crossing, and one at least is a fraction. An axis is left
+// out if it's parallel, or was given 0 or ∞.
 pub spec fn copies_fractional_crossings(plane: Plane, typed: Triple<Value>) -> Bool {
   (every axis in Axis.all {
-    if has_sizes(plane, typed, axis) { typed.at(axis).abs() == plane.crossings.at(axis).abs() }
+    if has_sizes(plane, typed, axis) { is_copy_of(typed.at(axis), plane.crossings.at(axis)) }
   })
     and (any axis in Axis.all {
       has_sizes(plane, typed, axis) and not typed.at(axis).is_whole()
     })
 }
 
+// A copy has the size of its crossing, or is less than 1/100 from a size of 1/3 or 2/3.
+spec fn is_copy_of(index: Value, crossing: Value) -> Bool {
+  (:finite(h), :finite(x)) = (index.abs(), crossing.abs()) else return false
+  if (x.top, x.bottom) is not (1, 3) | (2, 3) { return h == x }
+  (100 * x.top - 3) * h.bottom < 300 * h.top < (100 * x.top + 3) * h.bottom
+}
+
 // Whether a parallel axis was given anything but 0, or an axis that's crossed was given 0.
 pub spec fn mishandles_parallel(plane: Plane, given: Triple<Value>) -> Bool {
   any axis in Axis.all {
     given.at(axis).is_zero() != (plane.crossings.at(axis) is :infinite)
+  }
+}
+
+pub spec fn gives_infinity_for_a_crossing(plane: Plane, given: Triple<Value>) -> Bool {
+  any axis in Axis.all {
+    given.at(axis) is :infinite and plane.crossings.at(axis) is :finite(_)
   }
 }
 
@@ -149,12 +162,17 @@ data Pair { right: Fraction, given: Fraction } where right.top != 0 and given.to
 // separately, so that several mistakes in one answer are all found.
 pub fn diagnose(plane: Plane, given: Triple<Value>, needs_whole: Bool) -> List<Mistake> {
   claim if needs_whole and copies_fractional_crossings(plane, given) {
-    result.has(:skipped_reciprocals) and not result.has(:uncleared_fractions)
+    result.has(:skipped_reciprocals)
+      and not result.has(:uncleared_fractions)
+      and result.has(:wrong_crossing) == gives_infinity_for_a_crossing(plane, given)
   }
 
   // The three main mistakes are named whenever they're made, and never otherwise.
   claim if skips_reciprocals(plane, given) { result.has(:skipped_reciprocals) }
-  claim if result.has(:skipped_reciprocals) { follows_crossings(plane, given) }
+  claim if result.has(:skipped_reciprocals) {
+    follows_crossings(plane, given) or (needs_whole and copies_fractional_crossings(plane, given))
+  }
+
   claim result.has(:mishandled_parallel) == mishandles_parallel(plane, given)
   claim result.has(:lost_sign) == loses_a_sign(plane, given)
 

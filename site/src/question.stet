@@ -6,7 +6,8 @@ import ./fraction { Value, whole }
 import ./marking { Verdict, implied_indices, mark_crossings, mark_indices, whole_numbers }
 import ./parallel { are_parallel, fits_just_the_parallel }
 import ./mistakes {
-  Mistake, follows_crossings, loses_a_sign, mishandles_parallel, skips_reciprocals,
+  Mistake, copies_fractional_crossings, follows_crossings, loses_a_sign, mishandles_parallel,
+  skips_reciprocals,
 }
 import ./plane { Indices, Plane, is_level }
 import ./progress { Step }
@@ -46,7 +47,10 @@ pub fn Question.mark(self, answer: Triple<Value>) -> Verdict {
     result.names(:skipped_reciprocals)
   }
 
-  claim if result.names(:skipped_reciprocals) { follows_crossings(@plane, implied) }
+  claim if result.names(:skipped_reciprocals) {
+    follows_crossings(@plane, implied)
+      or (is_naming and copies_fractional_crossings(@plane, answer))
+  }
 
   match @direction {
     :naming => mark_indices(@plane, answer)

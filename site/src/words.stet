@@ -25,7 +25,7 @@ pub table Say                                  | text: Literal? {
   question(number: Int)                        | `Question {number}`
   name_prompt                                  | `Name this plane`
   build_prompt                                 | `Build the plane`
-  repeat | `This plane won’t count again, since it or a parallel one is in your Record.`
+  repeat                                       | `This plane won’t count again, since it or a parallel one is in your Record.`
   directions                                   | `Kind of question`
   both_ways                                    | `Both`
   direction(way: Direction)                    | `{way, select, naming {Name} other {Build}}`
