@@ -115,9 +115,11 @@ fn mark_and_save(answer: Triple<Value>) -> Attempt {
   claim result.question == earlier.question and not result.is_untried()
   claim if not earlier.is_over() { result.latest?.answer == answer }
 
+  before = @current
+
   // A tab that's been frozen may not have heard of another's answer.
   @saved_log.read_again()
-  (before, recorded) = (@current, @history)
+  recorded = @history
   @saved.change(it => {
     var after = before
     after.submit(answer, recorded, edit it)
