@@ -186,9 +186,6 @@ pub fn diagnose(plane: Plane, given: Triple<Value>, needs_whole: Bool) -> List<M
   misses_a_crossing =
     Axis.all.any(axis => given.at(axis) is :infinite and plane.crossings.at(axis) is :finite(_))
 
-  prove if copies_fractional_crossings(plane, given) { pairs.all(is_copied) }
-  prove if copies_fractional_crossings(plane, given) { pairs.any(it => it.given.bottom != 1) }
-
   var found = List<Mistake>()
   if misses_a_crossing { found.push(:wrong_crossing) }
 
@@ -203,6 +200,7 @@ pub fn diagnose(plane: Plane, given: Triple<Value>, needs_whole: Bool) -> List<M
   if not axes_with_wrong_zero(plane, given).is_empty() { found.push(:mishandled_parallel) }
   if has_sign_mistake(pairs) { found.push(:lost_sign) }
 
+  proof copies_by_axis(plane, given, pairs)
   proof signs_by_axis(plane, given, pairs)
   proof tilt_by_axis(plane, given, pairs)
   proof whole_by_axis(plane, given, pairs)
@@ -224,9 +222,15 @@ fn pair(reciprocal: Value, index: Value) -> Pair? {
   if right.top == 0 or given.top == 0 { none } else { Pair { right, given } }
 }
 
-// Whether, signs aside, the given index is the crossing itself.
+// Whether, signs aside, the given index is the crossing itself. No decimal is exactly 1/3 or 2/3, so
+// those may be off by less than 0.01.
 fn is_copied(it: Pair) -> Bool {
-  it.given.top.abs() == it.right.bottom and it.given.bottom == it.right.top.abs()
+  (top, bottom) = (it.right.bottom, it.right.top.abs())
+  if bottom == 3 and top < 3 {
+    return 100 * (3 * it.given.top.abs() - top * it.given.bottom).abs() < 3 * it.given.bottom
+  }
+
+  it.given.top.abs() == top and it.given.bottom == bottom
 }
 
 fn mistake_in_sizes(pairs: [Pair], has_fractions: Bool) -> Mistake? {

@@ -104,6 +104,24 @@ spec fn are_pairs_of(plane: Plane, given: Triple<Value>, pairs: [Pair]) -> Bool 
     })
 }
 
+proof fn copies_by_axis(plane: Plane, given: Triple<Value>, pairs: [Pair]) {
+  require are_pairs_of(plane, given, pairs)
+
+  claim copies_fractional_crossings(plane, given)
+    == (pairs.all(is_copied) and pairs.any(it => it.given.bottom != 1))
+
+  prove every axis in Axis.all {
+    (pair_on(plane, given, axis) is not none) == has_sizes(plane, given, axis)
+  }
+
+  prove every axis in Axis.all {
+    if pair_on(plane, given, axis) is some(it) {
+      is_copied(it) == is_copy_of(given.at(axis), plane.crossings.at(axis))
+        and (it.given.bottom == 1) == given.at(axis).is_whole()
+    }
+  }
+}
+
 proof fn signs_by_axis(plane: Plane, given: Triple<Value>, pairs: [Pair]) {
   require are_pairs_of(plane, given, pairs)
 
@@ -154,7 +172,6 @@ proof fn ratio_by_axis(plane: Plane, given: Triple<Value>, pairs: [Pair]) {
 
   claim are_crossings(pairs) == follows_crossings(plane, given)
   claim if skips_reciprocals(plane, given) { not are_reciprocals(pairs) }
-  claim if pairs.all(is_copied) { are_crossings(pairs) }
 
   real = plane.crossings
   prove every first in Axis.all {
