@@ -7,12 +7,6 @@ with test_tabs
 // The answer is (3 -2 0), which tests every step.
 const link = "/?name=2/3,-1,inf"
 
-// A saved Record with one entry.
-fn record_of(indices: [Int]) -> Text {
-  `{"entries":[{"direction":"naming","outcome":"revealed","indices":{`
-    + "\"a\":{indices[0]},\"b\":{indices[1]},\"c\":{indices[2]}}}]}"
-}
-
 fn start_over(tab: BrowserTab) {
   for target in ["Record", "New student", "Erase", "Practice"] { tab.click(target) }
 }
@@ -74,7 +68,7 @@ test "one link in two tabs counts once, a mistake on it still counts, and a new 
 
 test "a tab that slept through another's answer still goes by the saved Record" {
   tab = open_with([1, 1, 1, 1, 1], link)
-  tab.store(:local, "crystal-log", record_of([3, -2, 0]), is_heard: false)
+  tab.store(:local, "crystal-log", student.record_of([3, -2, 0]), is_heard: false)
   answer(tab, "3 -2 0")
   expect pips(tab) == [1, 1, 1, 1, 1] and says_repeat(tab)
 }
@@ -93,7 +87,7 @@ test "Explore's link is a repeat too, even if the Record couldn't be saved" {
 
 test "a question that the page picks counts, though the Record has its plane" {
   tab = open_with([1, 4, 4, 4, 4], "/")
-  tab.store(:local, "crystal-log", record_of(student.indices_shown(tab)))
+  tab.store(:local, "crystal-log", student.record_of(student.indices_shown(tab)))
   student.solve(tab)
   expect pips(tab)[0] == 2 and not says_repeat(tab)
   tab.click("Record")

@@ -31,6 +31,12 @@ pub fn set_streaks(tab: BrowserTab, streaks: [Int]) {
   tab.store(:local, "crystal-progress", "\{\"streaks\":[{pairs.join(",")}]}")
 }
 
+// A saved Record with one entry.
+pub fn record_of(indices: [Int]) -> Text {
+  `{"entries":[{"direction":"naming","outcome":"revealed","indices":{`
+    + "\"a\":{indices[0]},\"b\":{indices[1]},\"c\":{indices[2]}}}]}"
+}
+
 // The streaks that the meter shows.
 pub fn pips(tab: BrowserTab) -> List<Int> {
   Step.all.map(step => tab.count(css(".meter li:nth-child({Int(step) + 1}) .filled")))
