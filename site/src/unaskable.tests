@@ -42,3 +42,46 @@ test "the notice follows a change of language" {
   expect tab.texts(css(".link-note"))
     == ["Le plan de ce lien ne peut pas être proposé. En voici un autre."]
 }
+
+type Visit = to_unaskable | to_askable | show_me | next | back | reload
+type Visits = List<Visit> where it.size <= 5
+
+fn expect_no_silent_swap(visits: [Visit]) {
+  tab = open_tab("/?build=1,1,1")
+  var steps_back = 0
+  for visit in visits {
+    address = tab.address()
+    match visit {
+      :to_unaskable => tab.visit("/?name=1,1")
+      :to_askable => {
+        tab.click("Explore")
+        tab.click("Set it as a plane to name")
+      }
+      :show_me | :next => {
+        if tab.is_visible("Show me") { tab.click("Show me") }
+        if visit == :next { tab.click("Next plane") }
+      }
+      :back => if steps_back > 0 {
+        tab.back()
+        steps_back -= 1
+      }
+      :reload => tab.reload()
+    }
+
+    if visit is :to_unaskable | :to_askable and tab.address() != address { steps_back += 1 }
+    if tab.address() is "/?build=1,1,1" | "/?name=1,1" {
+      expect says_unaskable(tab) and tab.is_visible("Check")
+    } else if visit is :to_askable | :next | :reload {
+      expect not says_unaskable(tab)
+    }
+  }
+}
+
+test "an address that can't be asked always says so, however it's reached" (visits: Visits) {
+  set_time_limit(120s)
+  expect_no_silent_swap(visits)
+}
+
+test "Back to such an address replaces the question that another link set" {
+  expect_no_silent_swap([:to_askable, :back, :next])
+}
