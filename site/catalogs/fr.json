@@ -17,6 +17,7 @@
   "site/src/words.Say.name_prompt: Name this plane": "Nommez ce plan",
   "site/src/words.Say.build_prompt: Build the plane": "Tracez le plan",
   "site/src/words.Say.repeat: This plane won’t count again, since it or a parallel one is in your Record.": "Ce plan ne comptera pas de nouveau, car il figure déjà dans votre bilan, lui ou un plan parallèle.",
+  "site/src/words.Say.unaskable: The link’s plane can’t be asked, so this is another.": "Le plan de ce lien ne peut pas être proposé. En voici un autre.",
   "site/src/words.Say.directions: Kind of question": "Type de question",
   "site/src/words.Say.both_ways: Both": "Les deux",
   "site/src/words.Say.direction: {way, select, naming {Name} other {Build}}": "{way, select, naming {Nommer} other {Tracer}}",

@@ -36,9 +36,9 @@ table Screen | label: Say {
 var screen = Screen.practice
 
 task show_linked_question {
-  restart on drill.linked
+  restart on drill.link
 
-  if drill.linked is not none { @screen = :practice }
+  if drill.link is not :absent { @screen = :practice }
 }
 
 view Page() {

@@ -11,8 +11,9 @@ import ./skipping { can_skip_reciprocals }
 
 pub data Marked { answer: Triple<Value>, verdict: Verdict }
 
-// Whether the page picked a question, or a link set it.
-pub type Source = picked | linked
+// Whether the page picked a question, or a link set it. A stand-in is picked too, in place of a
+// link's plane that can't be asked.
+pub type Source = picked | linked | stand_in
 
 pub type Attempt {
   pub readonly question: Question,
@@ -61,7 +62,7 @@ pub fn Attempt.is_untried(self) -> Bool { @latest is none and not @is_revealed }
 // Whether a link has set a plane that the record already has. The first try settles it, since the
 // record then has this question's own entry.
 pub fn Attempt.is_repeat(self, history: Logbook) -> Bool {
-  claim if @source == :picked { not result }
+  claim if @source != :linked { not result }
 
   if @is_untried() { @source == :linked and history.holds(@question.plane) } else { @was_repeat }
 }
@@ -104,7 +105,7 @@ pub fn Attempt.submit(edit self, answer: Triple<Value>, history: Logbook, edit p
   spec verdict = (old @question).mark(answer)
   spec is_recorded =
     history.entries.any(entry => are_parallel((old @question).plane.indices, entry.indices))
-  spec can_count = old @is_untried() and (old @source == :picked or not is_recorded)
+  spec can_count = old @is_untried() and (old @source != :linked or not is_recorded)
   claim if old @is_over() {
     identical(self, old self) and identical(progress, old progress)
   }

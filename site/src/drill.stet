@@ -6,7 +6,7 @@ import ./attempt { Attempt, Source }
 import ./axes { Axis, Triple, triple }
 import ./bank
 import ./fraction { Value, ratio }
-import ./link { linked_question }
+import ./link { Link }
 import ./logbook { Logbook }
 import ./plane { Plane }
 import ./progress { Help, Progress, Step }
@@ -18,9 +18,7 @@ pub live standing = @saved.value
 live saved_log = storage.slot("crystal-log", Logbook())
 pub live history = @saved_log.value
 
-// The question that the address sets, if any.
-pub live linked: Question? = linked_question(:naming, router.query("name") else "")
-  else linked_question(:building, router.query("build") else "")
+pub live link = Link.read(router.query("name"), router.query("build"))
 
 pub var current = first_attempt()
 pub var number = 1
@@ -44,14 +42,20 @@ pub var faded = Map<Step, Help>()
 pub fn help(step: Step) -> Help { @current.help(step, @standing) }
 
 fn first_attempt() -> Attempt {
-  if @linked is some(question) { return Attempt(question, :linked) }
-  Attempt(draw(:naming, none), :picked)
+  match @link {
+    :absent => Attempt(draw(:naming, none), :picked)
+    :sets(question) => Attempt(question, :linked)
+    :unaskable => Attempt(draw(:naming, none), :stand_in)
+  }
 }
 
 task follow_link {
-  restart on @linked
+  restart on @link
 
-  if @linked is some(question) and @current != Attempt(question, :linked) { ask(question, :linked) }
+  if @link is :sets(question) and @current != Attempt(question, :linked) { ask(question, :linked) }
+  if @link is :unaskable and not (@current.source == :stand_in and @current.is_untried()) {
+    ask(draw(@only else :naming, @current.question.plane), :stand_in)
+  }
 }
 
 fn draw(direction: Direction, last: Plane?) -> Question {
@@ -157,7 +161,8 @@ pub fn start_over() {
   ask(draw(:naming, none), :picked)
 }
 
-// Otherwise a reload would offer a question whose answer has been seen.
+// Otherwise a reload would offer a question whose answer has been seen, or bring back the notice
+// about a link that can't be asked.
 fn forget_link() {
-  if @linked is not none { router.replace("?") }
+  if @link is not :absent { router.replace("?") }
 }

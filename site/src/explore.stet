@@ -87,7 +87,9 @@ view Classics() {
 
 view Links(plane: Plane, on.resume) {
   fn follow(direction: Direction, text: Str) {
-    if linked_question(direction, text) == drill.linked { on.resume() }
+    if drill.link is :sets(question) and linked_question(direction, text) == question {
+      on.resume()
+    }
   }
 
   <div class="links">

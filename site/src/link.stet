@@ -6,6 +6,18 @@ import ./fraction { parse_each }
 import ./plane { Plane }
 import ./question { Direction, Question }
 
+// What an address asks for.
+pub type Link = absent | sets(Question) | unaskable
+
+// Takes the address's `name` and `build`. It's enough that one of them sets a question.
+pub fn Link.read(name: Text?, build: Text?) -> Link {
+  claim (result is :absent) == (name is none and build is none)
+
+  if name is none and build is none { return :absent }
+  question = linked_question(:naming, name else "") else linked_question(:building, build else "")
+  if question is some(it) { :sets(it) } else { :unaskable }
+}
+
 pub fn linked_question(direction: Direction, text: Str) -> Question? {
   [a, b, c] = text.split(',').list() else return none
   givens = try parse_each(Triple { a, b, c })

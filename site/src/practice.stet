@@ -88,6 +88,8 @@ view LinkNote() {
   <div role="status">
     if drill.current.is_repeat(drill.history) {
       <p class="link-note"><Icon name={icons.info}/>{say(:repeat)}</p>
+    } else if drill.current.source == :stand_in {
+      <p class="link-note"><Icon name={icons.info}/>{say(:unaskable)}</p>
     }
   </div>
 }

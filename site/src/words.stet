@@ -26,6 +26,7 @@ pub table Say                                  | text: Literal? {
   name_prompt                                  | `Name this plane`
   build_prompt                                 | `Build the plane`
   repeat                                       | `This plane won’t count again, since it or a parallel one is in your Record.`
+  unaskable | `The link’s plane can’t be asked, so this is another.`
   directions                                   | `Kind of question`
   both_ways                                    | `Both`
   direction(way: Direction)                    | `{way, select, naming {Name} other {Build}}`
