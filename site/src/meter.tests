@@ -1,4 +1,6 @@
 import test_tabs { BrowserTab, css, open_tab }
+import ./bank
+import ./question { Direction }
 import ./student { open_with }
 
 with test_tabs
@@ -27,4 +29,19 @@ test "it says so in French" {
   tab.click("Tracer")
   expect tab.texts(css(".only-naming"))
     == ["L’étape Entiers ne se travaille qu’en nommant des plans."]
+}
+
+// This goes by the questions that there are, and not by which step is known to be left out.
+test "each meter has a note just when a step is left that the chosen questions can't move on" {
+  (label, left_out) =
+    each(("Both", none), ("Name", some(Direction.building)), ("Build", some(Direction.naming)))
+  weak = each(Step.all)
+  questions = Direction.all.filter(it => it != left_out).flat_map(it => bank.questions(it))
+  is_stuck = not questions.any(question => question.tests(weak))
+  tab = open_with(Step.all.map(step => if step == weak { mastery - 1 } else { mastery }), "/")
+  tab.click(label)
+  for screen in ["Practice", "Record"] {
+    tab.click(screen)
+    expect says_only_by_naming(tab) == is_stuck
+  }
 }
