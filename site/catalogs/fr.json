@@ -55,6 +55,7 @@
   "site/src/words.Say.ticked: Correct": "Exact",
   "site/src/words.Say.unaided: You’ve mastered every step of this one, so there’s no help.": "Toutes les étapes de cette question sont acquises : il n’y a donc pas d’aide.",
   "site/src/words.Say.streak: {count} of {needed}": "{count} sur {needed}",
+  "site/src/words.Say.only_naming: Whole numbers is practiced only by naming planes.": "L’étape Entiers ne se travaille qu’en nommant des plans.",
   "site/src/words.Say.faded: {step}: {help, select, gone {mastered, so that help is gone.} other {next time, you do the working.}}": "{step} : {help, select, gone {c’est acquis, cette aide disparaît.} other {la prochaine fois, à vous de faire.}}",
   "site/src/words.Say.all_mastered: All five steps are mastered. You can name planes unaided!": "Les cinq étapes sont acquises. Vous savez nommer un plan sans aide !",
   "site/src/words.Say.explore_prompt: Move a crossing, and watch the indices": "Déplacez une intersection, et suivez les indices",

@@ -33,7 +33,7 @@ pub view Practice() {
       if drill.current.is_solved() { <Summary plane={drill.current.question.plane}/> }
       <News/>
     </div>
-    <Meter standing={drill.standing}/>
+    <Meter standing={drill.standing} only={drill.only}/>
   </div>
 }
 

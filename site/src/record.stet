@@ -17,7 +17,7 @@ pub view Record() {
       <h2>{say(:score(drill.history.right_count(), drill.history.entries.size))}</h2>
       <button on.click={await ask_to_start_over()}>{say(:start_over)}</button>
     </header>
-    <Meter standing={drill.standing}/>
+    <Meter standing={drill.standing} only={drill.only}/>
     <p>{say(:how_help_fades)}</p>
     <h3>{say(:tally)}</h3>
     <dl class="sheet tally">

@@ -68,6 +68,7 @@ pub table Say                                  | text: Literal? {
   ticked                                       | `Correct`
   unaided                                      | `You’ve mastered every step of this one, so there’s no help.`
   streak(count: Int, needed: Int)              | `{count} of {needed}`
+  only_naming | `Whole numbers is practiced only by naming planes.`
   faded(step: Text, help: Help)                | `{step}: {help, select, gone {mastered, so that help is gone.} other {next time, you do the working.}}`
   all_mastered                                 | `All five steps are mastered. You can name planes unaided!`
 
