@@ -86,3 +86,11 @@ test "Enter checks and then moves on, but not while it's held down" {
   tab.press("enter")
   expect tab.is_visible("Question 2")
 }
+
+test "the focus stays on Build, and then on Name, as each opens its kind of question" {
+  tab = open_tab("/?name=1,1/2,1")
+  tab.press_in("Build", "enter")
+  expect tab.has_text(css("h2"), "Build the plane") and tab.is_focused("Build")
+  tab.press_in("Name", "enter")
+  expect tab.is_visible("Name this plane") and tab.is_focused("Name")
+}
