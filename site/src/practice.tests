@@ -94,3 +94,24 @@ test "the focus stays on Build, and then on Name, as each opens its kind of ques
   tab.press_in("Name", "enter")
   expect tab.is_visible("Name this plane") and tab.is_focused("Name")
 }
+
+test "each kind of question keeps the focus when it's chosen, whatever was open" {
+  tab = open_tab(each("/?name=1,1/2,1", "/?build=1,-2,0"))
+  if each(false, true) { tab.click("Show me") }
+  key = each("enter", "space")
+  for label in [each("Both", "Name", "Build"), "Build", "Name", "Name", "Both", "Build"] {
+    tab.press_in(label, key)
+    expect tab.is_focused(label) and tab.attribute(label, "aria-pressed") == "true"
+  }
+}
+
+test "nothing of an unfinished entry is left when the kind of question changes" {
+  tab = open_naming()
+  if each(false, true) { tab.type("h", "7") }
+  tab.click("Check")
+  expect tab.count(css(".notice")) == 1
+  tab.click("Build")
+  expect tab.count(css(".notice")) == 0
+  tab.click("Name")
+  expect tab.value("h") == ""
+}
