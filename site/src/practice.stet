@@ -28,7 +28,7 @@ pub view Practice() {
       on.move={drill.place(value.0, value.1)}
     />
     <div class="beside">
-      <QuestionForm key={drill.number}/>
+      <QuestionForm/>
       <Steps/>
       if drill.current.is_solved() { <Summary plane={drill.current.question.plane}/> }
       <News/>
@@ -37,12 +37,13 @@ pub view Practice() {
   </div>
 }
 
+// One form serves every question, so that the button which opens a new one can keep the focus.
 view QuestionForm() {
   // This says why an entry couldn't be marked. Such an entry isn't held against the student.
   var notice: Say? = none
 
   task clear_notice {
-    restart on drill.typed, drill.placed
+    restart on drill.number, drill.typed, drill.placed
 
     @notice = none
   }
