@@ -17,7 +17,15 @@ type Move =
 type Moves = List<Move> where it.size <= 8
 
 // What the record and the meter should show, and whether the open question is in the record.
-data Model { rows: List<Text> = [], pips: List<Int>, is_recorded: Bool = false }
+data Model {
+  rows: List<Text> = [],
+  pips: List<Int>,
+  is_recorded: Bool = false,
+  // If a link set the open question, the two ways that the record may write its plane.
+  linked: List<Text> = [],
+  // The planes in the record. The page picks most of them, so these are read from it.
+  planes: List<Text> = [],
+}
 
 // In the order of the steps.
 const mistake_names: List<Text> = [
@@ -38,17 +46,25 @@ fn Model.record(edit self, tab: BrowserTab, outcome: Str) {
   @is_recorded = true
 }
 
+fn Model.open(edit self, linked: [Text]) {
+  @is_recorded = false
+  @linked = linked
+}
+
 fn Model.follow(edit self, tab: BrowserTab, move: Move) {
   if tab.is_visible("Next plane")
       and move is :get_right | :get_wrong | :leave_unfinished | :show_me {
     tab.click("Next plane")
-    @is_recorded = false
+    @open([])
   }
+
+  is_repeat = @linked.any(plane => @planes.has(plane))
+  if not @is_recorded { expect student.says_repeat(tab) == is_repeat }
 
   match move {
     :get_right => {
       student.solve(tab)
-      if not @is_recorded {
+      if not @is_recorded and not is_repeat {
         pips = student.pips(tab)
         expect every i in 0..5 { 0 <= pips[i] - @pips[i] <= 1 }
         @pips = pips
@@ -77,16 +93,16 @@ fn Model.follow(edit self, tab: BrowserTab, move: Move) {
     }
     :switch_direction => {
       tab.click(if is_naming(tab) { "Build" } else { "Name" })
-      @is_recorded = false
+      @open([])
     }
     :follow_link => {
       tab.click("Explore")
       tab.click("Set it as a plane to name")
-      @is_recorded = false
+      @open(["(2 3 2)", "(−2 −3 −2)"])
     }
     :reload => {
       tab.reload()
-      @is_recorded = false
+      if @is_recorded { @open([]) }
     }
     :start_over(is_sure) => {
       tab.click("Record")
@@ -98,13 +114,14 @@ fn Model.follow(edit self, tab: BrowserTab, move: Move) {
 }
 
 fn expect_to_agree(moves: [Move]) {
-  var model = Model { pips: [2, 3, 4, 3, 2] }
+  var model = Model { pips: [2, 3, 4, 3, 2], linked: ["(1 −2 0)", "(−1 2 0)"] }
   tab = student.open_with(model.pips, "/?name=1,-1/2,inf")
   for move in moves {
     model.follow(tab, move)
     tab.click("Record")
     rows = tab.texts(css("tbody tr")).filter_map(row => row.cut_text(") ").1.map(it => Text(it)))
     expect rows == model.rows and student.pips(tab) == model.pips
+    model.planes = tab.texts(css("tbody .plane"))
     tab.click("Practice")
   }
 }
@@ -128,6 +145,11 @@ test "they agree after each kind of move, on a question that's been tried and on
     Move.start_over(true),
   )
   expect_to_agree([move, :get_wrong, move, :get_right])
+}
+
+test "they agree when a link is followed a second time" {
+  first_try = each(Move.get_right, Move.get_wrong, Move.show_me)
+  expect_to_agree([:follow_link, first_try, :follow_link, :reload, :get_right])
 }
 
 test "two tabs each record their own question once" {

@@ -1,4 +1,5 @@
 import ./axes { triple }
+import ./samples { plane_at }
 
 test "only the latest hundred questions are kept" {
   var book = Logbook()
@@ -8,4 +9,5 @@ test "only the latest hundred questions are kept" {
 
   expect book.right_count() == 100
   expect book.entries[0].indices.a == 105 and book.entries[99].indices.a == 6
+  expect book.holds(plane_at("1/6 1 inf")) and not book.holds(plane_at("1/5 1 inf"))
 }
