@@ -222,8 +222,8 @@ fn pair(reciprocal: Value, index: Value) -> Pair? {
   if right.top == 0 or given.top == 0 { none } else { Pair { right, given } }
 }
 
-// Whether, signs aside, the given index is the crossing itself. No decimal is exactly 1/3 or 2/3, so
-// those may be off by less than 0.01.
+// Whether, signs aside, the given index is the crossing itself. No decimal is exactly 1/3 or 2/3,
+// so those may be off by less than 0.01.
 fn is_copied(it: Pair) -> Bool {
   (top, bottom) = (it.right.bottom, it.right.top.abs())
   if bottom == 3 and top < 3 {

@@ -26,7 +26,7 @@ pub table Say                                  | text: Literal? {
   name_prompt                                  | `Name this plane`
   build_prompt                                 | `Build the plane`
   repeat                                       | `This plane won’t count again, since it or a parallel one is in your Record.`
-  unaskable | `The link’s plane can’t be asked, so this is another.`
+  unaskable                                    | `The link’s plane can’t be asked, so this is another.`
   directions                                   | `Kind of question`
   both_ways                                    | `Both`
   direction(way: Direction)                    | `{way, select, naming {Name} other {Build}}`
@@ -68,7 +68,7 @@ pub table Say                                  | text: Literal? {
   ticked                                       | `Correct`
   unaided                                      | `You’ve mastered every step of this one, so there’s no help.`
   streak(count: Int, needed: Int)              | `{count} of {needed}`
-  only_naming | `Whole numbers is practiced only by naming planes.`
+  only_naming                                  | `Whole numbers is practiced only by naming planes.`
   faded(step: Text, help: Help)                | `{step}: {help, select, gone {mastered, so that help is gone.} other {next time, you do the working.}}`
   all_mastered                                 | `All five steps are mastered. You can name planes unaided!`
 
