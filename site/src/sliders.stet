@@ -20,6 +20,27 @@ pub view Sliders(crossings: Triple<Value>, on.move: (Axis, Value)) {
         on.input={on.move((axis, stops[value].crossing))}
       />
       <b>{crossing.text()}</b>
+      <Scale/>
     </div>
   }
+}
+
+// A label under each stop. Fractions are stacked, so that all 14 fit a phone.
+view Scale() {
+  <div class="scale" aria-hidden="true">
+    for i, stop in stops key i {
+      <span class="mark">
+        if stop.crossing is :finite(fraction) and fraction.bottom > 1 {
+          if fraction.top < 0 { "−" }
+          <span class="stacked">
+            <span>{fraction.top.abs()}</span>
+            <span class="bar">"/"</span>
+            <span>{fraction.bottom}</span>
+          </span>
+        } else {
+          {stop.crossing.text()}
+        }
+      </span>
+    }
+  </div>
 }

@@ -77,3 +77,17 @@ test "a student can keep to one direction" {
     tab.click("Next plane")
   }
 }
+
+test "each stop has its label under it, with room for all of them on a small phone" {
+  tab = open_tab("/?build=1,-2,0")
+  tab.resize(each(340, 1280), 800)
+  labels = css(".slider.axis-b .mark")
+  expect tab.texts(labels).map(label => label.replace(" ", ""))
+    == "−3 −2 −1 −2/3 −1/2 −1/3 0 1/3 1/2 2/3 1 2 3 ∞".words().list().map(it => Text(it))
+
+  track = tab.bounding_box("Crossing on b")
+  for i, box in tab.bounding_boxes(labels) {
+    dot = track.x + 8.0 + (track.width - 16.0) * F64(i) / 13.0
+    expect (box.x + box.width / 2.0 - dot).abs() < 1.0 and box.width > 15.0
+  }
+}
