@@ -1,10 +1,18 @@
 // The axes as they're drawn when their crossings can be moved.
 import ./axes { Axis }
-import ./camera { Camera }
+import ./camera { Camera, Spot }
 import ./fraction { Value }
-import ./geometry { Edge, along }
+import ./geometry { Edge, Point, along }
 import ./paths { moved_to, strokes }
 import ./rail { spot_for, stops }
+
+// Where the number of a stop goes, from the stop. The a axis points toward the reader, which
+// crowds its stops, so its numbers take each side in turn. So do another's, once it's turned that way.
+fn number_offset(place: Int, axis: Axis, camera: Camera) -> Spot {
+  length = (camera.project(along(axis, 1.0)) - camera.project(Point.zero())).length()
+  if axis != :a and length > 0.8 * camera.zoom { return camera.beside(axis) * 20.0 }
+  camera.beside(axis) * if place % 2 == 1 { 23.0 } else { -23.0 }
+}
 
 pub view Rail(axis: Axis, crossing: Value, camera: Camera) {
   (start, end) = (stops[0].distance, stops[stops.size - 1].distance)
@@ -23,13 +31,13 @@ pub view Rail(axis: Axis, crossing: Value, camera: Camera) {
       >
         <circle r="3.5"/>
         if stop.distance.abs() >= 1.0 and stop.crossing != crossing {
-          <text transform={moved_to(camera.beside(axis) * 20.0)}>{stop.crossing.text()}</text>
+          <text transform={moved_to(number_offset(i, axis, camera))}>{stop.crossing.text()}</text>
         }
       </g>
     }
     <text
       class="name"
-      transform={moved_to(camera.project(along(axis, end)) - camera.beside(axis) * 46.0)}
+      transform={moved_to(camera.project(along(axis, end)) - camera.beside(axis) * 56.0)}
     >
       {axis.name}
     </text>

@@ -30,4 +30,5 @@ b { text-align: right }
 
 @media (max-width: 32rem) {
   .slider { grid-template-columns: 0.7rem minmax(0, 1fr) 2.4rem; column-gap: 0.25rem }
+  .scale { font-size: 0.68rem }
 }

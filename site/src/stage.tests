@@ -1,5 +1,8 @@
 import test_tabs { BrowserTab, css, open_blank_tab, open_tab, wait }
 import vectors
+import ./bank
+import ./camera { Angles }
+import ./geometry { normal_of }
 import ./reading { corners_of, has_corners, is_close, spot_of }
 import ./student { verdict }
 
@@ -115,4 +118,20 @@ test "a second finger doesn't disturb a drag, and an interrupted drag is undone"
   tab.finger_move(css(frame), end.x, end.y)
   tab.finger_up()
   expect tab.texts(css(".handle.axis-b")) == ["−1"]
+}
+
+test "no number on the a axis touches another or its name, in any view that a question starts in" {
+  tab = open_tab("/")
+  tab.resize(each(340, 1280), 800)
+  var views = List<Angles>()
+  for question in bank.questions(:building) {
+    home = Angles.showing(normal_of(question.plane))
+    if views.has(home) { continue }
+    views.push(home)
+    indices = question.plane.indices
+    tab.visit("/?build={indices.a},{indices.b},{indices.c}")
+    boxes = tab.bounding_boxes(css(".rail.axis-a text"))
+    expect boxes.size == 8
+    for i, box in boxes { expect not boxes[..i].any(other => other.overlaps(box)) }
+  }
 }
