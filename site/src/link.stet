@@ -26,7 +26,11 @@ pub fn linked_question(direction: Direction, text: Str) -> Question? {
 
 // The text that sets this plane as a question, if it's one that the drill can ask.
 pub fn link_to(direction: Direction, plane: Plane) -> Text? {
-  Triple { a, b, c } = Question { direction, plane }.givens().map(it => it.text())
-  text = "{a},{b},{c}".replace("−", "-").replace("∞", "inf")
+  text = givens_text(Question { direction, plane })
   if linked_question(direction, text) is none { none } else { text }
+}
+
+pub fn givens_text(question: Question) -> Text {
+  Triple { a, b, c } = question.givens().map(it => it.text())
+  "{a},{b},{c}".replace("−", "-").replace("∞", "inf")
 }

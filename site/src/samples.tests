@@ -10,3 +10,12 @@ pub fn values(text: Str) -> Triple<Value> {
 }
 
 pub fn plane_at(text: Str) -> Plane { Plane.through(values(text)) else panic("that isn't a plane") }
+
+// The ticket's worksheet. Its answers are (3 -2 0); 1, -1/2, 1; (2 3 1); and inf, 1, 1/2.
+pub const sheet_w = "n2/3,-1,inf;b1,-2,1;n1/2,1/3,1;b0,1,2"
+
+// Thirteen questions, of which no two are parallel.
+pub const thirteen: List<Text> = [
+  "n-2/3,-1/3,-1/2", "b1,0,0", "b0,1,0", "b0,0,1", "b1,1,0", "n1,inf,1", "b0,1,1",
+  "n1,-1,inf", "b1,0,-1", "n1/3,-2/3,inf", "b-3,-2,-1", "n1,1,1", "b2,1,0",
+]
