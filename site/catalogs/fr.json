@@ -75,6 +75,17 @@
   "site/src/words.Say.start_over_title: Start over for a new student?": "Tout recommencer pour quelqu’un d’autre ?",
   "site/src/words.Say.start_over_detail: This erases the progress and the record that are kept in this browser.": "Cela efface la progression et le bilan conservés dans ce navigateur.",
   "site/src/words.Say.erase: Erase": "Effacer",
+  "site/src/words.Say.draft: Draft worksheet": "Brouillon de fiche",
+  "site/src/words.Say.add: {way, select, naming {Add it to name} other {Add it to build}}": "{way, select, naming {Ajouter, à nommer} other {Ajouter, à tracer}}",
+  "site/src/words.Say.empty_draft: Add up to 12 planes, and give the worksheet’s link to your class.": "Ajoutez jusqu’à 12 plans, puis donnez le lien de la fiche à votre classe.",
+  "site/src/words.Say.refused_unaskable: Not added, since this plane can’t be asked that way.": "Non ajouté, car ce plan ne peut pas être proposé ainsi.",
+  "site/src/words.Say.refused_parallel: Not added, since it’s parallel to question {number}.": "Non ajouté, car il est parallèle au plan de la question {number}.",
+  "site/src/words.Say.refused_full: Not added, since a worksheet has at most 12 questions.": "Non ajouté, car une fiche compte au plus 12 questions.",
+  "site/src/words.Say.remove: Remove question {number}": "Retirer la question {number}",
+  "site/src/words.Say.sheet_link: The worksheet’s link": "Lien de la fiche",
+  "site/src/words.Say.copy_link: Copy link": "Copier le lien",
+  "site/src/words.Say.copied: Copied.": "Lien copié.",
+  "site/src/words.Say.not_copied: This browser wouldn’t copy it. Select the link and copy it yourself.": "Ce navigateur n’a pas pu le copier. Sélectionnez le lien et copiez-le vous-même.",
   "deps/extra/data_table/data_table.Say.table_search: Search": "Rechercher",
   "deps/extra/data_table/data_table.Say.table_filter: Filter by {column}": "Filtrer par {column}",
   "deps/extra/data_table/data_table.Say.table_filter_in_use: Filter by {column} ({count, number})": "Filtrer par {column} ({count, number})",
@@ -126,5 +137,13 @@
   "text: (what you haven't saved will be lost)": "(ce qui n’est pas enregistré sera perdu)",
   "text: Cancel": "Annuler",
   "text: OK": "OK",
-  "text: This browser is too old for this page, so parts of it may not work.": "Ce navigateur est trop ancien, et certaines parties de la page risquent de ne pas fonctionner."
+  "text: This browser is too old for this page, so parts of it may not work.": "Ce navigateur est trop ancien, et certaines parties de la page risquent de ne pas fonctionner.",
+  "deps/extra/sortable/sortable.Say.sortable_handle: Move {row}": "Déplacer {row}",
+  "deps/extra/sortable/sortable.Say.sortable_lifted: Picked up {row}, {at} of {count} in {list}. The arrow keys move it, Space drops it, and Escape cancels.": "Vous tenez {row}, position {at} sur {count} dans {list}. Les flèches déplacent, Espace dépose et Échap annule.",
+  "deps/extra/sortable/sortable.Say.sortable_moved: {row} is {at} of {count} in {list}.": "{row} est en position {at} sur {count} dans {list}.",
+  "deps/extra/sortable/sortable.Say.sortable_dropped: Dropped {row}, {at} of {count} in {list}.": "Vous avez déposé {row}, position {at} sur {count} dans {list}.",
+  "deps/extra/sortable/sortable.Say.sortable_canceled: Canceled. {row} is back at {at} of {count} in {list}.": "Annulé. {row} revient en position {at} sur {count} dans {list}.",
+  "deps/extra/sortable/sortable.Say.sortable_gone: {row} is no longer in {list}.": "{row} n’est plus dans {list}.",
+  "text: Enter the year in full.": "Saisissez l’année en entier.",
+  "text: You typed {typed}, which this field would take for {value}.": "Vous avez saisi {typed}, que ce champ lirait comme {value}."
 }

@@ -5,6 +5,7 @@ import site
 import widgets/dialog
 import widgets/tabs
 import ./attempt { Attempt }
+import ./draft
 import ./drill
 import ./explore { Explore }
 import ./logbook { Logbook }
@@ -15,8 +16,11 @@ import ./words { Say, say }
 
 const config = site.Config { base: "./" }
 
-// Whatever a handler does, only these three functions save anything.
-claim never uses Storage.set except [drill.mark_and_save, drill.record_first_try, drill.start_over]
+// Whatever a handler does, only these functions save anything.
+claim never uses Storage.set except [
+  drill.mark_and_save, drill.record_first_try, drill.start_over,
+  draft.add_to_draft, draft.remove_from_draft, draft.reorder_draft,
+]
 
 // Progress changes only when an answer is marked, or when the student agrees to start over.
 claim never uses Progress.credit except [Attempt.submit]

@@ -2,6 +2,7 @@
 import icons { Icon }
 import ./axes { Axis, triple }
 import ./camera { Angles }
+import ./draft { Draft }
 import ./drill
 import ./fraction { Value, ratio, whole }
 import ./geometry { Point, normal_of }
@@ -68,6 +69,7 @@ pub view Explore(on.resume) {
       if @chosen is some(plane) { <Summary plane={plane}/> }
       <Classics/>
       if @chosen is some(plane) { <Links plane={plane} on.resume={on.resume()}/> }
+      <Draft plane={@chosen}/>
     </div>
   </div>
 }

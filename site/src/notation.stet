@@ -1,6 +1,8 @@
 // Values and indices as they're written in a textbook.
 import ./axes { Axis, Triple }
 import ./fraction { Value }
+import ./question { Question }
+import ./words { Say, say }
 
 // Indices in parentheses, with a bar for a minus. The minus stays in the text, unseen, for screen
 // readers and for copying.
@@ -26,4 +28,14 @@ pub view Values(values: Triple<Value>) {
       <span class="index axis-{axis.name}">{values.at(axis).text()}</span>
     }
   </span>
+}
+
+// What a question asks, in a few words.
+pub view Task(question: Question) {
+  "{say(:direction(question.direction))} "
+  if question.direction == :naming {
+    <Values values={question.givens()}/>
+  } else {
+    <Miller indices={question.givens()}/>
+  }
 }

@@ -92,6 +92,19 @@ pub table Say                                  | text: Literal? {
   start_over_title                             | `Start over for a new student?`
   start_over_detail                            | `This erases the progress and the record that are kept in this browser.`
   erase                                        | `Erase`
+
+  // Setting a worksheet
+  draft | `Draft worksheet`
+  add(way: Direction) | `{way, select, naming {Add it to name} other {Add it to build}}`
+  empty_draft | `Add up to 12 planes, and give the worksheet’s link to your class.`
+  refused_unaskable | `Not added, since this plane can’t be asked that way.`
+  refused_parallel(number: Int) | `Not added, since it’s parallel to question {number}.`
+  refused_full | `Not added, since a worksheet has at most 12 questions.`
+  remove(number: Int) | `Remove question {number}`
+  sheet_link | `The worksheet’s link`
+  copy_link | `Copy link`
+  copied | `Copied.`
+  not_copied | `This browser wouldn’t copy it. Select the link and copy it yourself.`
 }
 
 pub Say is translated
