@@ -2,8 +2,9 @@
 import random { Rng }
 import ./axes { Triple, triple }
 import ./fraction { Value, ratio, whole }
+import ./marking { whole_numbers }
 import ./parallel { are_parallel, fits_just_the_parallel, parallel_to_the_same }
-import ./plane { Plane }
+import ./plane { Indices, Plane }
 import ./progress { Progress, Step }
 import ./question { Direction, Probe, Question }
 
@@ -11,20 +12,26 @@ part proofs/bank
 
 // A plane to name crosses each axis within the cell, at a half or a third, which can be read by
 // eye.
-fn planes_to_name() -> List<Plane> {
+fn crossings_to_name() -> List<Value> {
   sizes = [(1, 3), (1, 2), (2, 3), (1, 1)]
   crossings = sizes.flat_map(((top, bottom)) => [ratio(top, bottom), ratio(-top, bottom)])
-  triples(crossings + [Value.infinite]).filter_map(it => Plane.through(it))
+  crossings + [Value.infinite]
+}
+
+fn planes_to_name() -> List<Plane> {
+  triples(crossings_to_name()).filter_map(it => Plane.through(it))
 }
 
 // A plane to build has indices up to 3, in lowest terms. The handles start on a (1 1 1) plane, so
 // that family is left out.
-fn planes_to_build() -> List<Plane> {
-  triples([-3, -2, -1, 0, 1, 2, 3]).filter_map(indices => {
-    plane = try Plane.named(indices)
-    if plane.indices == indices and not plane.fits(triple(1, 1, 1)) { some(plane) } else { none }
-  })
+const indices_to_build = [-3, -2, -1, 0, 1, 2, 3]
+
+fn plane_to_build(indices: Indices) -> Plane? {
+  plane = try Plane.named(indices)
+  if plane.indices == indices and not plane.fits(triple(1, 1, 1)) { plane } else { none }
 }
+
+fn planes_to_build() -> List<Plane> { triples(indices_to_build).filter_map(plane_to_build) }
 
 fn triples<T: Copy>(choices: [T]) -> List<Triple<T>> {
   choices.flat_map(a => choices.flat_map(b => choices.map(c => triple(a, b, c))))
@@ -35,6 +42,20 @@ pub fn questions(direction: Direction) -> List<Question> {
 
   planes = if direction == :naming { planes_to_name() } else { planes_to_build() }
   planes.map(plane => Question { direction, plane })
+}
+
+// The question that starts from these numbers, if there's one. It doesn't list all the questions,
+// since a class's results can have thousands to look up.
+pub fn find(direction: Direction, givens: Triple<Value>) -> Question? {
+  if direction == :naming {
+    crossings = crossings_to_name()
+    if not givens.all(it => crossings.has(it)) { return none }
+    return Question { direction, plane: try Plane.through(givens) }
+  }
+
+  indices = try whole_numbers(givens)
+  if not indices.all(it => indices_to_build.has(it)) { return none }
+  Question { direction, plane: try plane_to_build(indices) }
 }
 
 // Picks a question that tests the student's weakest step, and isn't parallel to the last one.

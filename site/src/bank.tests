@@ -182,3 +182,17 @@ test "on every plane, thirds that are rounded either way are skipped reciprocals
     expect parse_each(typed).map(it => question.mark(it)) == Verdict.wrong([:skipped_reciprocals])
   }
 }
+
+test "looking a question up finds just what a search of them all does" {
+  direction = each(Direction.naming, Direction.building)
+  listed = Map.of(questions(direction), question => (question.givens(), question))
+  sizes = [(1, 4), (1, 3), (1, 2), (2, 3), (1, 1), (2, 1), (3, 1), (4, 1)]
+  numbers = sizes.flat_map(((top, bottom)) => [ratio(top, bottom), ratio(-top, bottom)])
+  var found = 0
+  for givens in triples(numbers + [whole(0), Value.infinite]) {
+    expect find(direction, givens) == listed.get(givens)
+    if listed.has(givens) { found += 1 }
+  }
+
+  expect found == questions(direction).size
+}

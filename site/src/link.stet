@@ -20,8 +20,7 @@ pub fn Link.read(name: Text?, build: Text?) -> Link {
 
 pub fn linked_question(direction: Direction, text: Str) -> Question? {
   [a, b, c] = text.split(',').list() else return none
-  givens = try parse_each(Triple { a, b, c })
-  bank.questions(direction).first_where(question => question.givens() == givens)
+  bank.find(direction, try parse_each(Triple { a, b, c }))
 }
 
 // The text that sets this plane as a question, if it's one that the drill can ask.
