@@ -5,7 +5,8 @@ import storage
 import ./attempt { Attempt, Source }
 import ./axes { Axis, Triple, triple }
 import ./bank
-import ./fraction { Value, ratio }
+import ./entering { unmoved }
+import ./fraction { Value }
 import ./link { Link }
 import ./logbook { Logbook }
 import ./plane { Plane }
@@ -26,8 +27,6 @@ pub var number = 1
 // Questions go each way in turn, unless the student has chosen one direction.
 pub var only: Direction? = none
 
-// The handles start where no question's answer is, nor any mistake's.
-pub const unmoved = triple(ratio(2, 3), ratio(2, 3), ratio(2, 3))
 pub var placed = unmoved
 
 // The indices that are being typed.

@@ -1,9 +1,14 @@
 // Where the student types a plane's indices.
-import ./axes { Axis }
-import ./drill
+import ./axes { Axis, Triple }
 import ./words { Say, say }
 
-pub view IndexFields() {
+pub view IndexFields(typed: Triple<Text>, on.type: (Axis, Text)) {
+  fn change_sign(axis: Axis) {
+    text = typed.at(axis).trim().replace("−", "-").replace("+", "")
+    on.type((axis, if text.starts_with("-") { text.replace("-", "") } else { "-{text}" }))
+    Window.focus("index-{axis.name}")
+  }
+
   <div class="fields">
     <span class="paren" aria-hidden="true">"("</span>
     for axis in Axis.all {
@@ -14,8 +19,8 @@ pub view IndexFields() {
         placeholder={axis.index}
         inputmode="numeric"
         autocomplete="off"
-        value={drill.typed.at(axis)}
-        on.input={drill.type_index(axis, value)}
+        value={typed.at(axis)}
+        on.input={on.type((axis, value))}
       />
     }
     <span class="paren" aria-hidden="true">")"</span>
@@ -34,10 +39,4 @@ pub view IndexFields() {
       </button>
     }
   </div>
-}
-
-fn change_sign(axis: Axis) {
-  text = drill.typed.at(axis).trim().replace("−", "-").replace("+", "")
-  drill.type_index(axis, if text.starts_with("-") { text.replace("-", "") } else { "-{text}" })
-  Window.focus("index-{axis.name}")
 }

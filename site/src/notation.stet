@@ -30,6 +30,14 @@ pub view Values(values: Triple<Value>) {
   </span>
 }
 
+pub view Prompt(question: Question) {
+  if question.direction == :naming {
+    {say(:name_prompt)}
+  } else {
+    "{say(:build_prompt)} " <Miller indices={question.givens()}/>
+  }
+}
+
 // What a question asks, in a few words.
 pub view Task(question: Question) {
   "{say(:direction(question.direction))} "

@@ -3,14 +3,15 @@ import icons { Icon }
 import ./axes { Triple, triple }
 import ./camera { Angles }
 import ./drill
+import ./entering { Unmarkable, placed_answer, typed_answer }
 import ./feedback { Feedback }
-import ./fraction { Value, parse_each }
+import ./fraction { Value }
 import ./geometry { normal_of }
 import ./index_fields { IndexFields }
 import ./meter { Meter }
 import ./progress { Step }
 import ./steps { Steps }
-import ./notation { Miller }
+import ./notation { Prompt }
 import ./question { Direction }
 import ./sliders { Sliders }
 import ./question_scene { scene_for }
@@ -49,8 +50,8 @@ view QuestionForm() {
   }
 
   fn check() {
-    answer = entered_answer() catch Unmarkable(problem) {
-      @notice = problem.reason
+    answer = entered_answer() catch problem {
+      @notice = why_not(problem)
       return
     }
 
@@ -64,17 +65,11 @@ view QuestionForm() {
     on.keydown.enter={if event.repeat { event.prevent_default() }}
   >
     <header><p class="eyebrow">{say(:question(drill.number))}</p><Directions/></header>
-    <h2>
-      if @is_naming {
-        {say(:name_prompt)}
-      } else {
-        "{say(:build_prompt)} " <Miller indices={drill.current.question.givens()}/>
-      }
-    </h2>
+    <h2><Prompt question={drill.current.question}/></h2>
     <LinkNote/>
     if not drill.current.is_over() {
       if @is_naming {
-        <IndexFields/>
+        <IndexFields typed={drill.typed} on.type={drill.type_index(value.0, value.1)}/>
       } else {
         <Sliders crossings={drill.placed} on.move={drill.place(value.0, value.1)}/>
       }
@@ -130,18 +125,15 @@ view News() {
   }
 }
 
-data Unmarkable { reason: Say }
+table why_not(problem: Unmarkable) -> Say {
+  :not_moved  => :move_first
+  :unfinished => :fill_all
+  :unreadable => :unreadable
+  :all_zero   => :all_zero
+}
 
 fn entered_answer() -> Triple<Value> {
-  if not @is_naming {
-    if drill.placed == drill.unmoved { fail Unmarkable { reason: :move_first } }
-    return drill.placed
-  }
-
-  if drill.typed.any(it => it.is_blank()) { fail Unmarkable { reason: :fill_all } }
-  indices = parse_each(drill.typed) else fail Unmarkable { reason: :unreadable }
-  if indices.all(it => it.is_zero()) { fail Unmarkable { reason: :all_zero } }
-  indices
+  if @is_naming { typed_answer(drill.typed) } else { placed_answer(drill.placed) }
 }
 
 view Buttons() {

@@ -1,5 +1,5 @@
 import ./bank
-import ./drill { unmoved }
+import ./entering { unmoved }
 import ./progress { Step }
 
 expect stops == stops.sorted_by(stop => stop.distance)
