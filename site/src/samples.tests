@@ -1,6 +1,7 @@
 // Short ways to write values in tests.
 import ./axes { Triple, triple }
 import ./fraction { Value }
+import ./paper { Name, Paper }
 import ./plane { Plane }
 
 // Reads three values, as in "1/2 -1 inf".
@@ -19,3 +20,13 @@ pub const thirteen: List<Text> = [
   "n-2/3,-1/3,-1/2", "b1,0,0", "b0,1,0", "b0,0,1", "b1,1,0", "n1,inf,1", "b0,1,1",
   "n1,-1,inf", "b1,0,-1", "n1/3,-2/3,inf", "b-3,-2,-1", "n1,1,1", "b2,1,0",
 ]
+
+// A paper with these entries, as in "1 -2 0". An empty one is left untouched.
+pub fn paper_with(name: Name, entries: [Text]) -> Paper {
+  var paper = Paper { name }
+  for position, entry in entries {
+    if entry.split(' ').list() is [a, b, c] { paper.entries[position] = Triple { a, b, c } }
+  }
+
+  paper
+}
