@@ -34,6 +34,9 @@ h2, h3 { font-family: var(--font-heading) }
 
 .sheet { display: block; padding: 0.9rem 1.15rem; border: 1px solid var(--rule); border-radius: 1rem; background: var(--sheet) }
 .sheet h2 { margin: 0 0 0.6rem; font-size: 1.65rem }
+.cover { max-width: 30rem; margin: 2rem auto }
+.cover p { margin: 0 0 0.75rem }
+.student { white-space: pre-wrap; overflow-wrap: anywhere }
 .eyebrow { margin: 0; color: var(--muted-foreground); font-size: 0.75rem; font-weight: 600; letter-spacing: 0.06em; text-transform: uppercase }
 
 @media (max-width: 52rem) {

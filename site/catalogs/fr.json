@@ -73,7 +73,7 @@
   "site/src/words.Say.no_questions: The questions that you answer will be listed here.": "Les questions auxquelles vous répondez s’afficheront ici.",
   "site/src/words.Say.start_over: New student": "Changer d’élève",
   "site/src/words.Say.start_over_title: Start over for a new student?": "Tout recommencer pour quelqu’un d’autre ?",
-  "site/src/words.Say.start_over_detail: This erases the progress and the record that are kept in this browser.": "Cela efface la progression et le bilan conservés dans ce navigateur.",
+  "site/src/words.Say.start_over_detail: This erases the progress, the record, and every worksheet’s name, answers and result that are kept in this browser.": "Cela efface de ce navigateur la progression et le bilan, ainsi que le nom, les réponses et le résultat de chaque fiche.",
   "site/src/words.Say.erase: Erase": "Effacer",
   "site/src/words.Say.draft: Draft worksheet": "Brouillon de fiche",
   "site/src/words.Say.add: {way, select, naming {Add it to name} other {Add it to build}}": "{way, select, naming {Ajouter, à nommer} other {Ajouter, à tracer}}",
@@ -86,6 +86,23 @@
   "site/src/words.Say.copy_link: Copy link": "Copier le lien",
   "site/src/words.Say.copied: Copied.": "Lien copié.",
   "site/src/words.Say.not_copied: This browser wouldn’t copy it. Select the link and copy it yourself.": "Ce navigateur n’a pas pu le copier. Sélectionnez le lien et copiez-le vous-même.",
+  "site/src/words.Say.worksheet: Worksheet": "Fiche",
+  "site/src/words.Say.no_sheet: This link sets no worksheet": "Ce lien ne donne aucune fiche",
+  "site/src/words.Say.fault_unaskable: Question {number} can’t be asked.": "La question {number} ne peut pas être posée.",
+  "site/src/words.Say.fault_parallel: Question {number} is parallel to question {earlier}.": "Le plan de la question {number} est parallèle à celui de la question {earlier}.",
+  "site/src/words.Say.fault_too_many: Question {number} is one too many, since a worksheet has at most 12.": "La question {number} est de trop, car une fiche en compte au plus 12.",
+  "site/src/words.Say.to_practice: Go on to Practice": "Aller s’exercer",
+  "site/src/words.Say.sheet_of: {count, plural, one {A worksheet of # question} other {A worksheet of # questions}}": "{count, plural, one {Une fiche de # question} other {Une fiche de # questions}}",
+  "site/src/words.Say.sheet_rules: There’s no help on a worksheet. You can change your answers until you hand it in.": "Une fiche se fait sans aide. Vous pouvez changer vos réponses tant qu’elle n’est pas rendue.",
+  "site/src/words.Say.your_name: Your name": "Votre nom",
+  "site/src/words.Say.bad_name: Give a name of 1 to 40 characters.": "Donnez un nom de 1 à 40 caractères.",
+  "site/src/words.Say.start: Start": "Commencer",
+  "site/src/words.Say.leave: Leave": "Quitter",
+  "site/src/words.Say.questions: Questions": "Questions",
+  "site/src/words.Say.question_of: Question {number} of {count}": "Question {number} sur {count}",
+  "site/src/words.Say.answered: Answered": "Réponse donnée",
+  "site/src/words.Say.unanswered: Unanswered": "Sans réponse",
+  "site/src/words.Say.next_question: Next question": "Question suivante",
   "deps/extra/data_table/data_table.Say.table_search: Search": "Rechercher",
   "deps/extra/data_table/data_table.Say.table_filter: Filter by {column}": "Filtrer par {column}",
   "deps/extra/data_table/data_table.Say.table_filter_in_use: Filter by {column} ({count, number})": "Filtrer par {column} ({count, number})",

@@ -5,13 +5,17 @@ import site
 import widgets/dialog
 import widgets/tabs
 import ./attempt { Attempt }
+import ./desk
 import ./draft
 import ./drill
 import ./explore { Explore }
+import ./handout
 import ./logbook { Logbook }
 import ./practice { Practice }
 import ./progress { Progress }
 import ./record { Record }
+import ./refusal { Refusal, reason_for }
+import ./sitting { Sitting }
 import ./words { Say, say }
 
 const config = site.Config { base: "./" }
@@ -19,7 +23,7 @@ const config = site.Config { base: "./" }
 // Whatever a handler does, only these functions save anything.
 claim never uses Storage.set except [
   drill.mark_and_save, drill.record_first_try, drill.start_over,
-  draft.add_to_draft, draft.remove_from_draft, draft.reorder_draft,
+  draft.add_to_draft, draft.remove_from_draft, draft.reorder_draft, desk.start, desk.enter, desk.erase,
 ]
 
 // Progress changes only when an answer is marked, or when the student agrees to start over.
@@ -28,16 +32,27 @@ claim never uses Progress.relapse except [Attempt.submit]
 claim never uses Attempt.submit except [drill.mark_and_save]
 claim never uses drill.mark_and_save except [drill.submit]
 claim before drill.start_over() { dialog.confirm returned true }
+claim before desk.erase() { drill.start_over returned _ }
 
 claim never uses Logbook.add except [drill.record_first_try]
 
 table Screen | label: Say {
+  worksheet | :worksheet
   practice   | :practice
   explore    | :explore
   record     | :record
 }
 
 var screen = Screen.practice
+
+// A worksheet has a tab only while the address has it.
+live has_handout = handout.current is not :absent
+
+fn go_to(chosen: Screen) {
+  if chosen == :worksheet { return }
+  handout.put_away()
+  @screen = chosen
+}
 
 task show_linked_question {
   restart on drill.link
@@ -46,31 +61,48 @@ task show_linked_question {
 }
 
 view Page() {
+  // The other screens are out of reach while there's one of these.
+  live open_sheet = if handout.current is :sheet(sheet) { some(sheet) } else { none }
+  live shown = if @has_handout { Screen.worksheet } else { @screen }
+
   <div class="page">
     <header>
       <h1>{say(:title)}</h1>
-      <tabs.Tabs
-        id="screens"
-        aria-label={say(:title)}
-        items={Screen.all}
-        selected={@screen}
-        on.select={@screen = value}
-      >
-        view label(item) { {say(item.label)} }
-      </tabs.Tabs>
+      if @open_sheet is none {
+        <tabs.Tabs
+          id="screens"
+          aria-label={say(:title)}
+          items={Screen.all.filter(item => item != :worksheet or @has_handout)}
+          selected={@shown}
+          on.select={go_to(value)}
+        >
+          view label(item) { {say(item.label)} }
+        </tabs.Tabs>
+      }
       <OtherLanguage/>
     </header>
     <main>
-      <tabs.Panel id="screens">
-        match @screen {
-          :practice => <Practice/>
-          :explore => <Explore on.resume={@screen = :practice}/>
-          :record => <Record/>
-        }
-      </tabs.Panel>
+      if @open_sheet is some(sheet) {
+        <Sitting key={sheet.text()} sheet={sheet} on.leave={go_to(:practice)}/>
+      } else {
+        <tabs.Panel id="screens">
+          match @shown {
+            :worksheet => <Handout/>
+            :practice => <Practice/>
+            :explore => <Explore on.resume={@screen = :practice}/>
+            :record => <Record/>
+          }
+        </tabs.Panel>
+      }
     </main>
     <dialog.ConfirmDialog/>
   </div>
+}
+
+view Handout() {
+  if handout.current is :faulty(fault) {
+    <Refusal title={:no_sheet} reason={reason_for(fault)} on.leave={go_to(:practice)}/>
+  }
 }
 
 // A static host goes by the file's name, and `stet run` by the query. The rest of the query is

@@ -7,6 +7,7 @@ import ./axes { Axis, Triple, triple }
 import ./bank
 import ./entering { unmoved }
 import ./fraction { Value }
+import ./handout
 import ./link { Link }
 import ./logbook { Logbook }
 import ./plane { Plane }
@@ -19,7 +20,8 @@ pub live standing = @saved.value
 live saved_log = storage.slot("crystal-log", Logbook())
 pub live history = @saved_log.value
 
-pub live link = Link.read(router.query("name"), router.query("build"))
+pub live link =
+  if handout.current is :absent { Link.read(router.query("name"), router.query("build")) } else { Link.absent }
 
 pub var current = first_attempt()
 pub var number = 1

@@ -151,8 +151,11 @@ view Buttons() {
 
 fn go_on() {
   drill.next()
+  focus_question(drill.current.question.direction)
+}
 
+pub fn focus_question(direction: Direction) {
   // On a phone, the keyboard would cover a plane that hasn't been seen yet.
   if Window.matches_media("(pointer: coarse)") { return Window.scroll_into_view("stage") }
-  Window.focus(if @is_naming { "index-a" } else { "crossing-a" })
+  Window.focus(if direction == :naming { "index-a" } else { "crossing-a" })
 }

@@ -2,6 +2,7 @@
 import fields
 import extra/data_table
 import widgets/dialog
+import ./desk
 import ./drill
 import ./feedback { name_of }
 import ./fraction { whole }
@@ -36,7 +37,9 @@ fn ask_to_start_over() {
     accept: say(:erase),
     is_destructive: true,
   )
-  if is_sure { drill.start_over() }
+  if not is_sure { return }
+  drill.start_over()
+  desk.erase()
 }
 
 data Row { position: Int, task: Text, outcome: Text }

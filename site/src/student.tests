@@ -93,3 +93,21 @@ fn six_over(crossing: Str) -> Int {
 
   if crossing.starts_with("−") { -size } else { size }
 }
+
+pub fn sign(tab: BrowserTab, name: Str) {
+  tab.type("Your name", name)
+  tab.click("Start")
+}
+
+pub fn turn_to(tab: BrowserTab, number: Int) { tab.click(css(".bar nav :nth-child({number})")) }
+
+// Enters three indices or crossings for a worksheet's question.
+pub fn enter(tab: BrowserTab, number: Int, entry: Str) {
+  turn_to(tab, number)
+  if not tab.is_visible("Name this plane") { return slide(tab, entry) }
+  for i, index in entry.words().list() { tab.type(["h", "k", "l"][i], index) }
+}
+
+pub fn saved_standing(tab: BrowserTab) -> (Text?, Text?) {
+  (tab.stored(:local, "crystal-progress"), tab.stored(:local, "crystal-log"))
+}

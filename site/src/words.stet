@@ -90,7 +90,7 @@ pub table Say                                  | text: Literal? {
   no_questions                                 | `The questions that you answer will be listed here.`
   start_over                                   | `New student`
   start_over_title                             | `Start over for a new student?`
-  start_over_detail                            | `This erases the progress and the record that are kept in this browser.`
+  start_over_detail                            | `This erases the progress, the record, and every worksheet’s name, answers and result that are kept in this browser.`
   erase                                        | `Erase`
 
   // Setting a worksheet
@@ -105,6 +105,25 @@ pub table Say                                  | text: Literal? {
   copy_link | `Copy link`
   copied | `Copied.`
   not_copied | `This browser wouldn’t copy it. Select the link and copy it yourself.`
+
+  // Doing a worksheet
+  worksheet | `Worksheet`
+  no_sheet | `This link sets no worksheet`
+  fault_unaskable(number: Int) | `Question {number} can’t be asked.`
+  fault_parallel(number: Int, earlier: Int) | `Question {number} is parallel to question {earlier}.`
+  fault_too_many(number: Int) | `Question {number} is one too many, since a worksheet has at most 12.`
+  to_practice | `Go on to Practice`
+  sheet_of(count: Int) | `{count, plural, one {A worksheet of # question} other {A worksheet of # questions}}`
+  sheet_rules | `There’s no help on a worksheet. You can change your answers until you hand it in.`
+  your_name | `Your name`
+  bad_name | `Give a name of 1 to 40 characters.`
+  start | `Start`
+  leave | `Leave`
+  questions | `Questions`
+  question_of(number: Int, count: Int) | `Question {number} of {count}`
+  answered | `Answered`
+  unanswered | `Unanswered`
+  next_question | `Next question`
 }
 
 pub Say is translated

@@ -1,0 +1,108 @@
+// The screen for doing a worksheet. It has no help or verdict, and doesn't read the progress.
+import icons { Icon }
+import ./attempt { Attempt }
+import ./axes { Axis }
+import ./desk
+import ./entering { unmoved }
+import ./fraction { Value }
+import ./index_fields { IndexFields }
+import ./notation { Prompt }
+import ./paper { Paper, handles_at, name_from }
+import ./practice { focus_question }
+import ./question_scene { scene_for }
+import ./sliders { Sliders }
+import ./stage { Stage }
+import ./words { Say, say }
+import ./worksheet { Worksheet }
+
+pub view Sitting(sheet: Worksheet, on.leave) {
+  if desk.paper_for(sheet) is some(paper) {
+    <Questions sheet={sheet} paper={paper} on.leave={on.leave()}/>
+  } else {
+    <NameForm sheet={sheet} on.leave={on.leave()}/>
+  }
+}
+
+view NameForm(sheet: Worksheet, on.leave) {
+  var typed = ""
+  var is_refused = false
+
+  fn start() {
+    if name_from(@typed) is some(name) { desk.start(sheet, name) } else { @is_refused = true }
+  }
+
+  <form class="sheet cover" on.submit={start()}>
+    <h2>{say(:sheet_of(sheet.questions.size))}</h2>
+    <p>{say(:sheet_rules)}</p>
+    <label>{say(:your_name)}<input autofocus autocomplete="off" value={edit @typed}/></label>
+    if @is_refused and name_from(@typed) is none {
+      <p class="notice" role="alert">{say(:bad_name)}</p>
+    }
+    <div class="buttons">
+      <button class="primary">{say(:start)}</button>
+      <button type="button" class="ghost" on.click={on.leave()}>{say(:leave)}</button>
+    </div>
+  </form>
+}
+
+view Questions(sheet: Worksheet, paper: Paper, on.leave) {
+  var position = 0
+  live question = sheet.questions[@position]
+  live entry = paper.entry(sheet, @position)
+  live placed = handles_at(@entry) else unmoved
+  live answers = paper.answers(sheet)
+
+  fn place(axis: Axis, crossing: Value) { desk.enter(sheet, @position, axis, crossing.text()) }
+
+  fn go_on() {
+    @position = (@position + 1) % sheet.questions.size
+    focus_question(sheet.questions[@position].direction)
+  }
+
+  <div class="sheet bar">
+    <strong class="student">{paper.name}</strong>
+    <nav aria-label={say(:questions)}>
+      for i, answer in @answers key i {
+        <button
+          class.answered={answer is not none}
+          aria-label="{say(:question(i + 1))}, {say(state_of(answer is not none))}"
+          aria-current={if i == @position { "step" }}
+          on.click={@position = i}
+        >
+          {i + 1}
+        </button>
+      }
+    </nav>
+    <div class="buttons">
+      <button class="ghost" on.click={on.leave()}>{say(:leave)}</button>
+    </div>
+  </div>
+  <div class="bench">
+    <Stage
+      scene={scene_for(Attempt(@question, :linked), @placed, :gone)}
+      number={@position}
+      on.move={place(value.0, value.1)}
+    />
+    <form class="sheet" on.submit={go_on()}>
+      <header>
+        <p class="eyebrow">{say(:question_of(@position + 1, sheet.questions.size))}</p>
+        <p class="eyebrow state">{say(state_of(@answers[@position] is not none))}</p>
+      </header>
+      <h2><Prompt question={@question}/></h2>
+      if @question.direction == :naming {
+        <IndexFields typed={@entry} on.type={desk.enter(sheet, @position, value.0, value.1)}/>
+      } else {
+        <Sliders crossings={@placed} on.move={place(value.0, value.1)}/>
+      }
+      if sheet.questions.size > 1 {
+        <div class="buttons">
+          <button>{say(:next_question)}<Icon name={icons.arrow_right}/></button>
+        </div>
+      }
+    </form>
+  </div>
+}
+
+fn state_of(is_answered: Bool) -> Say {
+  if is_answered { :answered } else { :unanswered }
+}
