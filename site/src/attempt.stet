@@ -12,8 +12,10 @@ import ./skipping { can_skip_reciprocals }
 pub data Marked { answer: Triple<Value>, verdict: Verdict }
 
 // Whether the page picked a question, or a link set it. A stand-in is picked too, in place of a
-// link's plane that can't be asked.
-pub type Source = picked | linked | stand_in
+// link's plane that can't be asked. A worksheet's question is a linked one that comes with no help.
+pub type Source = picked | linked | stand_in | worksheet
+
+fn Source.is_linked(self) -> Bool { self is :linked | :worksheet }
 
 pub type Attempt {
   pub readonly question: Question,
@@ -27,7 +29,7 @@ pub type Attempt {
   // Whether it was a repeat at its first try.
   was_repeat: Bool = false,
 }
-  claim if @was_repeat { @source == :linked }
+  claim if @was_repeat { @source is :linked | :worksheet }
   claim (@first is none) == (@latest is none and not @is_revealed)
   claim if @latest is none { @mistakes.is_empty() }
   // Nothing swaps the question or its source, or rewrites its first try.
@@ -62,9 +64,9 @@ pub fn Attempt.is_untried(self) -> Bool { @latest is none and not @is_revealed }
 // Whether a link has set a plane that the record already has. The first try settles it, since the
 // record then has this question's own entry.
 pub fn Attempt.is_repeat(self, history: Logbook) -> Bool {
-  claim if @source != :linked { not result }
+  claim if @source is :picked | :stand_in { not result }
 
-  if @is_untried() { @source == :linked and history.holds(@question.plane) } else { @was_repeat }
+  if @is_untried() { @source.is_linked() and history.holds(@question.plane) } else { @was_repeat }
 }
 
 // Asking for the solution earns nothing and costs nothing.
@@ -83,19 +85,31 @@ fn Attempt.involves(self, step: Step) -> Bool {
   @question.needs(step) or @mistakes.has(step.mistake)
 }
 
+fn Attempt.is_unaided(self) -> Bool {
+  claim result == (@source == :worksheet and @is_untried())
+
+  @source == :worksheet and @first is none
+}
+
 // The help to show with a step of this question.
 pub fn Attempt.help(self, step: Step, progress: Progress) -> Help {
-  claim if @question.needs(step) and not @is_over() { result == progress.help(step) }
+  claim if @is_unaided() { result == :gone }
+  claim if @question.needs(step) and not @is_over() and not @is_unaided() {
+    result == progress.help(step)
+  }
+
   claim if not @involves(step) or @is_solved() { result == :gone }
   claim if progress.help(step) == :gone and not @is_revealed { result == :gone }
 
-  if not @involves(step) or @is_solved() { return :gone }
+  if @is_unaided() or not @involves(step) or @is_solved() { return :gone }
   if @is_revealed { :worked } else { progress.help(step) }
 }
 
 fn Attempt.has_working(self, progress: Progress) -> Bool {
   claim if @is_untried() {
-    result == any step: Step { @question.needs(step) and progress.streak(step) == 0 }
+    result
+      == (@source != :worksheet
+        and any step: Step { @question.needs(step) and progress.streak(step) == 0 })
   }
 
   Step.all.any(step => @help(step, progress) == :worked)
@@ -105,7 +119,7 @@ pub fn Attempt.submit(edit self, answer: Triple<Value>, history: Logbook, edit p
   spec verdict = (old @question).mark(answer)
   spec is_recorded =
     history.entries.any(entry => are_parallel((old @question).plane.indices, entry.indices))
-  spec can_count = old @is_untried() and (old @source != :linked or not is_recorded)
+  spec can_count = old @is_untried() and (old @source is :picked | :stand_in or not is_recorded)
   claim if old @is_over() {
     identical(self, old self) and identical(progress, old progress)
   }
@@ -164,7 +178,7 @@ pub fn Attempt.submit(edit self, answer: Triple<Value>, history: Logbook, edit p
   }
 
   // A link never moves a step on while its plane, or a parallel one, is in the record.
-  claim if @source == :linked and is_recorded {
+  claim if @source is :linked | :worksheet and is_recorded {
     every step: Step { progress.streak(step) <= (old progress).streak(step) }
   }
 

@@ -79,5 +79,9 @@ test "only a link is held back by the record, whatever the entry's direction and
 
   attempt.submit(values("1 -2 0"), history, edit progress)
   expect Step.all.map(step => Int(progress.streak(step)))
-    == if source == :linked and is_parallel { [2, 2, 2, 2, 2] } else { [3, 3, 3, 3, 2] }
+    == if source is :linked | :worksheet and is_parallel {
+      [2, 2, 2, 2, 2]
+    } else {
+      [3, 3, 3, 3, 2]
+    }
 }

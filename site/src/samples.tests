@@ -3,6 +3,8 @@ import ./axes { Triple, triple }
 import ./fraction { Value }
 import ./paper { Name, Paper }
 import ./plane { Plane }
+import ./result { Result }
+import ./worksheet { Worksheet }
 
 // Reads three values, as in "1/2 -1 inf".
 pub fn values(text: Str) -> Triple<Value> {
@@ -29,4 +31,21 @@ pub fn paper_with(name: Name, entries: [Text]) -> Paper {
   }
 
   paper
+}
+
+pub fn result_of(name: Name, sheet: Str, entries: [Text]) -> Result {
+  Result(Worksheet.read(sheet) catch _ { panic("that isn't a worksheet") }, paper_with(name, entries))
+}
+
+// The results for W that the ticket gives.
+pub fn awa() -> Result {
+  result_of("Awa N'Diaye & Sène; #2", sheet_w, ["3 -2 0", "1 1/2 1", "4 6 2", ""])
+}
+
+pub fn moussa() -> Result {
+  result_of("Moussa", sheet_w, ["3 -2 0", "1 -1/2 1", "2 3 1", "inf 1 1/2"])
+}
+
+pub fn fatou() -> Result {
+  result_of("Fatou", sheet_w, ["3 2 0", "2 -1 2", "0,5 0,33 1", "1 1 1/2"])
 }

@@ -79,7 +79,7 @@ view Questions(sheet: Worksheet, paper: Paper, on.leave) {
   </div>
   <div class="bench">
     <Stage
-      scene={scene_for(Attempt(@question, :linked), @placed, :gone)}
+      scene={scene_for(Attempt(@question, :worksheet), @placed, :gone)}
       number={@position}
       on.move={place(value.0, value.1)}
     />
