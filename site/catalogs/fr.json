@@ -103,6 +103,13 @@
   "site/src/words.Say.answered: Answered": "Réponse donnée",
   "site/src/words.Say.unanswered: Unanswered": "Sans réponse",
   "site/src/words.Say.next_question: Next question": "Question suivante",
+  "site/src/words.Say.hand_in: Hand in": "Rendre",
+  "site/src/words.Say.hand_in_title: Hand in this worksheet?": "Rendre cette fiche ?",
+  "site/src/words.Say.hand_in_detail: {count, plural, =0 {No question is unanswered.} one {# question is unanswered.} other {# questions are unanswered.}} You can’t change your answers afterward.": "{count, plural, =0 {Aucune question n’est sans réponse.} one {# question est sans réponse.} other {# questions sont sans réponse.}} Vous ne pourrez plus changer vos réponses.",
+  "site/src/words.Say.hand_in_now: Hand it in": "Rendre la fiche",
+  "site/src/words.Say.choose_question: Choose a question to see its picture and working": "Choisissez une question pour voir sa figure et son corrigé",
+  "site/src/words.Say.given_answer: Given answer": "Réponse donnée",
+  "site/src/words.Say.right_answer: Right answer": "Bonne réponse",
   "deps/extra/data_table/data_table.Say.table_search: Search": "Rechercher",
   "deps/extra/data_table/data_table.Say.table_filter: Filter by {column}": "Filtrer par {column}",
   "deps/extra/data_table/data_table.Say.table_filter_in_use: Filter by {column} ({count, number})": "Filtrer par {column} ({count, number})",

@@ -13,8 +13,10 @@ import ./handout
 import ./logbook { Logbook }
 import ./practice { Practice }
 import ./progress { Progress }
-import ./record { Record }
+import ./record { Record, ask_to_start_over }
 import ./refusal { Refusal, reason_for }
+import ./result { Result }
+import ./result_screen { ResultScreen }
 import ./sitting { Sitting }
 import ./words { Say, say }
 
@@ -23,18 +25,22 @@ const config = site.Config { base: "./" }
 // Whatever a handler does, only these functions save anything.
 claim never uses Storage.set except [
   drill.mark_and_save, drill.record_first_try, drill.start_over,
-  draft.add_to_draft, draft.remove_from_draft, draft.reorder_draft, desk.start, desk.enter, desk.erase,
+  draft.add_to_draft, draft.remove_from_draft, draft.reorder_draft, desk.start, desk.enter, desk.hand_in, desk.erase,
 ]
 
 // Progress changes only when an answer is marked, or when the student agrees to start over.
 claim never uses Progress.credit except [Attempt.submit]
 claim never uses Progress.relapse except [Attempt.submit]
-claim never uses Attempt.submit except [drill.mark_and_save]
+claim never uses Attempt.submit except [drill.mark_and_save, drill.count_and_save]
 claim never uses drill.mark_and_save except [drill.submit]
 claim before drill.start_over() { dialog.confirm returned true }
 claim before desk.erase() { drill.start_over returned _ }
 
-claim never uses Logbook.add except [drill.record_first_try]
+claim never uses Logbook.add except [drill.record_first_try, drill.count_and_save]
+
+// A worksheet counts only when the student has agreed to hand it in, and that has just been done.
+claim never uses drill.count_and_save except [desk.hand_in]
+claim before desk.hand_in(_, _) { dialog.confirm returned true }
 
 table Screen | label: Say {
   worksheet | :worksheet
@@ -62,7 +68,7 @@ task show_linked_question {
 
 view Page() {
   // The other screens are out of reach while there's one of these.
-  live open_sheet = if handout.current is :sheet(sheet) { some(sheet) } else { none }
+  live open_sheet = if handout.current is :sheet(sheet) and desk.result_for(sheet) is none { some(sheet) } else { none }
   live shown = if @has_handout { Screen.worksheet } else { @screen }
 
   <div class="page">
@@ -100,9 +106,19 @@ view Page() {
 }
 
 view Handout() {
-  if handout.current is :faulty(fault) {
-    <Refusal title={:no_sheet} reason={reason_for(fault)} on.leave={go_to(:practice)}/>
+  match handout.current {
+    :absent => {}
+    :sheet(sheet) => if desk.result_for(sheet) is some(result) {
+      <OwnResult key={sheet.text()} result={result}/>
+    }
+    :faulty(fault) => <Refusal title={:no_sheet} reason={reason_for(fault)} on.leave={go_to(:practice)}/>
   }
+}
+
+view OwnResult(result: Result) {
+  <ResultScreen result={result}>
+    <button on.click={await ask_to_start_over()}>{say(:start_over)}</button>
+  </ResultScreen>
 }
 
 // A static host goes by the file's name, and `stet run` by the query. The rest of the query is

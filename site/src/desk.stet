@@ -1,7 +1,9 @@
 // The student's saved papers.
 import storage
 import ./axes { Axis }
+import ./drill
 import ./paper { Name, Paper, Papers }
+import ./result { Result }
 import ./worksheet { Worksheet }
 
 live saved = storage.slot("crystal-papers", Papers())
@@ -12,6 +14,19 @@ pub fn start(sheet: Worksheet, name: Name) { @saved.change(it => it.start(sheet,
 
 pub fn enter(sheet: Worksheet, position: Int, axis: Axis, text: Text) {
   @saved.change(it => it.enter(sheet, position, axis, text))
+}
+
+pub fn result_for(sheet: Worksheet) -> Result? {
+  paper = try paper_for(sheet)
+  if paper.is_handed_in { Result(sheet, paper) } else { none }
+}
+
+// It's the saved paper that decides, since another tab may have changed it or handed it in.
+pub fn hand_in(sheet: Worksheet, seen: Paper) {
+  is_first = @saved.change(it => it.hand_in(sheet, seen))
+
+  // If that wasn't saved, it could be handed in again after a reload, and would count twice.
+  if is_first and not @saved.has_failed { drill.count_and_save(Result(sheet, seen)) }
 }
 
 pub fn erase() { @saved.set(Papers()) }

@@ -13,6 +13,7 @@ import ./logbook { Logbook }
 import ./plane { Plane }
 import ./progress { Help, Progress, Step }
 import ./question { Direction, Question }
+import ./result { Result }
 
 live saved = storage.slot("crystal-progress", Progress())
 pub live standing = @saved.value
@@ -150,6 +151,21 @@ fn record_first_try(after: Attempt) {
   entry = after.entry() else panic("a question that's been tried has an entry")
   @saved_log.change(it => it.add(entry))
   @current = after
+}
+
+// Saves what a worksheet does to the student's progress and record, as it's handed in.
+pub fn count_and_save(result: Result) {
+  @saved_log.read_again()
+  recorded = @history
+  entries = @saved.change(it => result.count(recorded, edit it))
+  @saved_log.change(it => for entry in entries { it.add(entry) })
+
+  // The question that's waiting was picked for the weakest step before these answers.
+  is_untouched = @typed == triple("", "", "") and @placed == unmoved and @notes.is_empty()
+  if @current.source == :picked and @current.is_untried() and is_untouched {
+    @number -= 1
+    ask(draw(@current.question.direction, @current.question.plane), :picked)
+  }
 }
 
 // Clears the bench for the next student.

@@ -3,6 +3,7 @@ import icons { Icon }
 import ./attempt { Attempt }
 import ./axes { Triple }
 import ./fraction { Value }
+import ./logbook { Outcome }
 import ./mistakes { Mistake, axes_with_wrong_zero }
 import ./notation { Miller, Values }
 import ./question { Direction, Question }
@@ -27,7 +28,7 @@ pub view Feedback(attempt: Attempt) {
   </div>
 }
 
-view Answer(direction: Direction, answer: Triple<Value>) {
+pub view Answer(direction: Direction, answer: Triple<Value>) {
   if direction == :naming { <Miller indices={answer}/> } else { <Values values={answer}/> }
 }
 
@@ -54,10 +55,14 @@ view Wrong(question: Question, answer: Triple<Value>, found: [Mistake]) {
       {say(:wrong)} " "
       <Answer direction={question.direction} answer={answer}/>
     </h3>
-    for mistake in found {
-      <p><strong>"{say(name_of(mistake))}."</strong> " " {explain(mistake, question, answer)}</p>
-    }
+    <Remarks question={question} answer={answer} found={found}/>
   </div>
+}
+
+pub view Remarks(question: Question, answer: Triple<Value>, found: [Mistake]) {
+  for mistake in found {
+    <p><strong>"{say(name_of(mistake))}."</strong> " " {explain(mistake, question, answer)}</p>
+  }
 }
 
 pub table name_of(mistake: Mistake) -> Say {
@@ -66,6 +71,14 @@ pub table name_of(mistake: Mistake) -> Say {
   :mishandled_parallel => :mishandled_parallel
   :lost_sign           => :lost_sign
   :uncleared_fractions => :uncleared_fractions
+}
+
+pub fn describe(outcome: Outcome) -> Text {
+  match outcome {
+    :right => "✓ {say(:ticked)}"
+    :wrong(found) => found.map(mistake => say(name_of(mistake))).join(" · ")
+    :revealed => say(:was_shown)
+  }
 }
 
 fn explain(mistake: Mistake, question: Question, answer: Triple<Value>) -> Text {

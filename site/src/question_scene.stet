@@ -4,7 +4,9 @@ import ./axes { Triple, triple }
 import ./camera { Angles }
 import ./fraction { Value }
 import ./geometry { Point, normal_of, point_of }
+import ./plane { Plane }
 import ./progress { Help }
+import ./question { Question }
 import ./scene { Scene }
 
 // `help` is for the step of the crossings, whose working is partly in the picture.
@@ -19,15 +21,25 @@ pub fn scene_for(attempt: Attempt, placed: Triple<Value>, help: Help) -> Scene {
     } else {
       :handles(if help == :worked { plane.crossings } else { none })
     },
-    rival: if is_naming { typed_normal(attempt) } else { none },
+    rival: if is_naming { typed_normal(plane, attempt.latest?.answer) } else { none },
     shows_family: attempt.is_solved(),
   }
 }
 
+// The picture of a question's own plane, once a worksheet has been handed in.
+pub fn solution_scene(question: Question, answer: Triple<Value>?) -> Scene {
+  plane = question.plane
+  Scene {
+    crossings: plane.crossings,
+    home: Angles.showing(normal_of(plane)),
+    markers: :dots(true),
+    rival: if question.direction == :naming { typed_normal(plane, answer) } else { none },
+  }
+}
+
 // The tilt that the student's indices describe, if that's not the plane's own.
-fn typed_normal(attempt: Attempt) -> Point? {
-  Triple { a: :finite(h), b: :finite(k), c: :finite(l) } =
-    (try attempt.latest).answer else return none
+fn typed_normal(plane: Plane, answer: Triple<Value>?) -> Point? {
+  Triple { a: :finite(h), b: :finite(k), c: :finite(l) } = (try answer) else return none
   typed = try point_of(triple(h, k, l).map(it => F64(it.top) / F64(it.bottom))).normalize()
-  if typed.cross(normal_of(attempt.question.plane)).length() < 0.001 { none } else { typed }
+  if typed.cross(normal_of(plane)).length() < 0.001 { none } else { typed }
 }

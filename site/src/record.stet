@@ -4,9 +4,9 @@ import extra/data_table
 import widgets/dialog
 import ./desk
 import ./drill
-import ./feedback { name_of }
+import ./feedback { describe, name_of }
 import ./fraction { whole }
-import ./logbook { Entry, Logbook, Outcome }
+import ./logbook { Entry, Logbook }
 import ./meter { Meter }
 import ./mistakes { Mistake }
 import ./notation { Miller }
@@ -30,7 +30,7 @@ pub view Record() {
   </div>
 }
 
-fn ask_to_start_over() {
+pub fn ask_to_start_over() {
   is_sure = await dialog.confirm(
     say(:start_over_title),
     detail: say(:start_over_detail),
@@ -50,14 +50,6 @@ fn rows(entries: [Entry]) -> List<Row> {
     entry = entries[position]
     Row { position, task: say(:direction(entry.direction)), outcome: describe(entry.outcome) }
   })
-}
-
-fn describe(outcome: Outcome) -> Text {
-  match outcome {
-    :right => "✓ {say(:ticked)}"
-    :wrong(found) => found.map(mistake => say(name_of(mistake))).join(" · ")
-    :revealed => say(:was_shown)
-  }
 }
 
 view Questions(entries: [Entry]) {

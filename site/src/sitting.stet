@@ -1,5 +1,6 @@
 // The screen for doing a worksheet. It has no help or verdict, and doesn't read the progress.
 import icons { Icon }
+import widgets/dialog
 import ./attempt { Attempt }
 import ./axes { Axis }
 import ./desk
@@ -75,6 +76,7 @@ view Questions(sheet: Worksheet, paper: Paper, on.leave) {
     </nav>
     <div class="buttons">
       <button class="ghost" on.click={on.leave()}>{say(:leave)}</button>
+      <button class="primary" on.click={await ask_to_hand_in(sheet)}>{say(:hand_in)}</button>
     </div>
   </div>
   <div class="bench">
@@ -101,6 +103,19 @@ view Questions(sheet: Worksheet, paper: Paper, on.leave) {
       }
     </form>
   </div>
+}
+
+// It asks again if another tab has changed the answers meanwhile.
+fn ask_to_hand_in(sheet: Worksheet) {
+  while desk.paper_for(sheet) is some(paper) and not paper.is_handed_in {
+    is_sure = await dialog.confirm(
+      say(:hand_in_title),
+      detail: say(:hand_in_detail(paper.answers(sheet).count(answer => answer is none))),
+      accept: say(:hand_in_now),
+    )
+    if not is_sure { return }
+    desk.hand_in(sheet, paper)
+  }
 }
 
 fn state_of(is_answered: Bool) -> Say {

@@ -3,6 +3,7 @@ import icons { Icon }
 import ./axes { Axis, Triple }
 import ./drill
 import ./fraction { Value, whole }
+import ./mistakes { Mistake }
 import ./progress { Help, Step }
 import ./question { Direction, Question }
 import ./words { Say, say }
@@ -14,22 +15,35 @@ pub view Steps() {
   for step in working.order(question.direction) {
     help = drill.help(step)
     if help == :gone { continue }
-    <section class="sheet step step-{step.name}" class.worked={help == :worked}>
-      <header>
-        <h3>{say(:step(step))}</h3>
-        <span class="eyebrow">{say(:help(help))}</span>
-      </header>
-      <p>{say(rule(step, question.direction))}</p>
-      if help == :worked {
-        <Working question={question} step={step}/>
-      } else if working.blanks(question, step) is some(expected) {
-        <Blanks step={step} expected={expected}/>
-      }
-    </section>
+    <StepHelp question={question} step={step} help={help}/>
   }
   if not drill.current.is_over() and Step.all.all(step => drill.help(step) == :gone) {
     <p class="unaided">{say(:unaided)}</p>
   }
+}
+
+// The working for every step that the question needs, or that a mistake was found in.
+pub view FullWorking(question: Question, found: [Mistake]) {
+  for step in working.order(question.direction) {
+    if question.needs(step) or found.has(step.mistake) {
+      <StepHelp question={question} step={step} help={:worked}/>
+    }
+  }
+}
+
+view StepHelp(question: Question, step: Step, help: Help) {
+  <section class="sheet step step-{step.name}" class.worked={help == :worked}>
+    <header>
+      <h3>{say(:step(step))}</h3>
+      <span class="eyebrow">{say(:help(help))}</span>
+    </header>
+    <p>{say(rule(step, question.direction))}</p>
+    if help == :worked {
+      <Working question={question} step={step}/>
+    } else if working.blanks(question, step) is some(expected) {
+      <Blanks step={step} expected={expected}/>
+    }
+  </section>
 }
 
 fn rule(step: Step, direction: Direction) -> Say {

@@ -111,3 +111,44 @@ pub fn enter(tab: BrowserTab, number: Int, entry: Str) {
 pub fn saved_standing(tab: BrowserTab) -> (Text?, Text?) {
   (tab.stored(:local, "crystal-progress"), tab.stored(:local, "crystal-log"))
 }
+
+pub fn hand_in(tab: BrowserTab) {
+  tab.click("Hand in")
+  tab.click("Hand it in")
+}
+
+// Does the worksheet that's open. An empty entry is left untouched.
+pub fn sit(tab: BrowserTab, name: Str, entries: [Str]) {
+  sign(tab, name)
+  for i, entry in entries {
+    if entry != "" { enter(tab, i + 1, entry) }
+  }
+
+  hand_in(tab)
+}
+
+// The name and the score, and then each question's outcome, given answer and right answer.
+pub fn result_shown(tab: BrowserTab) -> List<Text> {
+  (given, expected) = (tab.texts(css(".given")), tab.texts(css(".expected")))
+  var shown = tab.texts(css(".result .student, .score"))
+  for i, outcome in tab.texts(css(".outcome")) {
+    shown.push("{outcome} | {given[i]} | {expected[i]}")
+  }
+
+  shown
+}
+
+pub const awa_shown: List<Text> = [
+  "Awa N'Diaye & Sène; #2",
+  "2 of 4",
+  "✓ Correct | (3 −2 0) | (3 −2 0)",
+  "Lost sign | 1, 1/2, 1 | 1, −1/2, 1",
+  "✓ Correct | (4 6 2) | (2 3 1)",
+  "Unanswered | — | ∞, 1, 1/2",
+]
+
+// Goes to the Record, and returns its pips and its rows.
+pub fn record_shown(tab: BrowserTab) -> (List<Int>, List<Text>) {
+  tab.click("Record")
+  (pips(tab), tab.texts(css("tbody tr")))
+}

@@ -124,6 +124,15 @@ pub table Say                                  | text: Literal? {
   answered | `Answered`
   unanswered | `Unanswered`
   next_question | `Next question`
+
+  // A worksheet's result
+  hand_in | `Hand in`
+  hand_in_title | `Hand in this worksheet?`
+  hand_in_detail(count: Int) | `{count, plural, =0 {No question is unanswered.} one {# question is unanswered.} other {# questions are unanswered.}} You can’t change your answers afterward.`
+  hand_in_now | `Hand it in`
+  choose_question | `Choose a question to see its picture and working`
+  given_answer | `Given answer`
+  right_answer | `Right answer`
 }
 
 pub Say is translated

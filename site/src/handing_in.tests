@@ -1,0 +1,132 @@
+import test_tabs { BrowserTab, css, open_tab, role }
+import ./samples { sheet_w }
+import ./student {
+  awa_shown, enter, hand_in, helped, lines, open_with, record_shown, result_shown, saved_standing,
+  sign, sit,
+}
+
+with test_tabs
+
+const link = "/?sheet={sheet_w}"
+
+const after_awa: (List<Int>, List<Text>) = (
+  [3, 3, 2, 0, 2],
+  [
+    "(0 1 2) Build Solution shown",
+    "(2 3 1) Name ✓ Correct",
+    "(1 −2 1) Build Lost sign",
+    "(3 −2 0) Name ✓ Correct",
+  ],
+)
+
+fn filled_in_by_awa() -> BrowserTab {
+  tab = open_with([1, 1, 1, 1, 1], link)
+  sign(tab, awa_shown[0])
+  for i, entry in ["3 -2 0", "1 1/2 1", "4 6 2"] { enter(tab, i + 1, entry) }
+  tab
+}
+
+test "handing in asks first, and then marks the answers as they last were" {
+  tab = filled_in_by_awa()
+  enter(tab, 1, "3 2 0")
+  tab.reload()
+  tab.click("Français")
+  tab.click("English")
+  enter(tab, 1, "3 -2 0")
+  tab.click("Hand in")
+  expect tab.is_visible("1 question is unanswered. You can’t change your answers afterward.")
+  tab.click("Cancel")
+  expect result_shown(tab).is_empty()
+  expect saved_standing(tab).1 is none and student.pips(open_tab("/")) == [1, 1, 1, 1, 1]
+  hand_in(tab)
+  expect result_shown(tab) == awa_shown and record_shown(tab) == after_awa
+}
+
+test "no second tab, reload, Back or other spelling changes a result or counts it again" {
+  first = filled_in_by_awa()
+  first.store(:local, "crystal-draft", `{"codes":["b1,1,0"]}`)
+  second = open_tab(link)
+  second.click("Hand in")
+  hand_in(first)
+  second.click("Hand it in")
+  expect result_shown(second) == awa_shown
+  first.reload()
+  expect result_shown(first) == awa_shown and record_shown(first) == after_awa
+  first.back()
+  expect result_shown(first) == awa_shown
+  first.visit(link.replace("1/2", "0.5"))
+  expect result_shown(first) == awa_shown and record_shown(second) == after_awa
+
+  first.click("New student")
+  first.click("Erase")
+  sign(first, "Moussa")
+  expect first.count(css(".answered")) == 0 and record_shown(second) == ([0, 0, 0, 0, 0], [])
+  second.click("Explore")
+  expect second.texts(css(".draft .task")) == ["1. Build (1 1 0)"]
+}
+
+test "a tab that slept through the handing in can't change an answer, or hand in again" {
+  tab = filled_in_by_awa()
+  before = saved_standing(tab)
+  papers = tab.stored(:local, "crystal-papers") else panic("nothing was saved")
+  tab.store(:local, "crystal-papers", papers.replace("false", "true"), is_heard: false)
+  if each(true, false) { hand_in(tab) } else { tab.type("h", "1") }
+  expect result_shown(tab) == awa_shown and saved_standing(tab) == before
+}
+
+test "if another tab changes an answer while it's being confirmed, it's asked again" {
+  (first, second) = (filled_in_by_awa(), open_tab(link))
+  first.click("Hand in")
+  second.type("h", "")
+  first.click("Hand it in")
+  expect first.is_visible("2 questions are unanswered. You can’t change your answers afterward.")
+  first.click("Hand it in")
+  expect result_shown(second)[1] == "1 of 4"
+}
+
+test "a handing in that can't be saved shows its result, and leaves the counting to one that can" {
+  tab = filled_in_by_awa()
+  tab.set_storage_full(true)
+  hand_in(tab)
+  expect result_shown(tab) == awa_shown and record_shown(tab) == ([1, 1, 1, 1, 1], [])
+  tab.set_storage_full(false)
+  tab.visit(link)
+  hand_in(tab)
+  expect record_shown(tab) == after_awa
+}
+
+test "a repeat scores, but moves no step on" {
+  tab = open_with([1, 1, 1, 1, 1], "/?build=3,-2,0")
+  tab.click("Show me")
+  tab.visit(link)
+  sit(tab, "Moussa", ["3 -2 0", "1 -1/2 1", "2 3 1", "inf 1 1/2"])
+  expect result_shown(tab)[1] == "4 of 4"
+  (pips, rows) = record_shown(tab)
+  expect pips == [4, 4, 2, 2, 1] and rows.size == 5
+}
+
+test "an answer counts as unaided, though the meter would have worked a step" {
+  tab = open_with([0, 3, 3, 3, 3], "/?sheet=n2/3,-1,inf")
+  sit(tab, "Ibou", ["3 -2 0"])
+  expect result_shown(tab)[1] == "1 of 1" and record_shown(tab).0 == [1, 4, 4, 4, 4]
+}
+
+test "Practice goes on with the step that a worksheet set back" {
+  tab = open_with([4, 4, 3, 4, 4], "/?sheet=b1,-2,1")
+  sit(tab, "Awa", ["1 1/2 1"])
+  tab.click("Practice")
+  expect helped(tab).has("Signs") and tab.is_visible("Question 1")
+}
+
+test "choosing a question shows its picture and full working, whatever the meter says" {
+  tab = open_with([4, 4, 4, 4, 4], link)
+  sit(tab, "Awa", ["3 -2 0", "", "2 -3 1"])
+  expect helped(tab) == ["Crossings", "Reciprocals", "Parallel axes", "Signs", "Whole numbers"]
+  expect tab.texts(css(".crossing text")) == ["2/3", "−1"] and tab.count(css(".rival")) == 0
+  tab.click(css(".marks li:nth-child(2) button"))
+  expect lines(tab, :crossings) == ["a 1", "b −1/2", "c 1"]
+  expect tab.texts(css(".crossing text")) == ["1", "−1/2", "1"]
+  tab.click(css(".marks li:nth-child(3) button"))
+  expect helped(tab) == ["Crossings", "Reciprocals", "Signs"] and tab.count(css(".rival")) == 1
+  expect tab.texts(css(".solution strong")) == ["Lost sign."]
+}
