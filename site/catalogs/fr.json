@@ -110,6 +110,9 @@
   "site/src/words.Say.choose_question: Choose a question to see its picture and working": "Choisissez une question pour voir sa figure et son corrigé",
   "site/src/words.Say.given_answer: Given answer": "Réponse donnée",
   "site/src/words.Say.right_answer: Right answer": "Bonne réponse",
+  "site/src/words.Say.result_link: The result’s link, for your teacher": "Lien du résultat, pour votre professeur",
+  "site/src/words.Say.no_result: This link shows no result": "Ce lien ne donne aucun résultat",
+  "site/src/words.Say.cut_short: It’s been cut short or changed. Ask for the whole link again.": "Il a été tronqué ou modifié. Redemandez le lien entier.",
   "deps/extra/data_table/data_table.Say.table_search: Search": "Rechercher",
   "deps/extra/data_table/data_table.Say.table_filter: Filter by {column}": "Filtrer par {column}",
   "deps/extra/data_table/data_table.Say.table_filter_in_use: Filter by {column} ({count, number})": "Filtrer par {column} ({count, number})",

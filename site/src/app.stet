@@ -11,14 +11,18 @@ import ./drill
 import ./explore { Explore }
 import ./handout
 import ./logbook { Logbook }
+import ./paper { Paper }
 import ./practice { Practice }
 import ./progress { Progress }
 import ./record { Record, ask_to_start_over }
 import ./refusal { Refusal, reason_for }
 import ./result { Result }
+import ./result_link { result_code }
 import ./result_screen { ResultScreen }
+import ./share { Share }
 import ./sitting { Sitting }
 import ./words { Say, say }
+import ./worksheet { Worksheet }
 
 const config = site.Config { base: "./" }
 
@@ -68,7 +72,7 @@ task show_linked_question {
 
 view Page() {
   // The other screens are out of reach while there's one of these.
-  live open_sheet = if handout.current is :sheet(sheet) and desk.result_for(sheet) is none { some(sheet) } else { none }
+  live open_sheet = if handout.current is :sheet(sheet) and desk.handed_in(sheet) is none { some(sheet) } else { none }
   live shown = if @has_handout { Screen.worksheet } else { @screen }
 
   <div class="page">
@@ -108,15 +112,18 @@ view Page() {
 view Handout() {
   match handout.current {
     :absent => {}
-    :sheet(sheet) => if desk.result_for(sheet) is some(result) {
-      <OwnResult key={sheet.text()} result={result}/>
+    :sheet(sheet) => if desk.handed_in(sheet) is some(paper) {
+      <OwnResult key={sheet.text()} sheet={sheet} paper={paper}/>
     }
     :faulty(fault) => <Refusal title={:no_sheet} reason={reason_for(fault)} on.leave={go_to(:practice)}/>
+    :result(result) => <ResultScreen key={router.query("result") else ""} result={result}></ResultScreen>
+    :unreadable_result => <Refusal title={:no_result} reason={:cut_short} on.leave={go_to(:practice)}/>
   }
 }
 
-view OwnResult(result: Result) {
-  <ResultScreen result={result}>
+view OwnResult(sheet: Worksheet, paper: Paper) {
+  <ResultScreen result={Result(sheet, paper)}>
+    <Share label={say(:result_link)} query="result={result_code(sheet, paper)}"/>
     <button on.click={await ask_to_start_over()}>{say(:start_over)}</button>
   </ResultScreen>
 }

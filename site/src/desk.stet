@@ -16,9 +16,9 @@ pub fn enter(sheet: Worksheet, position: Int, axis: Axis, text: Text) {
   @saved.change(it => it.enter(sheet, position, axis, text))
 }
 
-pub fn result_for(sheet: Worksheet) -> Result? {
+pub fn handed_in(sheet: Worksheet) -> Paper? {
   paper = try paper_for(sheet)
-  if paper.is_handed_in { Result(sheet, paper) } else { none }
+  if paper.is_handed_in { paper } else { none }
 }
 
 // It's the saved paper that decides, since another tab may have changed it or handed it in.

@@ -4,6 +4,7 @@ import ./fraction { Value }
 import ./paper { Name, Paper }
 import ./plane { Plane }
 import ./result { Result }
+import ./result_link { result_code }
 import ./worksheet { Worksheet }
 
 // Reads three values, as in "1/2 -1 inf".
@@ -33,8 +34,16 @@ pub fn paper_with(name: Name, entries: [Text]) -> Paper {
   paper
 }
 
+fn sheet_of(text: Str) -> Worksheet {
+  Worksheet.read(text) catch _ { panic("that isn't a worksheet") }
+}
+
 pub fn result_of(name: Name, sheet: Str, entries: [Text]) -> Result {
-  Result(Worksheet.read(sheet) catch _ { panic("that isn't a worksheet") }, paper_with(name, entries))
+  Result(sheet_of(sheet), paper_with(name, entries))
+}
+
+pub fn link_of(name: Name, sheet: Str, entries: [Text]) -> Text {
+  "https://lab.example/planes/?result={result_code(sheet_of(sheet), paper_with(name, entries))}"
 }
 
 // The results for W that the ticket gives.

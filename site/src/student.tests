@@ -1,5 +1,5 @@
 // What a student does on the page, for page tests.
-import test_tabs { BrowserTab, css, open_tab }
+import test_tabs { BrowserTab, TabStorageArea, css, open_tab }
 import ./axes { Axis }
 import ./progress { Step }
 import ./rail { place_of }
@@ -151,4 +151,8 @@ pub const awa_shown: List<Text> = [
 pub fn record_shown(tab: BrowserTab) -> (List<Int>, List<Text>) {
   tab.click("Record")
   (pips(tab), tab.texts(css("tbody tr")))
+}
+
+pub fn all_saved(tab: BrowserTab) -> List<(Text, Text?)> {
+  TabStorageArea.all.flat_map(area => tab.stored_keys(area).map(key => (key, tab.stored(area, key))))
 }

@@ -133,6 +133,9 @@ pub table Say                                  | text: Literal? {
   choose_question | `Choose a question to see its picture and working`
   given_answer | `Given answer`
   right_answer | `Right answer`
+  result_link | `The result’s link, for your teacher`
+  no_result | `This link shows no result`
+  cut_short | `It’s been cut short or changed. Ask for the whole link again.`
 }
 
 pub Say is translated
