@@ -58,3 +58,17 @@ pub fn moussa() -> Result {
 pub fn fatou() -> Result {
   result_of("Fatou", sheet_w, ["3 2 0", "2 -1 2", "0,5 0,33 1", "1 1 1/2"])
 }
+
+// The ticket's seven lines.
+pub fn pasted_lines() -> List<Text> {
+  first = link_of(awa().name, sheet_w, ["3 -2 0", "1 1/2 1", "4 6 2", ""])
+  [
+    first,
+    link_of("Moussa", sheet_w, ["3 -2 0", "1 -1/2 1", "2 3 1", "inf 1 1/2"]),
+    "",
+    link_of("Fatou", sheet_w, ["3 2 0", "2 -1 2", "0,5 0,33 1", "1 1 1/2"]),
+    first,
+    link_of("Ibou", "n2/3,-1,inf", ["3 -2 0"]),
+    "hello",
+  ]
+}

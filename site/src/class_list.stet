@@ -1,0 +1,59 @@
+// A class's results for one worksheet, read from the links that the teacher has pasted.
+import unicode
+import url
+import ./mistakes { Mistake }
+import ./result { Result }
+import ./result_link { read_result }
+
+pub type Why = unreadable | other_sheet
+
+// Lines are numbered from 1, blank ones included.
+pub data LeftOut { line: Int, why: Why }
+
+pub type ClassList {
+  pub readonly results: List<Result> = [],
+  pub readonly left_out: List<LeftOut> = [],
+}
+  claim every result in @results { result.sheet == @results[0].sheet }
+  claim every later in 0..@results.size {
+    every earlier in 0..later { @results[earlier] != @results[later] }
+  }
+
+pub fn ClassList.read(pasted: Str) -> ClassList {
+  var class = ClassList {}
+  for position, line in pasted.lines() {
+    link = unicode.trim(line)
+    if not link.is_empty() { class.add(position + 1, result_at(link)) }
+  }
+
+  class
+}
+
+// The link may be to any copy of the page, in either language.
+fn result_at(link: Str) -> Result? {
+  read_result(try url.find_param(try url.parse(link)?.query, "result"))
+}
+
+fn ClassList.add(edit self, line: Int, found: Result?) {
+  match found {
+    none => @left_out.push(LeftOut { line, why: :unreadable })
+    some(result) if @results.first() is some(first) and first.sheet != result.sheet =>
+      @left_out.push(LeftOut { line, why: :other_sheet })
+    some(result) => if not @results.has(result) { @results.push(result) }
+  }
+}
+
+// For each result, whether another has its name. Capitals, and how an accent was typed, are
+// ignored.
+pub fn ClassList.flags(self) -> List<Bool> {
+  names = @results.map(result => unicode.name_key(result.name))
+  names.map(name => names.count(other => other == name) > 1)
+}
+
+pub fn ClassList.right_count(self, position: Int) -> Int {
+  @results.count(result => result.outcome(position) is :right)
+}
+
+pub fn ClassList.count_of(self, mistake: Mistake) -> Int {
+  @results.sum(result => result.outcomes().count(it => it is :wrong(found) and found.has(mistake)))
+}
