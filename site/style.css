@@ -39,7 +39,19 @@ h2, h3 { font-family: var(--font-heading) }
 .student { white-space: pre-wrap; overflow-wrap: anywhere }
 .eyebrow { margin: 0; color: var(--muted-foreground); font-size: 0.75rem; font-weight: 600; letter-spacing: 0.06em; text-transform: uppercase }
 
+/* A row of counts, each above its label. */
+dl.tally { display: grid; grid-template-columns: repeat(auto-fit, minmax(6rem, 1fr)); gap: 0.75rem; margin: 0 }
+.tally div { display: flex; flex-direction: column-reverse; justify-content: start }
+.tally dt { margin: 0; color: var(--muted-foreground); font-size: 0.85rem; line-height: 1.3 }
+.tally dd { margin: 0; font: 700 2rem var(--font-math) }
+
 @media (max-width: 52rem) {
   .page { padding-inline: 0.75rem }
   .bench { grid-template-columns: minmax(0, 1fr); gap: 0.6rem }
+}
+
+/* Five tabs have to fit a phone. */
+@media (max-width: 32rem) {
+  [role=tablist] { gap: 0.7rem }
+  [role=tab] { font-size: 0.9rem }
 }

@@ -113,6 +113,16 @@
   "site/src/words.Say.result_link: The result’s link, for your teacher": "Lien du résultat, pour votre professeur",
   "site/src/words.Say.no_result: This link shows no result": "Ce lien ne donne aucun résultat",
   "site/src/words.Say.cut_short: It’s been cut short or changed. Ask for the whole link again.": "Il a été tronqué ou modifié. Redemandez le lien entier.",
+  "site/src/words.Say.class: Class": "Classe",
+  "site/src/words.Say.paste_links: Paste the result links, one to a line": "Collez les liens des résultats, un par ligne",
+  "site/src/words.Say.line_unreadable: Line {line} is left out, since it can’t be read as a result link.": "La ligne {line} est écartée, car ce n’est pas un lien de résultat lisible.",
+  "site/src/words.Say.line_other_sheet: Line {line} is left out, since it’s another worksheet’s result.": "La ligne {line} est écartée, car c’est le résultat d’une autre fiche.",
+  "site/src/words.Say.result_count: {count, plural, =0 {No results yet} one {# result} other {# results}}": "{count, plural, =0 {Aucun résultat pour l’instant} one {# résultat} other {# résultats}}",
+  "site/src/words.Say.got_right: How many got each question right": "Bonnes réponses par question",
+  "site/src/words.Say.mistakes_made: How often each mistake was made": "Fréquence de chaque erreur",
+  "site/src/words.Say.name_column: Student": "Élève",
+  "site/src/words.Say.score_column: Score": "Note",
+  "site/src/words.Say.same_name: Another result has this name": "Un autre résultat porte ce nom",
   "deps/extra/data_table/data_table.Say.table_search: Search": "Rechercher",
   "deps/extra/data_table/data_table.Say.table_filter: Filter by {column}": "Filtrer par {column}",
   "deps/extra/data_table/data_table.Say.table_filter_in_use: Filter by {column} ({count, number})": "Filtrer par {column} ({count, number})",

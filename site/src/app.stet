@@ -5,6 +5,7 @@ import site
 import widgets/dialog
 import widgets/tabs
 import ./attempt { Attempt }
+import ./class_screen { ClassScreen }
 import ./desk
 import ./draft
 import ./drill
@@ -51,6 +52,7 @@ table Screen | label: Say {
   practice   | :practice
   explore    | :explore
   record     | :record
+  class | :class
 }
 
 var screen = Screen.practice
@@ -101,6 +103,7 @@ view Page() {
             :practice => <Practice/>
             :explore => <Explore on.resume={@screen = :practice}/>
             :record => <Record/>
+            :class => <ClassScreen/>
           }
         </tabs.Panel>
       }

@@ -34,7 +34,7 @@ test "a plane that's set by a link stays set when the language changes" {
 test "every screen fits a small phone, in the longer language" {
   tab = open_tab(each("/?lang=fr&name=-2/3,1/3,inf", "/?lang=fr&build=-3,2,0"))
   tab.resize(340, 700)
-  for name in ["S’exercer", "Explorer", "Bilan"] {
+  for name in ["S’exercer", "Explorer", "Bilan", "Classe"] {
     tab.click(name)
     expect not tab.overflows_horizontally(css("html"))
   }

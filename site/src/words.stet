@@ -136,6 +136,18 @@ pub table Say                                  | text: Literal? {
   result_link | `The result’s link, for your teacher`
   no_result | `This link shows no result`
   cut_short | `It’s been cut short or changed. Ask for the whole link again.`
+
+  // The class
+  class | `Class`
+  paste_links | `Paste the result links, one to a line`
+  line_unreadable(line: Int) | `Line {line} is left out, since it can’t be read as a result link.`
+  line_other_sheet(line: Int) | `Line {line} is left out, since it’s another worksheet’s result.`
+  result_count(count: Int) | `{count, plural, =0 {No results yet} one {# result} other {# results}}`
+  got_right | `How many got each question right`
+  mistakes_made | `How often each mistake was made`
+  name_column | `Student`
+  score_column | `Score`
+  same_name | `Another result has this name`
 }
 
 pub Say is translated

@@ -1,0 +1,104 @@
+// How a class did on a worksheet. Nothing here is saved.
+import fields
+import icons { Icon }
+import extra/data_table
+import ./class_list { ClassList, LeftOut }
+import ./feedback { name_of }
+import ./mistakes { Mistake }
+import ./notation { Task }
+import ./result_screen { outcome_text }
+import ./words { Say, say }
+import ./worksheet { Worksheet }
+
+var pasted = ""
+live class = ClassList.read(@pasted)
+
+pub view ClassScreen() {
+  <div class="class">
+    <label class="sheet">
+      {say(:paste_links)}
+      <textarea wrap="off" spellcheck="false" autocapitalize="off" value={edit @pasted}></textarea>
+    </label>
+    if not @class.left_out.is_empty() {
+      <ul class="left-out">
+        for line in @class.left_out key line.line { <li>{say(why_left_out(line))}</li> }
+      </ul>
+    }
+    <h2 aria-live="polite">{say(:result_count(@class.results.size))}</h2>
+    if @class.results.first() is some(first) {
+      <Counts sheet={first.sheet}/>
+      <div class="sheet students">
+        <Students key={first.sheet.text()} count={first.answers.size}/>
+      </div>
+    }
+  </div>
+}
+
+fn why_left_out(line: LeftOut) -> Say {
+  match line.why {
+    :unreadable => :line_unreadable(line.line)
+    :other_sheet => :line_other_sheet(line.line)
+  }
+}
+
+view Counts(sheet: Worksheet) {
+  <h3>{say(:got_right)}</h3>
+  <dl class="sheet tally got-right">
+    for i, question in sheet.questions key i {
+      <div><dt>"{i + 1}. " <Task question={question}/></dt><dd>{@class.right_count(i)}</dd></div>
+    }
+  </dl>
+  <h3>{say(:mistakes_made)}</h3>
+  <dl class="sheet tally mistakes">
+    for mistake in Mistake.all {
+      <div><dt>{say(name_of(mistake))}</dt><dd>{@class.count_of(mistake)}</dd></div>
+    }
+  </dl>
+}
+
+data Row { position: Int, name: Text, is_flagged: Bool, score: Int, outcomes: List<Text> }
+Row is fields.Fields
+
+fn rows(class: ClassList) -> List<Row> {
+  flags = class.flags()
+  List.filled_by(class.results.size, position => {
+    result = class.results[position]
+    outcomes = result.outcomes().map(outcome => outcome_text(outcome))
+    Row {
+      position,
+      name: result.name,
+      is_flagged: flags[position],
+      score: result.score(),
+      outcomes,
+    }
+  })
+}
+
+// `count` is how many questions there are. A question's column is named by its position.
+view Students(count: Int) {
+  live columns = [
+    data_table.column("name", say(:name_column), cell_class: "wrap"),
+    data_table.column("score", say(:score_column)),
+  ]
+    + List.filled_by(count, i => {
+      data_table.column("{i}", say(:question(i + 1)), cell_class: "wrap", has_data: false)
+    })
+
+  live students = data_table.table(rows(@class), row => "{row.position}", @columns)
+
+  <data_table.Table table={@students} label={say(:class)} class="pin-first">
+    view cell(row, field) {
+      if field.to_int() is some(position) {
+        {row.outcomes.get(position) else ""}
+      } else if field == "score" {
+        {say(:streak(row.score, row.outcomes.size))}
+      } else {
+        <span class="student">{row.name}</span>
+        if row.is_flagged {
+          " " <span class="flag"><Icon name={icons.flag}/>{say(:same_name)}</span>
+        }
+      }
+    }
+  </data_table.Table>
+  <data_table.Footer table={@students}/>
+}
