@@ -12,7 +12,7 @@ import ./drill
 import ./explore { Explore }
 import ./handout
 import ./logbook { Logbook }
-import ./paper { Paper }
+import ./paper { Paper, Papers }
 import ./practice { Practice }
 import ./progress { Progress }
 import ./record { Record, ask_to_start_over }
@@ -30,7 +30,8 @@ const config = site.Config { base: "./" }
 // Whatever a handler does, only these functions save anything.
 claim never uses Storage.set except [
   drill.mark_and_save, drill.record_first_try, drill.start_over,
-  draft.add_to_draft, draft.remove_from_draft, draft.reorder_draft, desk.start, desk.enter, desk.hand_in, desk.erase,
+  draft.add_to_draft, draft.remove_from_draft, draft.reorder_draft, desk.start, desk.enter,
+  desk.hand_in, desk.erase,
 ]
 
 // Progress changes only when an answer is marked, or when the student agrees to start over.
@@ -46,13 +47,14 @@ claim never uses Logbook.add except [drill.record_first_try, drill.count_and_sav
 // A worksheet counts only when the student has agreed to hand it in, and that has just been done.
 claim never uses drill.count_and_save except [desk.hand_in]
 claim before desk.hand_in(_, _) { dialog.confirm returned true }
+claim before drill.count_and_save(_) { Papers.hand_in returned true }
 
 table Screen | label: Say {
-  worksheet | :worksheet
+  worksheet  | :worksheet
   practice   | :practice
   explore    | :explore
   record     | :record
-  class | :class
+  class      | :class
 }
 
 var screen = Screen.practice
@@ -74,7 +76,12 @@ task show_linked_question {
 
 view Page() {
   // The other screens are out of reach while there's one of these.
-  live open_sheet = if handout.current is :sheet(sheet) and desk.handed_in(sheet) is none { some(sheet) } else { none }
+  live open_sheet = if handout.current is :sheet(sheet) and desk.handed_in(sheet) is none {
+    some(sheet)
+  } else {
+    none
+  }
+
   live shown = if @has_handout { Screen.worksheet } else { @screen }
 
   <div class="page">
@@ -118,9 +125,20 @@ view Handout() {
     :sheet(sheet) => if desk.handed_in(sheet) is some(paper) {
       <OwnResult key={sheet.text()} sheet={sheet} paper={paper}/>
     }
-    :faulty(fault) => <Refusal title={:no_sheet} reason={reason_for(fault)} on.leave={go_to(:practice)}/>
-    :result(result) => <ResultScreen key={router.query("result") else ""} result={result}></ResultScreen>
-    :unreadable_result => <Refusal title={:no_result} reason={:cut_short} on.leave={go_to(:practice)}/>
+    :faulty(fault) => <Refusal
+      title={:no_sheet}
+      reason={reason_for(fault)}
+      on.leave={go_to(:practice)}
+    />
+    :result(result) => <ResultScreen
+      key={router.query("result") else ""}
+      result={result}
+    ></ResultScreen>
+    :unreadable_result => <Refusal
+      title={:no_result}
+      reason={:cut_short}
+      on.leave={go_to(:practice)}
+    />
   }
 }
 

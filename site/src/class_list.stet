@@ -35,6 +35,18 @@ fn result_at(link: Str) -> Result? {
 }
 
 fn ClassList.add(edit self, line: Int, found: Result?) {
+  // A line is counted or it's left out with its reason, and the lines before it stay as they were.
+  spec fits = found is some(it) and (old @results.is_empty() or (old @results)[0].sheet == it.sheet)
+  claim if found is some(it) and fits {
+    @left_out == old @left_out
+      and @results == if old @results.has(it) { old @results } else { old @results + [it] }
+  } else {
+    @results == old @results
+      and @left_out
+        == old @left_out
+          + [LeftOut { line, why: if found is none { :unreadable } else { :other_sheet } }]
+  }
+
   match found {
     none => @left_out.push(LeftOut { line, why: :unreadable })
     some(result) if @results.first() is some(first) and first.sheet != result.sheet =>

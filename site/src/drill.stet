@@ -21,8 +21,11 @@ pub live standing = @saved.value
 live saved_log = storage.slot("crystal-log", Logbook())
 pub live history = @saved_log.value
 
-pub live link =
-  if handout.current is :absent { Link.read(router.query("name"), router.query("build")) } else { Link.absent }
+pub live link = if handout.current is :absent {
+  Link.read(router.query("name"), router.query("build"))
+} else {
+  Link.absent
+}
 
 pub var current = first_attempt()
 pub var number = 1

@@ -7,7 +7,8 @@ import ./paths { moved_to, strokes }
 import ./rail { spot_for, stops }
 
 // Where the number of a stop goes, from the stop. The a axis points toward the reader, which
-// crowds its stops, so its numbers take each side in turn. So do another's, once it's turned that way.
+// crowds its stops, so its numbers take each side in turn. So do another's, once it's turned that
+// way.
 fn number_offset(place: Int, axis: Axis, camera: Camera) -> Spot {
   length = (camera.project(along(axis, 1.0)) - camera.project(Point.zero())).length()
   if axis != :a and length > 0.8 * camera.zoom { return camera.beside(axis) * 20.0 }

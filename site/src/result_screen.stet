@@ -74,7 +74,9 @@ view Solution(result: Result, position: Int) {
       <section class="sheet solution">
         <p class="eyebrow">{say(:question_of(position + 1, result.answers.size))}</p>
         <h3><Prompt question={question}/></h3>
-        if answer is some(given) { <Remarks question={question} answer={given} found={found}/> }
+        if answer is some(given) {
+          <Remarks question={question} answer={given} found={found}/>
+        }
       </section>
       <FullWorking question={question} found={found}/>
       <Summary plane={question.plane}/>

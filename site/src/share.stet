@@ -23,6 +23,8 @@ pub view Share(label: Str, query: Str) {
   <div class="share">
     <label><span>{label}</span><input readonly value={@link}/></label>
     <button on.click={await copy_link()}><Icon name={icons.link}/>{say(:copy_link)}</button>
-    <p role="status">if @outcome is some(words) { {say(words)} }</p>
+    <p role="status">
+      if @outcome is some(words) { {say(words)} }
+    </p>
   </div>
 }

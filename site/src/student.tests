@@ -154,5 +154,7 @@ pub fn record_shown(tab: BrowserTab) -> (List<Int>, List<Text>) {
 }
 
 pub fn all_saved(tab: BrowserTab) -> List<(Text, Text?)> {
-  TabStorageArea.all.flat_map(area => tab.stored_keys(area).map(key => (key, tab.stored(area, key))))
+  TabStorageArea.all.flat_map(
+    area => tab.stored_keys(area).map(key => (key, tab.stored(area, key)))
+  )
 }

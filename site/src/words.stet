@@ -94,60 +94,60 @@ pub table Say                                  | text: Literal? {
   erase                                        | `Erase`
 
   // Setting a worksheet
-  draft | `Draft worksheet`
-  add(way: Direction) | `{way, select, naming {Add it to name} other {Add it to build}}`
-  empty_draft | `Add up to 12 planes, and give the worksheet’s link to your class.`
-  refused_unaskable | `Not added, since this plane can’t be asked that way.`
-  refused_parallel(number: Int) | `Not added, since it’s parallel to question {number}.`
-  refused_full | `Not added, since a worksheet has at most 12 questions.`
-  remove(number: Int) | `Remove question {number}`
-  sheet_link | `The worksheet’s link`
-  copy_link | `Copy link`
-  copied | `Copied.`
-  not_copied | `This browser wouldn’t copy it. Select the link and copy it yourself.`
+  draft                                        | `Draft worksheet`
+  add(way: Direction)                          | `{way, select, naming {Add it to name} other {Add it to build}}`
+  empty_draft                                  | `Add up to 12 planes, and give the worksheet’s link to your class.`
+  refused_unaskable                            | `Not added, since this plane can’t be asked that way.`
+  refused_parallel(number: Int)                | `Not added, since it’s parallel to question {number}.`
+  refused_full                                 | `Not added, since a worksheet has at most 12 questions.`
+  remove(number: Int)                          | `Remove question {number}`
+  sheet_link                                   | `The worksheet’s link`
+  copy_link                                    | `Copy link`
+  copied                                       | `Copied.`
+  not_copied                                   | `This browser wouldn’t copy it. Select the link and copy it yourself.`
 
   // Doing a worksheet
-  worksheet | `Worksheet`
-  no_sheet | `This link sets no worksheet`
-  fault_unaskable(number: Int) | `Question {number} can’t be asked.`
-  fault_parallel(number: Int, earlier: Int) | `Question {number} is parallel to question {earlier}.`
-  fault_too_many(number: Int) | `Question {number} is one too many, since a worksheet has at most 12.`
-  to_practice | `Go on to Practice`
-  sheet_of(count: Int) | `{count, plural, one {A worksheet of # question} other {A worksheet of # questions}}`
-  sheet_rules | `There’s no help on a worksheet. You can change your answers until you hand it in.`
-  your_name | `Your name`
-  bad_name | `Give a name of 1 to 40 characters.`
-  start | `Start`
-  leave | `Leave`
-  questions | `Questions`
-  question_of(number: Int, count: Int) | `Question {number} of {count}`
-  answered | `Answered`
-  unanswered | `Unanswered`
-  next_question | `Next question`
+  worksheet                                    | `Worksheet`
+  no_sheet                                     | `This link sets no worksheet`
+  fault_unaskable(number: Int)                 | `Question {number} can’t be asked.`
+  fault_parallel(number: Int, earlier: Int)    | `Question {number} is parallel to question {earlier}.`
+  fault_too_many(number: Int)                  | `Question {number} is one too many, since a worksheet has at most 12.`
+  to_practice                                  | `Go on to Practice`
+  sheet_of(count: Int)                         | `{count, plural, one {A worksheet of # question} other {A worksheet of # questions}}`
+  sheet_rules                                  | `There’s no help on a worksheet. You can change your answers until you hand it in.`
+  your_name                                    | `Your name`
+  bad_name                                     | `Give a name of 1 to 40 characters.`
+  start                                        | `Start`
+  leave                                        | `Leave`
+  questions                                    | `Questions`
+  question_of(number: Int, count: Int)         | `Question {number} of {count}`
+  answered                                     | `Answered`
+  unanswered                                   | `Unanswered`
+  next_question                                | `Next question`
 
   // A worksheet's result
-  hand_in | `Hand in`
-  hand_in_title | `Hand in this worksheet?`
-  hand_in_detail(count: Int) | `{count, plural, =0 {No question is unanswered.} one {# question is unanswered.} other {# questions are unanswered.}} You can’t change your answers afterward.`
-  hand_in_now | `Hand it in`
-  choose_question | `Choose a question to see its picture and working`
-  given_answer | `Given answer`
-  right_answer | `Right answer`
-  result_link | `The result’s link, for your teacher`
-  no_result | `This link shows no result`
-  cut_short | `It’s been cut short or changed. Ask for the whole link again.`
+  hand_in                                      | `Hand in`
+  hand_in_title                                | `Hand in this worksheet?`
+  hand_in_detail(count: Int)                   | `{count, plural, =0 {No question is unanswered.} one {# question is unanswered.} other {# questions are unanswered.}} You can’t change your answers afterward.`
+  hand_in_now                                  | `Hand it in`
+  choose_question                              | `Choose a question to see its picture and working`
+  given_answer                                 | `Given answer`
+  right_answer                                 | `Right answer`
+  result_link                                  | `The result’s link, for your teacher`
+  no_result                                    | `This link shows no result`
+  cut_short                                    | `It’s been cut short or changed. Ask for the whole link again.`
 
   // The class
-  class | `Class`
-  paste_links | `Paste the result links, one to a line`
-  line_unreadable(line: Int) | `Line {line} is left out, since it can’t be read as a result link.`
-  line_other_sheet(line: Int) | `Line {line} is left out, since it’s another worksheet’s result.`
-  result_count(count: Int) | `{count, plural, =0 {No results yet} one {# result} other {# results}}`
-  got_right | `How many got each question right`
-  mistakes_made | `How often each mistake was made`
-  name_column | `Student`
-  score_column | `Score`
-  same_name | `Another result has this name`
+  class                                        | `Class`
+  paste_links                                  | `Paste the result links, one to a line`
+  line_unreadable(line: Int)                   | `Line {line} is left out, since it can’t be read as a result link.`
+  line_other_sheet(line: Int)                  | `Line {line} is left out, since it’s another worksheet’s result.`
+  result_count(count: Int)                     | `{count, plural, =0 {No results yet} one {# result} other {# results}}`
+  got_right                                    | `How many got each question right`
+  mistakes_made                                | `How often each mistake was made`
+  name_column                                  | `Student`
+  score_column                                 | `Score`
+  same_name                                    | `Another result has this name`
 }
 
 pub Say is translated

@@ -23,6 +23,12 @@ pub data Fault { number: Int, reason: Reason }
 pub fn Worksheet.read(text: Str) -> Worksheet {
   var questions = List<Question>()
   for code in text.split(';') {
+    invariant questions.size <= 12 and every later in 0..questions.size {
+      every earlier in 0..later {
+        not are_parallel(questions[earlier].plane.indices, questions[later].plane.indices)
+      }
+    }
+
     number = questions.size + 1
     if number > most_questions { fail Fault { number, reason: :too_many } }
     question = question_for(code) else fail Fault { number, reason: :unaskable }
@@ -37,6 +43,14 @@ pub fn Worksheet.read(text: Str) -> Worksheet {
 }
 
 fn first_parallel(questions: [Question], question: Question) -> Size? {
+  claim result == questions.find_where(it => are_parallel(it.plane.indices, question.plane.indices))
+
+  prove every it in questions {
+    it.plane.fits(question.plane.indices) == are_parallel(it.plane.indices, question.plane.indices)
+  } by {
+    fits_just_the_parallel(it.plane, it.plane.indices, question.plane.indices)
+  }
+
   questions.find_where(earlier => earlier.plane.fits(question.plane.indices))
 }
 
