@@ -1,4 +1,5 @@
 import test_tabs { css, open_tab }
+import ./samples { sheet_w, thirteen }
 import ./student
 
 with test_tabs
@@ -40,9 +41,21 @@ test "every screen fits a small phone, in the longer language" {
   }
 }
 
+test "so does the longest worksheet, under the widest name, and its result" {
+  tab = open_tab("/?sheet={thirteen[..12].join(";")}")
+  tab.resize(340, 700)
+  student.sign(tab, "W".repeat(40))
+  student.enter(tab, 1, "999999/999998 -.333333 0,33333")
+  expect not tab.overflows_horizontally(css("html"))
+  student.hand_in(tab)
+  expect not tab.overflows_horizontally(css("html"))
+  tab.click("Français")
+  expect tab.is_visible("0 sur 12") and not tab.overflows_horizontally(css("html"))
+}
+
 test "random use doesn't break the page" {
   set_time_limit(120s)
-  open_tab(each("/", "/?build=1,-2,0")).run_random_steps(60)
+  open_tab(each("/", "/?build=1,-2,0", "/?sheet={sheet_w}")).run_random_steps(60)
 }
 
 test "a student goes from the first screen to having no help at all" {

@@ -130,3 +130,69 @@ test "choosing a question shows its picture and full working, whatever the meter
   expect helped(tab) == ["Crossings", "Reciprocals", "Signs"] and tab.count(css(".rival")) == 1
   expect tab.texts(css(".solution strong")) == ["Lost sign."]
 }
+
+type Move = answer(is_right: Bool) | hand_in | reload | leave_and_return | switch_tab | start_over
+type Moves = List<Move> where it.size <= 6
+
+// Whichever tab is used, it's one paper: unsigned, then open, and then handed in.
+fn expect_to_count_once(moves: [Move]) {
+  address = "/?sheet=n1,-1/2,inf"
+  var tabs = [open_with([2, 2, 2, 2, 2], address), open_tab(address)]
+  var is_signed = false, is_handed_in = false, is_right: Bool? = none, pips = [2, 2, 2, 2, 2]
+  watcher = open_tab("/")
+  for move in moves {
+    tab = tabs[0]
+    if not is_signed { sign(tab, "Awa") }
+    is_signed = true
+    match move {
+      :answer(right) => if not is_handed_in {
+        enter(tab, 1, if right { "1 -2 0" } else { "1 2 0" })
+        is_right = right
+      }
+      :hand_in => if not is_handed_in {
+        hand_in(tab)
+        is_handed_in = true
+        if is_right == true {
+          pips = [pips[0] + 1, pips[1] + 1, pips[2] + 1, pips[3] + 1, pips[4]]
+        }
+
+        if is_right == false { pips[3] = 0 }
+      }
+      :reload => tab.reload()
+      :leave_and_return => {
+        tab.click(if is_handed_in { "Practice" } else { "Leave" })
+        tab.back()
+      }
+      :switch_tab => tabs.reverse()
+      :start_over => {
+        for target in ["Record", "New student", "Erase"] { watcher.click(target) }
+        (is_signed, is_handed_in, is_right, pips) = (false, false, none, [0, 0, 0, 0, 0])
+      }
+    }
+
+    outcome = match is_right {
+      none => "Unanswered"
+      some(right) => if right { "✓ Correct" } else { "Lost sign" }
+    }
+
+    for other in tabs {
+      expect other.texts(css(".outcome")) == if is_handed_in { [outcome] } else { [] }
+      expect other.is_visible("Your name") == not is_signed
+      expect other.is_visible("Hand in") == (is_signed and not is_handed_in)
+    }
+
+    expect record_shown(watcher).0 == pips
+    expect watcher.count(css("tbody .plane")) == if is_handed_in { 1 } else { 0 }
+  }
+}
+
+test "a worksheet counts once, over any run of moves in two tabs" (moves: Moves) {
+  set_time_limit(5m)
+  expect_to_count_once(moves)
+}
+
+test "it counts once whatever comes between two tries to hand it in" {
+  set_time_limit(120s)
+  between = each(Move.reload, Move.leave_and_return, Move.switch_tab, Move.start_over)
+  expect_to_count_once([:answer(true), :hand_in, between, :answer(false), :hand_in])
+}
