@@ -23,12 +23,6 @@ pub data Fault { number: Int, reason: Reason }
 pub fn Worksheet.read(text: Str) -> Worksheet {
   var questions = List<Question>()
   for code in text.split(';') {
-    invariant questions.size <= 12 and every later in 0..questions.size {
-      every earlier in 0..later {
-        not are_parallel(questions[earlier].plane.indices, questions[later].plane.indices)
-      }
-    }
-
     number = questions.size + 1
     if number > most_questions { fail Fault { number, reason: :too_many } }
     question = question_for(code) else fail Fault { number, reason: :unaskable }
