@@ -233,4 +233,7 @@ pub fn Attempt.submit(edit self, answer: Triple<Value>, history: Logbook, edit p
   }
 
   @latest = marked
+
+  // Once it's been tried, a worksheet's question has the same help as any other.
+  prove not @is_unaided()
 }
