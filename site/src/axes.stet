@@ -23,5 +23,8 @@ pub fn Triple.map<T, U>(self, change: fn(T) -> U) -> Triple<U> {
   Triple { a: change(@a), b: change(@b), c: change(@c) }
 }
 
+// What was on a goes to b, b to c, and c to a.
+pub fn Triple.turned<T: Copy>(self) -> Triple<T> { Triple { a: @c, b: @a, c: @b } }
+
 pub fn Triple.any(self, test: fn(T) -> Bool) -> Bool { test(@a) or test(@b) or test(@c) }
 pub fn Triple.all(self, test: fn(T) -> Bool) -> Bool { test(@a) and test(@b) and test(@c) }

@@ -58,6 +58,10 @@ pub fn is_level(h: Int, first: Value, k: Int, second: Value) -> Bool {
   h * x.top * y.bottom == k * y.top * x.bottom
 }
 
+pub fn Plane.turned(self) -> Plane {
+  Plane { crossings: @crossings.turned(), indices: @indices.turned() }
+}
+
 pub fn Plane.reciprocals(self) -> Triple<Value> { @crossings.map(it => it.reciprocal()) }
 
 // The smallest whole numbers that are in the same ratio as the reciprocals.

@@ -32,6 +32,8 @@ pub fn Question.givens(self) -> Triple<Value> {
   }
 }
 
+pub fn Question.turned(self) -> Question { Question { ..self, plane: @plane.turned() } }
+
 // An answer is three indices when naming, and three crossings when building.
 pub fn Question.mark(self, answer: Triple<Value>) -> Verdict {
   // Any parallel plane is accepted, and nothing else is.

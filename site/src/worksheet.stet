@@ -48,6 +48,12 @@ fn first_parallel(questions: [Question], question: Question) -> Size? {
   questions.find_where(earlier => earlier.plane.fits(question.plane.indices))
 }
 
+// A worksheet of the questions at these positions, each turned. There's none without a question.
+pub fn Worksheet.turned(self, positions: [Int]) -> Worksheet? {
+  if positions.is_empty() { return none }
+  Worksheet { questions: positions.map(position => @questions[position].turned()) }
+}
+
 // This is the same for the same questions in the same order, however they were written.
 pub fn Worksheet.text(self) -> Text { @questions.map(question => code_of(question)).join(";") }
 

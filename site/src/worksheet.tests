@@ -36,6 +36,17 @@ test "every question's text reads back as that question" {
   }
 }
 
+expect Worksheet.read("n1,1/2,-1/3;b1,0,0;b1,-2,3").turned([2, 0])
+  == Worksheet.read("b3,1,-2;n-1/3,1,1/2")
+
+expect Worksheet.read(sheet_w).turned([]) is none
+
+test "every question can still be set by a link once it's turned" {
+  for question in bank.questions(each(Direction.naming, Direction.building)) {
+    expect question_for(code_of(question.turned())) == question.turned()
+  }
+}
+
 type Index = Int where -1 <= it <= 1
 type Planes = List<(Index, Index)> where 1 <= it.size <= 5
 
