@@ -69,3 +69,8 @@ pub fn ClassList.right_count(self, position: Int) -> Int {
 pub fn ClassList.count_of(self, mistake: Mistake) -> Int {
   @results.sum(result => result.outcomes().count(it => it is :wrong(found) and found.has(mistake)))
 }
+
+// How many results made this mistake on one question, alone or beside another.
+pub fn ClassList.count_at(self, position: Int, mistake: Mistake) -> Int {
+  @results.count(result => result.outcome(position) is :wrong(found) and found.has(mistake))
+}

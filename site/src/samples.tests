@@ -72,3 +72,11 @@ pub fn pasted_lines() -> List<Text> {
     "hello",
   ]
 }
+
+// Three more results for W, from the ticket for follow-ups.
+pub fn khady_line() -> Text {
+  link_of("Khady", sheet_w, ["3 -2 0", "1 1/2 1", "2 3 1", "inf 1 1/2"])
+}
+
+pub fn omar_line() -> Text { link_of("Omar", sheet_w, ["3 2 1"]) }
+pub fn aminata_line() -> Text { link_of("Aminata", sheet_w, ["3/2 -1 0", "", "1 1 1"]) }
