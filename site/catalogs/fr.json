@@ -120,6 +120,8 @@
   "site/src/words.Say.result_count: {count, plural, =0 {No results yet} one {# result} other {# results}}": "{count, plural, =0 {Aucun résultat pour l’instant} one {# résultat} other {# résultats}}",
   "site/src/words.Say.got_right: How many got each question right": "Bonnes réponses par question",
   "site/src/words.Say.mistakes_made: How often each mistake was made": "Fréquence de chaque erreur",
+  "site/src/words.Say.follow_up: {count, plural, one {A follow-up of # question} other {A follow-up of # questions}}": "{count, plural, one {Une fiche de suivi de # question} other {Une fiche de suivi de # questions}}",
+  "site/src/words.Say.no_follow_up: There’s no follow-up, since it was made only on questions that can’t test it.": "Pas de fiche de suivi, car cette erreur n’a été faite que sur des questions qui ne la mettent pas à l’épreuve.",
   "site/src/words.Say.name_column: Student": "Élève",
   "site/src/words.Say.score_column: Score": "Note",
   "site/src/words.Say.same_name: Another result has this name": "Un autre résultat porte ce nom",

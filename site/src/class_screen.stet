@@ -4,9 +4,11 @@ import icons { Icon }
 import extra/data_table
 import ./class_list { ClassList, LeftOut }
 import ./feedback { name_of }
-import ./mistakes { Mistake }
+import ./follow_up { follow_up }
 import ./notation { Task }
+import ./progress { Step }
 import ./result_screen { outcome_text }
+import ./share { Share }
 import ./words { Say, say }
 import ./worksheet { Worksheet }
 
@@ -49,11 +51,25 @@ view Counts(sheet: Worksheet) {
     }
   </dl>
   <h3>{say(:mistakes_made)}</h3>
-  <dl class="sheet tally mistakes">
-    for mistake in Mistake.all {
-      <div><dt>{say(name_of(mistake))}</dt><dd>{@class.count_of(mistake)}</dd></div>
+  <div class="sheet by-mistake">
+    for step in Step.all { <MistakeCount step={step}/> }
+  </div>
+}
+
+// How often this step's mistake was made, and its follow-up.
+view MistakeCount(step: Step) {
+  live name = say(name_of(step.mistake))
+  live count = @class.count_of(step.mistake)
+  live offered = follow_up(@class, step)
+
+  <div role="group" aria-label={@name}>
+    <dl class="tally mistakes"><div><dt>{@name}</dt><dd>{@count}</dd></div></dl>
+    if @offered is some(sheet) {
+      <Share label={say(:follow_up(sheet.questions.size))} query="sheet={sheet.text()}"/>
+    } else if @count > 0 {
+      <p class="muted">{say(:no_follow_up)}</p>
     }
-  </dl>
+  </div>
 }
 
 data Row { position: Int, name: Text, is_flagged: Bool, score: Int, outcomes: List<Text> }

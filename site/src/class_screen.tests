@@ -1,6 +1,8 @@
 import test_tabs { BrowserTab, css, open_tab }
-import ./samples { link_of, pasted_lines, sheet_w, thirteen }
-import ./student { all_saved, open_with }
+import ./samples { aminata_line, khady_line, link_of, omar_line, pasted_lines, sheet_w, thirteen }
+import ./student {
+  all_saved, enter, hand_in, helped, open_with, record_shown, result_shown, sign, sit,
+}
 
 with test_tabs
 
@@ -71,4 +73,106 @@ test "200 students' results for 12 questions are all counted, and fit a small ph
   }
 
   expect names.size == 200
+}
+
+// Copies each follow-up's link, and returns its mistake, its label and the link's query.
+fn follow_ups(tab: BrowserTab) -> List<Text> {
+  var found = List<Text>()
+  for number in 1..=5 {
+    group = ".by-mistake > :nth-child({number})"
+    if tab.count(css("{group} .share")) == 0 { continue }
+    tab.click(css("{group} button"))
+    link = tab.copied() else panic("nothing was copied")
+    expect link.starts_with("http") and link == tab.value(css("{group} input"))
+    words = tab.texts(css("{group} dt, {group} label")).join(" | ")
+    found.push("{words} | {link.cut('?').1 else ""}")
+  }
+
+  found
+}
+
+// Opens the link that has this label. A test's addresses have no origin.
+fn follow(tab: BrowserTab, label: Str) {
+  tab.visit("/{tab.value(label).split('/').list()[3..].join("/")}")
+}
+
+test "each mistake's follow-up keeps up with what's pasted" {
+  set_time_limit(120s)
+  tab = open_tab("/")
+  paste(tab, pasted_lines()[..4])
+  expect follow_ups(tab) == [
+    "Skipped reciprocals | A follow-up of 1 question | sheet=n1,1/2,1/3",
+    "Mishandled parallel axis | A follow-up of 1 question | sheet=b2,0,1",
+    "Lost sign | A follow-up of 2 questions | sheet=ninf,2/3,-1;b1,1,-2",
+  ]
+
+  fatou = pasted_lines()[3]
+  for line in [khady_line(), fatou, fatou, link_of("Ibou", "n1,-1/2,inf", ["1 2 0"])] {
+    tab.type(css("textarea"), "{tab.value(css("textarea"))}\n{line}")
+    expect follow_ups(tab)[2]
+      == "Lost sign | A follow-up of 2 questions | sheet=b1,1,-2;ninf,2/3,-1"
+  }
+
+  paste(tab, [omar_line()])
+  expect follow_ups(tab) == [
+    "Mishandled parallel axis | A follow-up of 1 question | sheet=ninf,2/3,-1",
+    "Lost sign | A follow-up of 1 question | sheet=ninf,2/3,-1",
+  ]
+
+  paste(tab, [aminata_line()])
+  expect follow_ups(tab) == [
+    "Wrong crossing | A follow-up of 1 question | sheet=n1,1/2,1/3",
+    "Fractions not cleared | A follow-up of 1 question | sheet=ninf,2/3,-1",
+  ]
+
+  for line in [pasted_lines()[1], ""] {
+    paste(tab, [line])
+    expect tab.count(css(".share, .by-mistake p")) == 0
+  }
+}
+
+test "a mistake that was made only where it can't be tested is counted, and has no follow-up" {
+  tab = open_tab("/")
+  paste(tab, [link_of("Ibou", sheet_w, ["", "", "2 -3 1"])])
+  expect tab.texts(css(".mistakes dd")) == ["0", "0", "0", "1", "0"] and follow_ups(tab).is_empty()
+  expect tab.texts(css(".by-mistake p"))
+    == ["There’s no follow-up, since it was made only on questions that can’t test it."]
+}
+
+test "a follow-up is an ordinary worksheet, and leaves the first one's result alone" {
+  tab = open_with([1, 1, 1, 1, 1], "/?sheet={sheet_w}")
+  sit(tab, "Awa", ["3 -2 0", "1 1/2 1", "4 6 2"])
+  expect record_shown(tab).0 == [3, 3, 2, 0, 2]
+  paste(tab, pasted_lines()[..4])
+  follow(tab, "A follow-up of 2 questions")
+  sign(tab, "Awa")
+  for i, entry in ["0 3 -2", "1 1 -1/2"] {
+    enter(tab, i + 1, entry)
+    expect helped(tab).is_empty() and not tab.is_visible("Show me")
+  }
+
+  hand_in(tab)
+  expect result_shown(tab)[1] == "2 of 2" and record_shown(tab).0 == [4, 4, 3, 2, 3]
+  tab.visit("/?sheet={sheet_w}")
+  expect result_shown(tab)[1] == "2 of 4"
+}
+
+test "follow-ups are copied in French on a small phone, and nothing that's saved changes" {
+  set_time_limit(120s)
+  tab = open_with([1, 2, 3, 4, 0], "/?build=1,-2,0")
+  tab.click("Show me")
+  tab.store(:local, "crystal-draft", `{"codes":["b1,1,0"]}`)
+  tab.resize(340, 700)
+  tab.click("Français")
+  before = all_saved(tab)
+  tab.click("Classe")
+  tab.paste(css("textarea"), pasted_lines()[..4].join("\n"))
+  expect follow_ups(tab) == [
+    "Inverses oubliés | Une fiche de suivi de 1 question | sheet=n1,1/2,1/3",
+    "Axe parallèle mal traité | Une fiche de suivi de 1 question | sheet=b2,0,1",
+    "Signe perdu | Une fiche de suivi de 2 questions | sheet=ninf,2/3,-1;b1,1,-2",
+  ]
+  expect not tab.overflows_horizontally(css("html")) and all_saved(tab) == before
+  follow(tab, "Une fiche de suivi de 2 questions")
+  expect tab.count(css("input")) == 1 and tab.texts(css("h2")) == ["Une fiche de 2 questions"]
 }
