@@ -72,5 +72,10 @@ pub fn ClassList.count_of(self, mistake: Mistake) -> Int {
 
 // How many results made this mistake on one question, alone or beside another.
 pub fn ClassList.count_at(self, position: Int, mistake: Mistake) -> Int {
+  claim result == @results.count(
+    it => it.answers[position] is some(given)
+      and it.sheet.questions[position].mark(given).names(mistake)
+  )
+
   @results.count(result => result.outcome(position) is :wrong(found) and found.has(mistake))
 }

@@ -59,6 +59,9 @@ pub fn is_level(h: Int, first: Value, k: Int, second: Value) -> Bool {
 }
 
 pub fn Plane.turned(self) -> Plane {
+  claim result.crossings == triple(@crossings.c, @crossings.a, @crossings.b)
+  claim result.indices == triple(@indices.c, @indices.a, @indices.b)
+
   Plane { crossings: @crossings.turned(), indices: @indices.turned() }
 }
 

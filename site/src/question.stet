@@ -32,7 +32,11 @@ pub fn Question.givens(self) -> Triple<Value> {
   }
 }
 
-pub fn Question.turned(self) -> Question { Question { ..self, plane: @plane.turned() } }
+pub fn Question.turned(self) -> Question {
+  claim result.direction == @direction and result.plane == @plane.turned()
+
+  Question { ..self, plane: @plane.turned() }
+}
 
 // An answer is three indices when naming, and three crossings when building.
 pub fn Question.mark(self, answer: Triple<Value>) -> Verdict {

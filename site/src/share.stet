@@ -17,6 +17,8 @@ pub view Share(label: Str, query: Str) {
   }
 
   fn copy_link() {
+    claim never uses Storage.set
+
     @outcome = if await Clipboard.write(@link) { :copied } else { :not_copied }
   }
 

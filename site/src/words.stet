@@ -145,8 +145,8 @@ pub table Say                                  | text: Literal? {
   result_count(count: Int)                     | `{count, plural, =0 {No results yet} one {# result} other {# results}}`
   got_right                                    | `How many got each question right`
   mistakes_made                                | `How often each mistake was made`
-  follow_up(count: Int) | `{count, plural, one {A follow-up of # question} other {A follow-up of # questions}}`
-  no_follow_up | `There’s no follow-up, since it was made only on questions that can’t test it.`
+  follow_up(count: Int)                        | `{count, plural, one {A follow-up of # question} other {A follow-up of # questions}}`
+  no_follow_up                                 | `There’s no follow-up, since it was made only on questions that can’t test it.`
   name_column                                  | `Student`
   score_column                                 | `Score`
   same_name                                    | `Another result has this name`

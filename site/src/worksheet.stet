@@ -50,6 +50,16 @@ fn first_parallel(questions: [Question], question: Question) -> Size? {
 
 // A worksheet of the questions at these positions, each turned. There's none without a question.
 pub fn Worksheet.turned(self, positions: [Int]) -> Worksheet? {
+  proved require every position in positions { 0 <= position < @questions.size }
+  proved require positions.size <= @questions.size and every later in 0..positions.size {
+    every earlier in 0..later { positions[earlier] != positions[later] }
+  }
+
+  claim (result is none) == positions.is_empty()
+  claim if result is some(sheet) {
+    sheet.questions == positions.map(position => @questions[position].turned())
+  }
+
   if positions.is_empty() { return none }
   Worksheet { questions: positions.map(position => @questions[position].turned()) }
 }
