@@ -1,5 +1,48 @@
 # Reviews
 
+## 2027-01-09, a second look, at 034b3f9
+
+Three more bugs can change a worksheet's answer, and two are only in what's shown. None is in the marking. The code hasn't changed since the review below, so its two bugs stand. All of this was seen in the released page, in Chromium 156. Touch was emulated, and no real phone was tried.
+
+### Bugs, worst first
+
+**1. A double click on "Next question" changes the next question's answer, if that's a plane to build.**
+
+- *Input.* At 1280 × 800, open `?sheet=n1,1/2,1/3;b1,-2,1`, and give both right answers: (1 2 3), and then 1, −1/2, 1. Go back to question 1, and double-click the middle of "Next question". Hand in.
+- *Right answer.* 2 of 2. The student only turned the page.
+- *What it did.* The second click landed on c's slider, which had taken the button's place. So c went from 1 to 1/3 and was saved, and the result was 1 of 2, with "Wrong crossing". Only the slider and the picture showed the change.
+- *Also.* If question 2 hadn't been touched, it became "Answered", the dialog said "No question is unanswered", and the result had "Wrong crossing · Lost sign". The slider moved at all seven sizes tried, from 360 to 1920 pixels wide, by mouse or by touch, and with 0.12 to 0.9 seconds between the presses. So paging through one's answers without moving the mouse does it too. In Practice, a double click on "Next plane" moved b, at the two desktop and two phone sizes tried.
+
+**2. With the cell seen from above, the least drag on its middle throws c to another crossing.**
+
+- *Input.* Open `?sheet=b1,-2,1`, and set 1, −1/2, 1. Drag the background 150 pixels down, so that the cell stops turning and is seen along c. Press the middle of the picture, where c's handle now covers O, and move one pixel to the right. Hand in.
+- *Right answer.* 1 of 1. A handle that's moved by one pixel should stay at its stop.
+- *What it did.* The handle stayed where it was drawn, but c became −3, the plane was redrawn, and that was saved. The result was 0 of 1, with "Wrong crossing · Lost sign". Dragging 100 pixels up from there, as if to turn the cell back, didn't turn it. It made c 2/3 by mouse at 1280 × 800, and 2 by touch at 360 × 640.
+
+**3. Undo and redo carry one question's typing into another's answer.**
+
+- *Input.* Open `?sheet=n1,1/2,1/3;n2/3,-1,inf`. Type 1, Tab, 2, Tab, 3, Enter, and then 3, Tab, -2, Tab, 0. Click question 1, press Ctrl+Z and then Ctrl+Y, and hand in.
+- *Right answer.* 2 of 2, since an undo and a redo should leave the answers as they were.
+- *What it did.* Ctrl+Z did nothing that showed, and Ctrl+Y made question 1's answer (1 2 300). That was saved, and scored 1 of 2. With (2 1 3) typed for question 2, Ctrl+Z alone erased question 1's l. The fields do show these changes.
+
+**4. Class's box looks empty once it loses the focus.** At 360 × 640, paste a result link for the ticket's W, and leave the box. It should still show the link. It's blank, above "1 result", though the text is still there. At 1280 pixels, six results of 12 questions showed only a few letters each.
+
+**5. Practice says that a step is mastered after a worksheet has set it back.** From pips of 4 4 4 3 4, get the picked question right, and don't press "Next plane". Go Back to a worksheet that was left in that tab, `?sheet=n1,-1/2,inf`, hand in (1 2 0), and choose Practice. The meter rightly has Signs at 0, but the page still says "Signs: mastered, so that help is gone."
+
+### For the owner to decide
+
+- **"New student" leaves the pasted class on show.** After "Erase", Class still lists every name and score, until a reload. On a lab computer, the next student can read them.
+- **A step can be mastered by copying from Explore.** Explore shows a plane's indices beside the link that sets it as a question, and that question counts. From pips of 1 1 1 1 1, copying (2 −3 0), (0 2 −3) and (2 0 −3) gave "All five steps are mastered".
+- **A hint's blanks tick a right guess, and wrong ones cost nothing.** For a plane to build, the blanks for Reciprocals are the answer itself. On `?build=1,2,3`, two wrong guesses in each blank before the right one still took Crossings and Reciprocals from 3 pips to mastered. README.md doesn't mention the blanks.
+- **"Show me" gives away an open worksheet's answer.** Leave `?sheet=n2/3,-1,inf;b1,-2,1`, open `?name=2/3,-1,inf`, press "Show me", and return. The copied answer scores. README.md accepts both looking up and a repeat that scores.
+
+### Tried, with no bug found
+
+- All 1,016 questions in Practice at 340 pixels. Each line of the working agreed with a separate model in exact fractions. Each plane to name was drawn through its crossings, and no crossing or label was hidden by another or fell outside the picture.
+- A script that takes four seconds to load, plain HTTP under a host name, folders with spaces, accents and punctuation, a host that drops `.html`, and an added `&fbclid=` and fragment. The result links from those addresses were read by Class, in both languages.
+- Back to a cached page after the answers were changed, or handed in, in the other language. Forward with the "Hand in" dialog open, Enter held down on "Hand in" and "New student", and double presses on "Start" and "Cancel".
+- The +/− buttons before and after typing and during an input method's composition, a phone on its side, Windows line endings in Class, and sorting by accented names and two-digit scores.
+
 ## 2027-01-09, at 358e375
 
 Two bugs, and neither is in the marking. All of this was seen in the released page, served from a subfolder, in Chromium 156. Touch was emulated, and no real phone was tried.
