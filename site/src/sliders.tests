@@ -1,6 +1,11 @@
-import test_tabs { css, open_tab, wait }
+import test_tabs { BrowserTab, css, open_tab, wait }
+import vectors { vec2 }
+import ./pointing { Pointer, crossings_shown, open_sized, press_at, scrolled, stop_on }
 import ./reading { has_corners, spot_of }
-import ./student { answer, build, helped, lines, open_with, pips, remarks, slide, verdict }
+import ./student {
+  answer, build, enter, hand_in, helped, lines, open_with, pips, remarks, result_shown, sign, slide,
+  turn_to, verdict,
+}
 
 with test_tabs
 
@@ -90,4 +95,43 @@ test "each stop has its label under it, with room for all of them on a small pho
     dot = track.x + 8.0 + (track.width - 16.0) * F64(i) / 13.0
     expect (box.x + box.width / 2.0 - dot).abs() < 1.0 and box.width > 15.0
   }
+}
+
+// Question 1 has been answered, and question 2 is open at the foot of the page.
+fn open_second_question(pointer: Pointer, entry: Str) -> BrowserTab {
+  tab = open_sized("/?sheet=b1,-2,1;b0,1,2", 360, 640, pointer)
+  sign(tab, "Awa")
+  enter(tab, 1, "1 -1/2 1")
+  turn_to(tab, 2)
+  if entry != "" { slide(tab, entry) }
+  tab.scroll_by(css("h2"), 0.0, 2000.0)
+  wait(2s)
+  tab
+}
+
+test "a swipe from a slider scrolls the page, and leaves the answer as it was" {
+  (entry, shown, outcome) =
+    each(("inf 1 1/2", "∞ 1 1/2", "✓ Correct"), ("", "2/3 2/3 2/3", "Unanswered"))
+  tab = open_second_question(:finger, entry)
+  foot = scrolled(tab)
+  press_at(tab, :finger, stop_on(tab, "b", "-1/2"), moves: [vec2(0.0, 50.0)])
+  expect scrolled(tab) < foot and crossings_shown(tab) == shown
+  tab.reload()
+  turn_to(tab, 2)
+  expect crossings_shown(tab) == shown
+  hand_in(tab)
+  expect tab.texts(css(".outcome")) == ["✓ Correct", outcome]
+  expect result_shown(tab)[1] == if entry == "" { "1 of 2" } else { "2 of 2" }
+}
+
+test "a press on a stop or a sideways drag sets the crossing, and the keys go on from there" {
+  pointer = each(Pointer.finger, Pointer.mouse)
+  tab = open_second_question(pointer, "inf 1 1/2")
+  (from, to) = (stop_on(tab, "b", "-1/2"), stop_on(tab, "b", "1"))
+  press_at(tab, pointer, from)
+  expect crossings_shown(tab) == "∞ −1/2 1/2"
+  press_at(tab, pointer, from, moves: [to - from])
+  expect crossings_shown(tab) == "∞ 1 1/2" and tab.value("Crossing on b") == "10"
+  tab.press_in("Crossing on b", "left")
+  expect crossings_shown(tab) == "∞ 2/3 1/2"
 }
