@@ -1,10 +1,12 @@
 import test_tabs { BrowserTab, css, open_tab, wait }
 import vectors { vec2 }
+import ./camera { Spot }
 import ./pointing { Pointer, crossings_shown, open_sized, press_at, scrolled, stop_on }
+import ./rail { stops }
 import ./reading { has_corners, spot_of }
 import ./student {
-  answer, build, enter, hand_in, helped, lines, open_with, pips, remarks, result_shown, sign, slide,
-  turn_to, verdict,
+  all_saved, answer, build, enter, hand_in, helped, lines, open_with, pips, remarks, result_shown,
+  sign, slide, turn_to, verdict,
 }
 
 with test_tabs
@@ -134,4 +136,60 @@ test "a press on a stop or a sideways drag sets the crossing, and the keys go on
   expect crossings_shown(tab) == "∞ 1 1/2" and tab.value("Crossing on b") == "10"
   tab.press_in("Crossing on b", "left")
   expect crossings_shown(tab) == "∞ 2/3 1/2"
+}
+
+// Each of the three screens that have sliders, on a phone.
+fn open_sliders() -> BrowserTab {
+  address = each("/?sheet=b1,-2,1;b0,1,2", "/?build=1,-2,1", "/")
+  tab = open_sized(address, 360, 640, :finger)
+  if address == "/" { tab.click("Explore") }
+  if address.contains("sheet") { sign(tab, "Awa") }
+  wait(2s)
+  tab
+}
+
+// Leaves the sliders in view, with room to scroll the page either way.
+fn scroll_to_sliders(tab: BrowserTab) {
+  tab.scroll_by(css(".slider.axis-a b"), 0.0, stop_on(tab, "c", "0").y - 590.0)
+}
+
+test "no swipe that scrolls changes a crossing, wherever it begins and however it bends" {
+  set_time_limit(120s)
+  swipes: List<List<Spot>> = [
+    [vec2(0.0, 45.0)],
+    [vec2(0.0, -45.0)],
+    [vec2(-30.0, 45.0)],
+    [vec2(0.0, 30.0), vec2(40.0, 0.0)],
+    [vec2(12.0, 0.0), vec2(-12.0, 45.0)],
+  ]
+  tab = open_sliders()
+  before = (crossings_shown(tab), all_saved(tab))
+  for place, stop in stops {
+    for turn, axis in ["a", "b", "c"] {
+      scroll_to_sliders(tab)
+      top = scrolled(tab)
+      swipe = swipes[(place + turn) % swipes.size]
+      press_at(tab, :finger, stop_on(tab, axis, stop.crossing.text()), moves: swipe)
+      expect scrolled(tab) != top and (crossings_shown(tab), all_saved(tab)) == before
+    }
+  }
+}
+
+test "each stop can be tapped, on each screen" {
+  set_time_limit(120s)
+  tab = open_sliders()
+  scroll_to_sliders(tab)
+  for stop in stops {
+    press_at(tab, :finger, stop_on(tab, "b", stop.crossing.text()))
+    expect tab.texts(css(".slider.axis-b b")) == [stop.crossing.text()]
+  }
+}
+
+test "a drag that the browser interrupts is undone" {
+  tab = open_second_question(:finger, "inf 1 1/2")
+  tab.finger_down(css(".slider.axis-b"), 200.0, 12.0)
+  tab.finger_move(css(".slider.axis-b"), 5.0, 12.0)
+  expect crossings_shown(tab) == "∞ −3 1/2"
+  tab.cancel_touch()
+  expect crossings_shown(tab) == "∞ 1 1/2"
 }
