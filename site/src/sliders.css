@@ -8,7 +8,8 @@
   font: 1.3rem var(--font-math);
 }
 
-input { width: 100%; height: 1.6rem; min-height: 0 }
+.track { display: flex; margin: 0; cursor: pointer; touch-action: pan-y pinch-zoom; user-select: none }
+input { width: 100%; height: 1.6rem; min-height: 0; pointer-events: none }
 
 /* The track has a dot for each of the 14 stops. */
 input::-webkit-slider-runnable-track {
