@@ -17,6 +17,14 @@ pub fn open_sized(address: Str, width: Int, height: Int, pointer: Pointer) -> Br
 
 pub fn scrolled(tab: BrowserTab) -> F64 { -tab.bounding_box(css("html")).y }
 
+pub fn middle_of(tab: BrowserTab, target: Str) -> Spot {
+  box = tab.bounding_box(target)
+  vec2(box.x + box.width / 2.0, box.y + box.height / 2.0)
+}
+
+// Scrolls just far enough to show it.
+pub fn bring_up(tab: BrowserTab, target: Str) { tab.hover(target) }
+
 // Where a stop is on a slider's track.
 pub fn stop_on(tab: BrowserTab, axis: Str, crossing: Str) -> Spot {
   track = tab.bounding_box(css("#crossing-{axis}"))
