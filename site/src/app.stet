@@ -20,12 +20,15 @@ import ./refusal { Refusal, reason_for }
 import ./result { Result }
 import ./result_link { result_code }
 import ./result_screen { ResultScreen }
+import ./second_press { BrowserLayout, Layout, SecondPressGuard }
 import ./share { Share }
 import ./sitting { Sitting }
 import ./words { Say, say }
 import ./worksheet { Worksheet }
 
 const config = site.Config { base: "./" }
+
+with Layout = BrowserLayout {}
 
 // Whatever a handler does, only these functions save anything.
 claim never uses Storage.set except [
@@ -116,6 +119,7 @@ view Page() {
       }
     </main>
     <dialog.ConfirmDialog/>
+    <SecondPressGuard/>
   </div>
 }
 

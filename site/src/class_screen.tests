@@ -1,10 +1,11 @@
 import test_tabs { BrowserTab, css, open_tab }
 import ./samples { aminata_line, khady_line, link_of, omar_line, pasted_lines, sheet_w, thirteen }
+import ./second_press { Layout }
 import ./student {
-  all_saved, enter, hand_in, helped, open_with, record_shown, result_shown, sign, sit,
+  NoLayout, all_saved, enter, hand_in, helped, open_with, record_shown, result_shown, sign, sit,
 }
 
-with test_tabs
+with test_tabs, Layout = NoLayout {}
 
 fn paste(tab: BrowserTab, lines: [Text]) {
   tab.click("Class")

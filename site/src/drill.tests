@@ -1,8 +1,9 @@
 // Compares the record and the meter with a plain model, over whatever a student might do.
 import test_tabs { BrowserTab, css, open_tab }
-import ./student
+import ./second_press { Layout }
+import ./student { NoLayout }
 
-with test_tabs
+with test_tabs, Layout = NoLayout {}
 
 type Move =
   | get_right

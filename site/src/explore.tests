@@ -1,7 +1,8 @@
 import test_tabs { BrowserTab, css, open_tab, wait }
-import ./student { answer, slide, verdict }
+import ./second_press { Layout }
+import ./student { NoLayout, answer, slide, verdict }
 
-with test_tabs
+with test_tabs, Layout = NoLayout {}
 
 fn open_explore() -> BrowserTab {
   tab = open_tab("/")

@@ -1,11 +1,12 @@
 import test_tabs { BrowserTab, css, open_tab, role }
 import ./samples { sheet_w }
+import ./second_press { Layout }
 import ./student {
-  awa_shown, enter, hand_in, helped, lines, open_with, record_shown, result_shown, saved_standing,
-  sign, sit,
+  NoLayout, awa_shown, enter, hand_in, helped, lines, open_with, record_shown, result_shown,
+  saved_standing, sign, sit,
 }
 
-with test_tabs
+with test_tabs, Layout = NoLayout {}
 
 const link = "/?sheet={sheet_w}"
 

@@ -32,6 +32,7 @@ pub view IndexFields(typed: Triple<Text>, on.type: (Axis, Text)) {
         style.grid-column={Int(axis) + 2}
         tabindex="-1"
         data-allow-double-press=""
+        data-sets-answer=""
         aria-label={say(:change_sign(axis.index))}
         on.click={change_sign(axis)}
       >

@@ -1,9 +1,10 @@
 import test_tabs { BrowserTab, css, open_tab }
 import ./bank
 import ./question { Direction }
-import ./student { open_with }
+import ./second_press { Layout }
+import ./student { NoLayout, open_with }
 
-with test_tabs
+with test_tabs, Layout = NoLayout {}
 
 fn says_only_by_naming(tab: BrowserTab) -> Bool {
   tab.is_visible("Whole numbers is practiced only by naming planes.")

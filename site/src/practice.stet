@@ -144,7 +144,9 @@ view Buttons() {
       </button>
     } else {
       <button class="primary">{say(:check)}</button>
-      <button type="button" class="ghost" on.click={drill.give_up()}>{say(:show_me)}</button>
+      <button type="button" class="ghost" data-sets-answer="" on.click={drill.give_up()}>
+        {say(:show_me)}
+      </button>
     }
   </div>
 }

@@ -1,8 +1,9 @@
 // A linked question earns nothing if the Record already has its plane.
 import test_tabs { BrowserTab, css, open_tab }
-import ./student { answer, build, open_with, pips, says_repeat, verdict }
+import ./second_press { Layout }
+import ./student { NoLayout, answer, build, open_with, pips, says_repeat, verdict }
 
-with test_tabs
+with test_tabs, Layout = NoLayout {}
 
 // The answer is (3 -2 0), which tests every step.
 const link = "/?name=2/3,-1,inf"

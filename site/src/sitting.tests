@@ -1,8 +1,9 @@
 import test_tabs { BrowserTab, css, open_tab, role }
 import ./samples { sheet_w, thirteen }
-import ./student { enter, open_with, saved_standing, sign }
+import ./second_press { Layout }
+import ./student { NoLayout, enter, open_with, saved_standing, sign }
 
-with test_tabs
+with test_tabs, Layout = NoLayout {}
 
 const link = "/?sheet={sheet_w}"
 

@@ -64,6 +64,7 @@ view Track(axis: Axis, crossing: Value, on.move: Value) {
 
   <label
     class="track"
+    data-sets-answer=""
     role="presentation"
     on.pointerdown={press(event)}
     on.pointermove={follow(event)}

@@ -128,6 +128,7 @@ pub view Stage(scene: Scene, number: Int = 0, on.move: (Axis, Value)) {
       viewBox="{-picture_size / 2.0} {-picture_size / 2.0} {picture_size} {picture_size}"
       role="img"
       tabindex="0"
+      data-sets-answer=""
       aria-label={say(:cell(@crossings.a, @crossings.b, @crossings.c))}
       on.pointerdown={press(event)}
       on.pointermove={follow(event)}

@@ -1,8 +1,9 @@
 import test_tabs { css, open_tab }
 import ./progress { Step }
-import ./student { answer, build, helped, lines, open_with, pips, remarks, verdict }
+import ./second_press { Layout }
+import ./student { NoLayout, answer, build, helped, lines, open_with, pips, remarks, verdict }
 
-with test_tabs
+with test_tabs, Layout = NoLayout {}
 
 test "a beginner sees every step worked out" {
   tab = open_tab("/?name=2/3,-1/2,inf")

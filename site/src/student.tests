@@ -4,6 +4,14 @@ import ./axes { Axis }
 import ./progress { Step }
 import ./rail { place_of }
 import ./samples { values }
+import ./second_press { Layout }
+
+// With this, a click measures nothing, and so a test can stay in the quicker, simulated browser.
+pub data NoLayout {}
+
+pub NoLayout is Layout {
+  fn exists(self) -> Bool { false }
+}
 
 // Types three indices, as in "1 -2 0", and has them checked.
 pub fn answer(tab: BrowserTab, indices: Str) {

@@ -1,8 +1,9 @@
 // A link that sets no question gets a picked one in its place, and the page says so.
 import test_tabs { BrowserTab, css, open_tab }
-import ./student { open_with, pips, says_repeat }
+import ./second_press { Layout }
+import ./student { NoLayout, open_with, pips, says_repeat }
 
-with test_tabs
+with test_tabs, Layout = NoLayout {}
 
 fn says_unaskable(tab: BrowserTab) -> Bool {
   tab.is_visible("The link’s plane can’t be asked, so this is another.")
