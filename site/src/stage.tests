@@ -3,8 +3,9 @@ import vectors
 import ./bank
 import ./camera { Angles }
 import ./geometry { normal_of }
+import ./pointing { Pointer, crossings_shown, middle_of, open_sized, press_at }
 import ./reading { corners_of, has_corners, is_close, spot_of }
-import ./student { verdict }
+import ./student { hand_in, sign, slide, verdict }
 
 with test_tabs
 
@@ -134,4 +135,30 @@ test "no number on the a axis touches another or its name, in any view that a qu
     expect boxes.size == 8
     for i, box in boxes { expect not boxes[..i].any(other => other.overlaps(box)) }
   }
+}
+
+fn handle_spot(tab: BrowserTab, axis: Str) -> Spot {
+  middle_of(tab, css(".handle.axis-{axis} circle"))
+}
+
+// Drags the background, from near a top corner of the picture.
+fn turn_by(tab: BrowserTab, pointer: Pointer, move: Spot) {
+  box = tab.bounding_box(css(frame))
+  x = if move.x < 0.0 { box.x + box.width - 20.0 } else { box.x + 20.0 }
+  press_at(tab, pointer, vectors.vec2(x, box.y + 20.0), moves: [move])
+  wait(1s)
+}
+
+test "seen from above, c stays where it is, and a drag from its handle turns the cell" {
+  tab = open_sized("/?sheet=b1,-2,1", 1280, 800, :mouse)
+  sign(tab, "Awa")
+  slide(tab, "1 -1/2 1")
+  turn_by(tab, :mouse, vectors.vec2(0.0, 300.0))
+  middle = handle_spot(tab, "c")
+  press_at(tab, :mouse, middle, moves: [vectors.vec2(1.0, 0.0)])
+  expect crossings_shown(tab) == "1 −1/2 1"
+  press_at(tab, :mouse, middle, moves: [vectors.vec2(0.0, -90.0)])
+  expect crossings_shown(tab) == "1 −1/2 1" and handle_spot(tab, "c").y < middle.y - 100.0
+  hand_in(tab)
+  expect tab.texts(css(".score")) == ["1 of 1"]
 }
