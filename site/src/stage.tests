@@ -3,7 +3,8 @@ import vectors
 import ./bank
 import ./camera { Angles }
 import ./geometry { normal_of }
-import ./pointing { Pointer, crossings_shown, middle_of, open_sized, press_at }
+import ./pointing { Pointer, crossings_shown, middle_of, open_sized, press_at, scrolled }
+import ./rail { stops }
 import ./reading { corners_of, has_corners, is_close, spot_of }
 import ./student { hand_in, sign, slide, verdict }
 
@@ -121,16 +122,25 @@ test "a second finger doesn't disturb a drag, and an interrupted drag is undone"
   expect tab.texts(css(".handle.axis-b")) == ["−1"]
 }
 
-test "no number on the a axis touches another or its name, in any view that a question starts in" {
-  tab = open_tab("/")
-  tab.resize(each(340, 1280), 800)
-  var views = List<Angles>()
+// The address of a plane to build, for each view that one starts in.
+fn first_views() -> List<Text> {
+  var views = List<Angles>(), addresses = List<Text>()
   for question in bank.questions(:building) {
     home = Angles.showing(normal_of(question.plane))
     if views.has(home) { continue }
     views.push(home)
     indices = question.plane.indices
-    tab.visit("/?build={indices.a},{indices.b},{indices.c}")
+    addresses.push("/?build={indices.a},{indices.b},{indices.c}")
+  }
+
+  addresses
+}
+
+test "no number on the a axis touches another or its name, in any view that a question starts in" {
+  tab = open_tab("/")
+  tab.resize(each(340, 1280), 800)
+  for address in first_views() {
+    tab.visit(address)
     boxes = tab.bounding_boxes(css(".rail.axis-a text"))
     expect boxes.size == 8
     for i, box in boxes { expect not boxes[..i].any(other => other.overlaps(box)) }
@@ -161,4 +171,75 @@ test "seen from above, c stays where it is, and a drag from its handle turns the
   expect crossings_shown(tab) == "1 −1/2 1" and handle_spot(tab, "c").y < middle.y - 100.0
   hand_in(tab)
   expect tab.texts(css(".score")) == ["1 of 1"]
+}
+
+// A question's first view is 0.53 radians round and 0.46 up, and a pixel turns it by 0.009.
+test "along any axis, a drag from its handle turns the cell, even with another handle under it" {
+  (axis, right, down) = each(
+    ("a", 59.0, -51.0),
+    ("b", -116.0, -51.0),
+    ("c", 0.0, 130.0),
+    ("b", 233.0, -51.0),
+    ("a", 59.0 - 30.0, -51.0),
+  )
+  (width, pointer) = each((1280, Pointer.mouse), (340, Pointer.finger))
+  tab = open_sized("/?build=1,2,3", width, 800, pointer)
+  slide(tab, ["a", "b", "c"].map(it => if it == axis { "1/3" } else { "0" }).join(" "))
+  tab.scroll_by(css("h2"), 0.0, -2000.0)
+  turn_by(tab, pointer, vectors.vec2(right, down))
+  (before, edges) = (crossings_shown(tab), tab.attribute(css(".edges.near"), "d"))
+  press_at(tab, pointer, handle_spot(tab, axis), moves: [vectors.vec2(40.0, -40.0)])
+  expect crossings_shown(tab) == before and tab.attribute(css(".edges.near"), "d") != edges
+}
+
+test "however small the picture, a handle that's moved by two pixels stays at its stop" {
+  set_time_limit(120s)
+  tab = open_sized("/?build=1,2,3", each(200, 340), 800, :mouse)
+  slide(tab, "1/2 -1/2 1/2")
+  tab.scroll_by(css("h2"), 0.0, -2000.0)
+  for _ in 0..8 {
+    for axis in ["a", "b", "c"] {
+      for move in [vectors.vec2(2.0, 0.0), vectors.vec2(0.0, -2.0)] {
+        press_at(tab, :mouse, handle_spot(tab, axis), moves: [move])
+        expect crossings_shown(tab) == "1/2 −1/2 1/2"
+      }
+    }
+
+    turn_by(tab, :mouse, vectors.vec2(10.0, 15.0))
+  }
+}
+
+test "a handle that's held stays at its stop while the cell turns or the page scrolls" {
+  tab = open_sized("/?build=1,2,3", 1280, 500, :mouse)
+  Spot { x, y } = handle_spot(tab, "c")
+  tab.point_at(css("html"), x, y)
+  tab.pointer_down()
+  if each(true, false) {
+    for _ in 0..6 { tab.press("down") }
+  } else {
+    tab.press("pagedown")
+  }
+
+  wait(1s)
+  tab.point_at(css("html"), x + 5.0, y + scrolled(tab))
+  expect crossings_shown(tab) == "2/3 2/3 2/3" and handle_spot(tab, "c").y != y
+}
+
+test "each handle reaches each stop on a small phone, in any view that a question starts in" {
+  set_time_limit(120s)
+  axis = each("a", "b", "c")
+  tab = open_sized("/", 340, 800, :mouse)
+  for address in first_views() {
+    tab.visit(address)
+    start = stop_at(tab, axis, "2/3")
+    tab.point_at(css(frame), start.x, start.y)
+    tab.pointer_down()
+    for stop in stops {
+      Spot { x, y } = stop_at(tab, axis, stop.crossing.text())
+      tab.point_at(css(frame), x, y)
+      expect tab.texts(css(".handle.axis-{axis}")) == [stop.crossing.text()]
+    }
+
+    tab.pointer_up()
+  }
 }
