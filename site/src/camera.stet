@@ -65,6 +65,11 @@ pub fn Camera.project(self, point: Point) -> Spot {
   vec2((point - @target).dot(right), -(point - @target).dot(up)) * @zoom
 }
 
+// How much of an axis's length shows, from 0 when it points at the eye to 1 when it's side on.
+pub fn Camera.share_shown(self, axis: Axis) -> F64 {
+  @angles.eye().cross(along(axis, 1.0)).length()
+}
+
 // The way that an axis points in the picture.
 pub fn Camera.heading(self, axis: Axis) -> Spot {
   (@project(along(axis, 1.0)) - @project(Point.zero())).normalize_or_zero()

@@ -45,11 +45,17 @@ pub fn nearest_crossing(spot: Spot, axis: Axis, camera: Camera) -> Value {
   (nearest else panic("there are stops")).crossing
 }
 
-// The handle that's nearest to `spot`, if it's within reach. Of two that coincide, that's the one
-// drawn last.
+// An axis is end on if it's drawn at less than this share of its length. On a screen 340 pixels
+// wide, its closest stops are then about 5 pixels apart.
+const least_share = 1.0 / 3.0
+
+// The handle that a press at `spot` takes hold of: the nearest, if it's within reach. Of two that
+// coincide, that's the one drawn last. There's none near the handle of an axis that's end on, since
+// its stops can't be told apart, and it may be covering another.
 pub fn handle_near(spot: Spot, reach: F64, crossings: Triple<Value>, camera: Camera) -> Axis? {
   gaps = Axis.all.reversed()
     .map(axis => (axis, (spot_for(crossings.at(axis), axis, camera) - spot).length()))
-  (nearest, gap) = try gaps.min_by(it => it.1)
-  if gap <= reach { nearest } else { none }
+    .filter(it => it.1 <= reach)
+  if gaps.any(it => camera.share_shown(it.0) < least_share) { return none }
+  (try gaps.min_by(it => it.1)).0
 }

@@ -2,7 +2,7 @@
 import ./axes { Axis }
 import ./camera { Camera, Spot }
 import ./fraction { Value }
-import ./geometry { Edge, Point, along }
+import ./geometry { Edge, along }
 import ./paths { moved_to, strokes }
 import ./rail { spot_for, stops }
 
@@ -10,8 +10,7 @@ import ./rail { spot_for, stops }
 // crowds its stops, so its numbers take each side in turn. So do another's, once it's turned that
 // way.
 fn number_offset(place: Int, axis: Axis, camera: Camera) -> Spot {
-  length = (camera.project(along(axis, 1.0)) - camera.project(Point.zero())).length()
-  if axis != :a and length > 0.8 * camera.zoom { return camera.beside(axis) * 20.0 }
+  if axis != :a and camera.share_shown(axis) > 0.8 { return camera.beside(axis) * 20.0 }
   camera.beside(axis) * if place % 2 == 1 { 23.0 } else { -23.0 }
 }
 

@@ -4,7 +4,7 @@ import icons { Icon }
 import vectors { vec2 }
 import extra/gestures
 import ./axes { Axis }
-import ./camera { Spot }
+import ./camera { Camera, Spot }
 import ./fraction { Value }
 import ./picture { Picture }
 import ./rail { handle_near, nearest_crossing, spot_for }
@@ -18,9 +18,21 @@ const glide_ms = 320.0
 // How many pixels from a handle's middle a press still takes hold of it.
 const reach = 24.0
 
-// A handle that's being dragged. `offset` leads from the pointer to its middle, so that it doesn't
-// jump when it's picked up.
-data Grip { axis: Axis, pointer: Int, offset: Spot, start: Value }
+// How many pixels a handle can be moved without leaving its stop, however small the picture is.
+const slack = 3.0
+
+// A handle that's being dragged, with the view and the pointer's place in the window as it was
+// picked up.
+data Grip { axis: Axis, pointer: Int, start: Value, camera: Camera, from: Spot }
+
+// This goes only by how far the pointer has moved. So the handle doesn't jump when it's picked up,
+// or if the cell turns or the page scrolls while it's held.
+fn Grip.crossing_at(self, event: PointerEvent) -> Value {
+  moved = vec2(event.client_x, event.client_y) - @from
+  if moved.length() <= slack { return @start }
+  spot = spot_for(@start, @axis, @camera) + moved * (picture_size / event.width)
+  nearest_crossing(spot, @axis, @camera)
+}
 
 fn spot_under(event: PointerEvent) -> Spot {
   vec2(event.x / event.width - 0.5, event.y / event.height - 0.5) * picture_size
@@ -75,12 +87,12 @@ pub view Stage(scene: Scene, number: Int = 0, on.move: (Axis, Value)) {
     spot = spot_under(event)
     under = handle_near(spot, reach * picture_size / event.width, scene.crossings, @shown.camera)
     if scene.markers is :handles(_) and @pointers.count() == 0 and under is some(axis) {
-      start = scene.crossings.at(axis)
       @grip = Grip {
         axis,
         pointer: event.id,
-        offset: spot_for(start, axis, @shown.camera) - spot,
-        start,
+        start: scene.crossings.at(axis),
+        camera: @shown.camera,
+        from: vec2(event.client_x, event.client_y),
       }
     } else {
       @pointers.press(event)
@@ -100,9 +112,7 @@ pub view Stage(scene: Scene, number: Int = 0, on.move: (Axis, Value)) {
 
   fn follow(event: PointerEvent) {
     if @grip is some(grip) and grip.pointer == event.id {
-      on.move(
-        (grip.axis, nearest_crossing(spot_under(event) + grip.offset, grip.axis, @shown.camera))
-      )
+      on.move((grip.axis, grip.crossing_at(event)))
       return
     }
 
