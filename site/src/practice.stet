@@ -68,10 +68,19 @@ view QuestionForm() {
     <h2><Prompt question={drill.current.question}/></h2>
     <LinkNote/>
     if not drill.current.is_over() {
+      // Each question has its own controls, or it would inherit the last one's undo or drag.
       if @is_naming {
-        <IndexFields typed={drill.typed} on.type={drill.type_index(value.0, value.1)}/>
+        <IndexFields
+          key={drill.number}
+          typed={drill.typed}
+          on.type={drill.type_index(value.0, value.1)}
+        />
       } else {
-        <Sliders crossings={drill.placed} on.move={drill.place(value.0, value.1)}/>
+        <Sliders
+          key={drill.number}
+          crossings={drill.placed}
+          on.move={drill.place(value.0, value.1)}
+        />
       }
       if @notice is some(notice) { <p class="notice" role="alert">{say(notice)}</p> }
     }

@@ -91,10 +91,15 @@ view Questions(sheet: Worksheet, paper: Paper, on.leave) {
         <p class="eyebrow state">{say(state_of(@answers[@position] is not none))}</p>
       </header>
       <h2><Prompt question={@question}/></h2>
+      // Each question has its own controls, or it would inherit the last one's undo or drag.
       if @question.direction == :naming {
-        <IndexFields typed={@entry} on.type={desk.enter(sheet, @position, value.0, value.1)}/>
+        <IndexFields
+          key={@position}
+          typed={@entry}
+          on.type={desk.enter(sheet, @position, value.0, value.1)}
+        />
       } else {
-        <Sliders crossings={@placed} on.move={place(value.0, value.1)}/>
+        <Sliders key={@position} crossings={@placed} on.move={place(value.0, value.1)}/>
       }
       if sheet.questions.size > 1 {
         <div class="buttons">
