@@ -158,6 +158,23 @@ test "a follow-up is an ordinary worksheet, and leaves the first one's result al
   expect result_shown(tab)[1] == "2 of 4"
 }
 
+test "the follow-up to the cube's faces can be done by a student who handed those in" {
+  faces = "b1,0,0;b0,1,0;b0,0,1"
+  tab = open_tab("/?sheet={faces}")
+  sit(tab, "Awa", ["1 0 0", "0 1 0", "0 0 1"])
+  paste(tab, [
+    link_of("Awa", faces, ["1 0 0", "0 1 0", "0 0 1"]),
+    link_of("Omar", faces, ["1 inf inf", "inf 1 inf", "0 0 1"]),
+  ])
+  expect follow_ups(tab)
+    == ["Mishandled parallel axis | A follow-up of 3 questions | sheet=b0,1,0;b0,0,1;b1,0,0"]
+  follow(tab, "A follow-up of 3 questions")
+  sit(tab, "Awa", ["inf 1 inf", "inf inf 1", "1 inf inf"])
+  expect result_shown(tab)[1] == "3 of 3"
+  tab.visit("/?sheet={faces}")
+  expect result_shown(tab)[1] == "0 of 3"
+}
+
 test "follow-ups are copied in French on a small phone, and nothing that's saved changes" {
   set_time_limit(120s)
   tab = open_with([1, 2, 3, 4, 0], "/?build=1,-2,0")

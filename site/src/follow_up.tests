@@ -44,6 +44,33 @@ test "the other questions stay, and so does that one for another mistake" {
 
 expect offered([link_of("Ibou", "n1/3,1/3,2/3", ["3 2 1"])]) == ["n2/3,1/3,1/3", "", "", "", ""]
 
+test "a follow-up that would be its own worksheet has its first question moved to the end" {
+  (sheet, first, second, expected) = each(
+    (
+      "b1,0,0;b0,1,0;b0,0,1",
+      "1 0 0;0 1 0;0 0 1",
+      "1 inf inf;inf 1 inf;0 0 1",
+      "b0,1,0;b0,0,1;b1,0,0",
+    ),
+    (
+      "b1,0,0;b0,1,0;b0,0,1",
+      "1 0 0;0 1 0;0 0 1",
+      "1 inf inf;0 1 0;inf inf 1",
+      "b0,0,1;b0,1,0;b1,0,0",
+    ),
+    (
+      "n1,1,inf;ninf,1,1;n1,inf,1",
+      "1 1 1;1 1 1;1 1 1",
+      "1 1 0;0 1 1;1 1 1",
+      "ninf,1,1;n1,inf,1;n1,1,inf",
+    ),
+  )
+  lines = [first, second].map(
+    entries => link_of("Ibou", sheet, entries.split(';').list().map(it => Text(it)))
+  )
+  expect offered(lines)[Int(Step.parallel)] == expected
+}
+
 // This goes by the look of the plane, as README.md does, with no marking.
 test "every question catches just the mistakes that would change its plane" {
   for question in bank.questions(each(Direction.naming, Direction.building)) {
