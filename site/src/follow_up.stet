@@ -30,6 +30,9 @@ pub fn follow_up(class: ClassList, step: Step) -> Worksheet? {
     }
   }
 
+  // It's never the worksheet that it follows, which a student who handed that in couldn't do.
+  claim if result is some(offered) { offered.questions != asked }
+
   sheet = try class.results.first()?.sheet
   counts = List.filled_by(sheet.questions.size, position => {
     is_caught = catches(sheet.questions[position].turned(), step)

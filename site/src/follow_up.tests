@@ -2,6 +2,7 @@ import ./axes { Triple }
 import ./bank
 import ./question { Direction }
 import ./samples { aminata_line, khady_line, link_of, omar_line, pasted_lines, sheet_w }
+import ./worksheet { code_of }
 
 // In the order of the steps: crossings, reciprocals, parallel axes, signs and whole numbers.
 fn offered(lines: [Text]) -> List<Text> {
@@ -143,4 +144,28 @@ test "follow-ups agree with a plain model" (papers: Papers) {
   }
 
   expect offered(lines) == ["", "", parallels.join(";"), signs.join(";"), ""]
+}
+
+// A link tells worksheets apart by their text, which the claim doesn't cover. Each of these has a
+// plane turned three ways, and the third is got wrong most, so it would turn into itself.
+test "no follow-up has its worksheet's link, even if the worksheet turns into itself" {
+  set_time_limit(120s)
+  step = Step.all[each(0..Step.all.size)]
+  for question in bank.questions(each(Direction.naming, Direction.building)) {
+    questions = [question, question.turned(), question.turned().turned()]
+    codes = questions.map(it => code_of(it))
+    sheet = Worksheet.read(codes.join(";")) catch _ { continue }
+    entries = questions.map(it => {
+      Triple { a, b, c } = it.answer_with(step.mistake).map(value => value.text())
+      "{a} {b} {c}"
+    })
+
+    lines = [
+      link_of("Awa", sheet.text(), entries),
+      link_of("Omar", sheet.text(), ["", "", entries[2]]),
+    ]
+    text = follow_up(ClassList.read(lines.join("\n")), step)?.text()
+    expect text != sheet.text()
+    if question.tests(step) { expect text == "{codes[1]};{codes[2]};{codes[0]}" }
+  }
 }
