@@ -39,7 +39,7 @@ pub fn follow_up(class: ClassList, step: Step) -> Worksheet? {
     if is_caught { class.count_at(position, step.mistake) } else { 0 }
   })
 
-  sheet.turned(commonest_first(counts))
+  sheet.turned(unlike(sheet, commonest_first(counts)))
 }
 
 spec fn is_due(class: ClassList, position: Int, step: Step) -> Bool {
@@ -67,6 +67,26 @@ fn commonest_first(counts: [Int]) -> List<Int> {
     .sorted_by(position => -counts[position])
 }
 
+// The same positions. The first goes to the end if they'd give the worksheet itself again.
+fn unlike(sheet: Worksheet, positions: [Int]) -> List<Int> {
+  proved require sheet.has_each_once(positions)
+
+  claim sheet.has_each_once(result) and result.size == positions.size
+  claim every position: Int { result.has(position) == positions.has(position) }
+  claim if positions.size > 1 { sheet.turned(result) != sheet }
+
+  if sheet.turned(positions) != sheet { return positions }
+
+  // Then it starts with the worksheet's second question, which isn't the same as its first.
+  moved = positions[1..] + [positions[0]]
+  prove if positions.size > 1 {
+    sheet.questions[moved[0]].turned() == sheet.questions[1]
+      and sheet.questions[1] != sheet.questions[0]
+  }
+
+  moved
+}
+
 // A mistake can be made on a question that doesn't catch it. A stray minus on (2 3 1) is a lost
 // sign, but a student who drops every minus would get that plane right, and seem cured.
 fn catches(question: Question, step: Step) -> Bool {
@@ -75,6 +95,9 @@ fn catches(question: Question, step: Step) -> Bool {
   }
 
   claim if question.tests(step) { result }
+
+  // So a worksheet of one question, which has no other order, is never its own follow-up.
+  claim if result { question.turned() != question }
 
   if step != :crossings { return question.tests(step) }
 

@@ -48,12 +48,18 @@ fn first_parallel(questions: [Question], question: Question) -> Size? {
   questions.find_where(earlier => earlier.plane.fits(question.plane.indices))
 }
 
+// Whether these are positions of its questions, with none given twice.
+pub spec fn Worksheet.has_each_once(self, positions: [Int]) -> Bool {
+  positions.size <= @questions.size
+    and every position in positions { 0 <= position < @questions.size }
+    and every later in 0..positions.size {
+      every earlier in 0..later { positions[earlier] != positions[later] }
+    }
+}
+
 // A worksheet of the questions at these positions, each turned. There's none without a question.
 pub fn Worksheet.turned(self, positions: [Int]) -> Worksheet? {
-  proved require every position in positions { 0 <= position < @questions.size }
-  proved require positions.size <= @questions.size and every later in 0..positions.size {
-    every earlier in 0..later { positions[earlier] != positions[later] }
-  }
+  proved require @has_each_once(positions)
 
   claim (result is none) == positions.is_empty()
   claim if result is some(sheet) {
