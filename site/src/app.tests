@@ -1,5 +1,5 @@
 import test_tabs { css, open_tab }
-import ./samples { sheet_w, thirteen }
+import ./samples { four_questions, thirteen }
 import ./student
 
 with test_tabs
@@ -55,7 +55,7 @@ test "so does the longest worksheet, under the widest name, and its result" {
 
 test "random use doesn't break the page" {
   set_time_limit(120s)
-  open_tab(each("/", "/?build=1,-2,0", "/?sheet={sheet_w}")).run_random_steps(60)
+  open_tab(each("/", "/?build=1,-2,0", "/?sheet={four_questions}")).run_random_steps(60)
 }
 
 test "a student goes from the first screen to having no help at all" {

@@ -1,8 +1,9 @@
-import ./samples { awa, fatou, link_of, moussa, pasted_lines, result_of, sheet_w }
+import ./samples { awa, fatou, four_questions, link_of, moussa, result_of, untidy_lines }
 
 test "seven lines give three results, their counts, and two lines that are left out" {
-  class = ClassList.read(pasted_lines().join(each("\n", "\r\n", "\u{a0}\n\t")))
-  expect class.results == [awa(), moussa(), fatou()] and class.flags() == [false, false, false]
+  class = ClassList.read(untidy_lines().join(each("\n", "\r\n", "\u{a0}\n\t")))
+  expect class.results == [awa.result(), moussa.result(), fatou.result()]
+    and class.flags() == [false, false, false]
   expect [0, 1, 2, 3].map(position => class.right_count(position)) == [2, 2, 2, 1]
   expect Mistake.all.map(mistake => class.count_of(mistake)) == [0, 1, 1, 2, 0]
   expect class.left_out
@@ -12,19 +13,20 @@ test "seven lines give three results, their counts, and two lines that are left 
 expect ClassList.read(each("", "\n \n")) == ClassList {}
 
 test "a result is the same in the other language, and however its numbers were typed" {
-  french = link_of("Awa", sheet_w, ["+3 -2,0 0"]).replace("/?", "/index.fr.html?lang=fr&") + "#top"
-  class = ClassList.read("{link_of("Awa", sheet_w, ["3 -2 0"])}\n{french}")
-  expect class == ClassList { results: [result_of("Awa", sheet_w, ["3 -2 0"])] }
+  french =
+    link_of("Awa", four_questions, ["+3 -2,0 0"]).replace("/?", "/index.fr.html?lang=fr&") + "#top"
+  class = ClassList.read("{link_of("Awa", four_questions, ["3 -2 0"])}\n{french}")
+  expect class == ClassList { results: [result_of("Awa", four_questions, ["3 -2 0"])] }
 }
 
 test "names are one name if they differ only in capitals, or in how an accent was typed" {
-  links = ["Sène", "Sene", "SE\u{300}NE"].map(name => link_of(name, sheet_w, []))
+  links = ["Sène", "Sene", "SE\u{300}NE"].map(name => link_of(name, four_questions, []))
   expect ClassList.read(links.join("\n")).flags() == [true, false, true]
 }
 
 test "a line isn't read as one result if it's two, or if it's the worksheet's own link" {
-  link = link_of("Awa", sheet_w, [])
-  line = each("{link} {link}", "{link}{link}", "{link}&lang=fr {link}", "/?sheet={sheet_w}")
+  link = link_of("Awa", four_questions, [])
+  line = each("{link} {link}", "{link}{link}", "{link}&lang=fr {link}", "/?sheet={four_questions}")
   expect ClassList.read(line) == ClassList { left_out: [LeftOut { line: 1, why: :unreadable }] }
 }
 
@@ -43,7 +45,7 @@ type Lines = List<Line> where it.size <= 10
 fn written(line: Line) -> Text {
   match line {
     :blank => " "
-    :cut => link_of("Awa", sheet_w, []).first_bytes(70)
+    :cut => link_of("Awa", four_questions, []).first_bytes(70)
     :link(is_awa, is_nearer, given) => link_of(
       if is_awa { "Awa" } else { "Ibou" },
       if is_nearer { "n2/3,-1/3,inf" } else { "n1,-1/2,inf" },

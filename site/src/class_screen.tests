@@ -1,5 +1,8 @@
 import test_tabs { BrowserTab, css, open_tab }
-import ./samples { aminata_line, khady_line, link_of, omar_line, pasted_lines, sheet_w, thirteen }
+import ./samples {
+  aminata, awa, fatou, four_questions, khady, link_of, moussa, omar, result_for_another_sheet,
+  thirteen, three_results, untidy_lines,
+}
 import ./second_press { Layout }
 import ./student {
   NoLayout, all_saved, enter, hand_in, helped, open_with, record_shown, result_shown, sign, sit,
@@ -18,7 +21,7 @@ test "pasted links give a table, its counts and the lines left out, and nothing 
   before = all_saved(tab)
   paste(tab, [])
   expect tab.texts(css("h2")) == ["No results yet"] and tab.count(css("table")) == 0
-  paste(tab, pasted_lines())
+  paste(tab, untidy_lines())
   expect tab.texts(css("tbody tr")) == [
     "Awa N'Diaye & Sène; #2 2 of 4 ✓ Correct Lost sign ✓ Correct Unanswered",
     "Moussa 4 of 4 ✓ Correct ✓ Correct ✓ Correct ✓ Correct",
@@ -37,7 +40,7 @@ test "pasted links give a table, its counts and the lines left out, and nothing 
     "Line 7 is left out, since it can’t be read as a result link.",
   ]
 
-  paste(tab, pasted_lines() + [link_of("Fatou", sheet_w, ["3 -2 0"])])
+  paste(tab, untidy_lines() + [link_of("Fatou", four_questions, ["3 -2 0"])])
   tab.click("Record")
   tab.click("Class")
   expect tab.texts(css("h2")) == ["4 results"] and tab.count(css("tbody tr")) == 4
@@ -47,8 +50,8 @@ test "pasted links give a table, its counts and the lines left out, and nothing 
 
 test "the table follows the first result's worksheet" {
   tab = open_tab("/")
-  paste(tab, pasted_lines())
-  paste(tab, pasted_lines()[5..] + pasted_lines()[..1])
+  paste(tab, untidy_lines())
+  paste(tab, [result_for_another_sheet(), "hello", awa.link()])
   expect tab.texts(css("tbody tr")) == ["Ibou 1 of 1 ✓ Correct"]
   expect tab.count(css(".left-out li")) == 2
 }
@@ -100,33 +103,37 @@ fn follow(tab: BrowserTab, label: Str) {
 test "each mistake's follow-up keeps up with what's pasted" {
   set_time_limit(120s)
   tab = open_tab("/")
-  paste(tab, pasted_lines()[..4])
+  paste(tab, three_results())
   expect follow_ups(tab) == [
     "Skipped reciprocals | A follow-up of 1 question | sheet=n1,1/2,1/3",
     "Mishandled parallel axis | A follow-up of 1 question | sheet=b2,0,1",
     "Lost sign | A follow-up of 2 questions | sheet=ninf,2/3,-1;b1,1,-2",
   ]
 
-  fatou = pasted_lines()[3]
-  for line in [khady_line(), fatou, fatou, link_of("Ibou", "n1,-1/2,inf", ["1 2 0"])] {
+  for line in [
+    khady.link(),
+    fatou.link(),
+    fatou.link(),
+    link_of("Ibou", "n1,-1/2,inf", ["1 2 0"]),
+  ] {
     tab.type(css("textarea"), "{tab.value(css("textarea"))}\n{line}")
     expect follow_ups(tab)[2]
       == "Lost sign | A follow-up of 2 questions | sheet=b1,1,-2;ninf,2/3,-1"
   }
 
-  paste(tab, [omar_line()])
+  paste(tab, [omar.link()])
   expect follow_ups(tab) == [
     "Mishandled parallel axis | A follow-up of 1 question | sheet=ninf,2/3,-1",
     "Lost sign | A follow-up of 1 question | sheet=ninf,2/3,-1",
   ]
 
-  paste(tab, [aminata_line()])
+  paste(tab, [aminata.link()])
   expect follow_ups(tab) == [
     "Wrong crossing | A follow-up of 1 question | sheet=n1,1/2,1/3",
     "Fractions not cleared | A follow-up of 1 question | sheet=ninf,2/3,-1",
   ]
 
-  for line in [pasted_lines()[1], ""] {
+  for line in [moussa.link(), ""] {
     paste(tab, [line])
     expect tab.count(css(".share, .by-mistake p")) == 0
   }
@@ -134,17 +141,17 @@ test "each mistake's follow-up keeps up with what's pasted" {
 
 test "a mistake that was made only where it can't be tested is counted, and has no follow-up" {
   tab = open_tab("/")
-  paste(tab, [link_of("Ibou", sheet_w, ["", "", "2 -3 1"])])
+  paste(tab, [link_of("Ibou", four_questions, ["", "", "2 -3 1"])])
   expect tab.texts(css(".mistakes dd")) == ["0", "0", "0", "1", "0"] and follow_ups(tab).is_empty()
   expect tab.texts(css(".by-mistake p"))
     == ["There’s no follow-up, since it was made only on questions that can’t test it."]
 }
 
 test "a follow-up is an ordinary worksheet, and leaves the first one's result alone" {
-  tab = open_with([1, 1, 1, 1, 1], "/?sheet={sheet_w}")
-  sit(tab, "Awa", ["3 -2 0", "1 1/2 1", "4 6 2"])
+  tab = open_with([1, 1, 1, 1, 1], "/?sheet={four_questions}")
+  sit(tab, "Awa", awa.entries)
   expect record_shown(tab).0 == [3, 3, 2, 0, 2]
-  paste(tab, pasted_lines()[..4])
+  paste(tab, three_results())
   follow(tab, "A follow-up of 2 questions")
   sign(tab, "Awa")
   for i, entry in ["0 3 -2", "1 1 -1/2"] {
@@ -154,7 +161,7 @@ test "a follow-up is an ordinary worksheet, and leaves the first one's result al
 
   hand_in(tab)
   expect result_shown(tab)[1] == "2 of 2" and record_shown(tab).0 == [4, 4, 3, 2, 3]
-  tab.visit("/?sheet={sheet_w}")
+  tab.visit("/?sheet={four_questions}")
   expect result_shown(tab)[1] == "2 of 4"
 }
 
@@ -184,7 +191,7 @@ test "follow-ups are copied in French on a small phone, and nothing that's saved
   tab.click("Français")
   before = all_saved(tab)
   tab.click("Classe")
-  tab.paste(css("textarea"), pasted_lines()[..4].join("\n"))
+  tab.paste(css("textarea"), three_results().join("\n"))
   expect follow_ups(tab) == [
     "Inverses oubliés | Une fiche de suivi de 1 question | sheet=n1,1/2,1/3",
     "Axe parallèle mal traité | Une fiche de suivi de 1 question | sheet=b2,0,1",

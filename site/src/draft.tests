@@ -1,6 +1,6 @@
 import json
 import test_tabs { BrowserTab, css, open_tab }
-import ./samples { sheet_w, thirteen }
+import ./samples { four_questions, thirteen }
 import ./student { slide }
 
 with test_tabs
@@ -34,7 +34,7 @@ test "a draft is put in order, survives a reload, and refuses a parallel plane" 
     == ["1. Name 2/3, −1, ∞", "2. Build (1 −2 1)", "3. Name 1/2, 1/3, 1", "4. Build (0 1 2)"]
   tab.click("Copy link")
   link = tab.copied() else panic("nothing was copied")
-  expect link.starts_with("http") and link.ends_with("/?sheet={sheet_w}")
+  expect link.starts_with("http") and link.ends_with("/?sheet={four_questions}")
   expect tab.is_visible("Copied.") and tab.value("The worksheet’s link") == link
 
   add(tab, "-1/3 1/2 inf", each("name", "build"))

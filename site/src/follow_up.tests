@@ -1,7 +1,7 @@
 import ./axes { Triple }
 import ./bank
 import ./question { Direction }
-import ./samples { aminata_line, khady_line, link_of, omar_line, pasted_lines, sheet_w }
+import ./samples { aminata, fatou, four_questions, khady, link_of, moussa, omar, three_results }
 import ./worksheet { code_of }
 
 // In the order of the steps: crossings, reciprocals, parallel axes, signs and whole numbers.
@@ -10,18 +10,17 @@ fn offered(lines: [Text]) -> List<Text> {
   Step.all.map(step => follow_up(class, step)?.text() else "")
 }
 
-expect offered(pasted_lines()[..4]) == ["", "n1,1/2,1/3", "b2,0,1", "ninf,2/3,-1;b1,1,-2", ""]
+expect offered(three_results()) == ["", "n1,1/2,1/3", "b2,0,1", "ninf,2/3,-1;b1,1,-2", ""]
 
 test "the commonest comes first, and only results that are counted have a say" {
-  fatou = pasted_lines()[3]
-  more = [fatou, fatou, link_of("Ibou", "n1,-1/2,inf", ["1 2 0"])]
-  expect offered(pasted_lines()[..4] + [khady_line()] + more[..each(0, 2, 3)])
+  more = [fatou.link(), fatou.link(), link_of("Ibou", "n1,-1/2,inf", ["1 2 0"])]
+  expect offered(three_results() + [khady.link()] + more[..each(0, 2, 3)])
     == ["", "n1,1/2,1/3", "b2,0,1", "b1,1,-2;ninf,2/3,-1", ""]
 }
 
-expect offered([omar_line()]) == ["", "", "ninf,2/3,-1", "ninf,2/3,-1", ""]
-expect offered([aminata_line()]) == ["n1,1/2,1/3", "", "", "", "ninf,2/3,-1"]
-expect offered([each("", pasted_lines()[1], link_of("Ibou", sheet_w, []))]).all(it => it == "")
+expect offered([omar.link()]) == ["", "", "ninf,2/3,-1", "ninf,2/3,-1", ""]
+expect offered([aminata.link()]) == ["n1,1/2,1/3", "", "", "", "ninf,2/3,-1"]
+expect offered([each("", moussa.link(), link_of("Ibou", four_questions, []))]).all(it => it == "")
 
 test "a question is left out if a student could pass it and still make that mistake" {
   (sheet, entry, step) = each(

@@ -1,14 +1,14 @@
 import test_tabs { BrowserTab, css, open_tab, role }
-import ./samples { sheet_w }
+import ./samples { awa, four_questions, moussa }
 import ./second_press { Layout }
 import ./student {
-  NoLayout, awa_shown, enter, hand_in, helped, lines, open_with, record_shown, result_shown,
-  saved_standing, sign, sit,
+  NoLayout, awa_shown, enter, fill_in, hand_in, helped, lines, open_with, record_shown,
+  result_shown, saved_standing, sign, sit,
 }
 
 with test_tabs, Layout = NoLayout {}
 
-const link = "/?sheet={sheet_w}"
+const link = "/?sheet={four_questions}"
 
 const after_awa: (List<Int>, List<Text>) = (
   [3, 3, 2, 0, 2],
@@ -22,8 +22,7 @@ const after_awa: (List<Int>, List<Text>) = (
 
 fn filled_in_by_awa() -> BrowserTab {
   tab = open_with([1, 1, 1, 1, 1], link)
-  sign(tab, awa_shown[0])
-  for i, entry in ["3 -2 0", "1 1/2 1", "4 6 2"] { enter(tab, i + 1, entry) }
+  fill_in(tab, awa.name, awa.entries)
   tab
 }
 
@@ -100,7 +99,7 @@ test "a repeat scores, but moves no step on" {
   tab = open_with([1, 1, 1, 1, 1], "/?build=3,-2,0")
   tab.click("Show me")
   tab.visit(link)
-  sit(tab, "Moussa", ["3 -2 0", "1 -1/2 1", "2 3 1", "inf 1 1/2"])
+  sit(tab, moussa.name, moussa.entries)
   expect result_shown(tab)[1] == "4 of 4"
   (pips, rows) = record_shown(tab)
   expect pips == [4, 4, 2, 2, 1] and rows.size == 5

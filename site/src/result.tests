@@ -1,6 +1,6 @@
 import json
 import ./axes { triple }
-import ./samples { awa, fatou, moussa, result_of, sheet_w }
+import ./samples { awa, fatou, moussa, result_of, four_questions }
 
 fn progress_at(streaks: [Int]) -> Progress {
   pairs = Step.all.map(step => "[\"{step.name}\",{streaks[Int(step)]}]")
@@ -17,15 +17,15 @@ fn shown(h: Int, k: Int, l: Int) -> Entry {
   Entry { direction: :building, indices: triple(h, k, l), outcome: :revealed }
 }
 
-expect awa().outcomes() == [:right, :wrong([:lost_sign]), :right, :revealed]
+expect awa.result().outcomes() == [:right, :wrong([:lost_sign]), :right, :revealed]
 
-expect fatou().outcomes()
+expect fatou.result().outcomes()
   == [:wrong([:lost_sign]), :right, :wrong([:skipped_reciprocals]), :wrong([:mishandled_parallel])]
 
-expect (awa().score(), moussa().score(), fatou().score()) == (2, 4, 1)
+expect (awa.result().score(), moussa.result().score(), fatou.result().score()) == (2, 4, 1)
 
-expect streaks_after(awa(), [1, 1, 1, 1, 1]) == [3, 3, 2, 0, 2]
-expect streaks_after(result_of("Awa", sheet_w, []), [0, 1, 2, 3, 4]) == [0, 1, 2, 3, 4]
+expect streaks_after(awa.result(), [1, 1, 1, 1, 1]) == [3, 3, 2, 0, 2]
+expect streaks_after(result_of("Awa", four_questions, []), [0, 1, 2, 3, 4]) == [0, 1, 2, 3, 4]
 
 test "there's no working on show, whatever the meter says" {
   ibou = result_of("Ibou", "n2/3,-1,inf", ["3 -2 0"])
@@ -42,8 +42,8 @@ test "the questions count in order" {
 test "a repeat moves no step on, though a mistake on one sets its step back" {
   var history = Logbook()
   history.add(shown(-3, 2, 0))
-  expect streaks_after(moussa(), [1; 5], history: history) == [4, 4, 2, 2, 1]
-  wrong = result_of("Awa", sheet_w, ["3 2 0"])
+  expect streaks_after(moussa.result(), [1; 5], history: history) == [4, 4, 2, 2, 1]
+  wrong = result_of("Awa", four_questions, ["3 2 0"])
   expect streaks_after(wrong, [1; 5], history: history) == [1, 1, 1, 0, 1]
 }
 
@@ -51,6 +51,6 @@ test "a plane that an earlier question pushes off the end of the record counts, 
   var history = Logbook()
   history.add(shown(1, -2, 1))
   for _ in 0..99 { history.add(shown(1, 0, 0)) }
-  expect streaks_after(result_of("Awa", sheet_w, ["", "1 -1/2 1"]), [1; 5], history: history)
+  expect streaks_after(result_of("Awa", four_questions, ["", "1 -1/2 1"]), [1; 5], history: history)
     == [2, 2, 1, 2, 1]
 }

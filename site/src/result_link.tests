@@ -1,6 +1,6 @@
 import test_tabs { css, open_tab, role }
 import ./axes { triple }
-import ./samples { awa, paper_with, sheet_w, thirteen }
+import ./samples { awa, paper_with, four_questions, thirteen }
 import ./student { awa_shown, record_shown, result_shown, set_streaks, sit }
 
 // Each form that a number can be entered in, and some that can't be read.
@@ -13,7 +13,7 @@ type Number = Int where 0 <= it < numbers.size
 type Entries = List<(Number, Number, Number)> where it.size <= 4
 
 test "a link opens the result that it was made from" (typed: Text, entries: Entries) {
-  sheet = Worksheet.read(sheet_w)
+  sheet = Worksheet.read(four_questions)
   var paper = Paper { name: name_from(typed) else "Sène" }
   for position, (a, b, c) in entries {
     paper.entries[position] = triple(numbers[a], numbers[b], numbers[c])
@@ -24,13 +24,13 @@ test "a link opens the result that it was made from" (typed: Text, entries: Entr
 }
 
 test "that holds for a decimal whose fraction has too many digits to type" {
-  (sheet, paper) = (Worksheet.read(sheet_w), paper_with("Awa", [".333333 1 0"]))
+  (sheet, paper) = (Worksheet.read(four_questions), paper_with("Awa", [".333333 1 0"]))
   expect read_result(result_code(sheet, paper))?.answers == paper.answers(sheet)
   expect paper.answers(sheet)[0] is not none
 }
 
 test "a link is refused wherever it's cut short" {
-  sheet = Worksheet.read(each(sheet_w, thirteen[..12].join(";")))
+  sheet = Worksheet.read(each(four_questions, thirteen[..12].join(";")))
   code = result_code(sheet, paper_with(each("A", "Aw", "Awa", "\"}]}"), ["3 -2 0", "1 1/2 1"]))
   expect read_result(code) is not none
   for size in 0..code.size { expect read_result(code.first_bytes(size)) is none }
@@ -43,7 +43,7 @@ fn forged(name: Str, sheet: Str, answers: Str) -> Result? {
 }
 
 // Links that have been handed out have to go on opening.
-expect forged(awa().name, sheet_w, `"3 -2 0","1 1/2 1","4 6 2",""`) == awa()
+expect forged(awa.name, four_questions, `"3 -2 0","1 1/2 1","4 6 2",""`) == awa.result()
 
 test "a link is refused if it holds what no student could have handed in" {
   expect forged(each("", " ", " Awa", "x".repeat(41)), "b1,1,0", `""`) is none
@@ -54,8 +54,8 @@ test "a link is refused if it holds what no student could have handed in" {
 
 test "another browser marks a copied link the same, and saves nothing" with test_tabs {
   set_time_limit(120s)
-  tab = open_tab("/?sheet={sheet_w}")
-  sit(tab, awa_shown[0], ["3 -2 0", "1 1/2 1", "4 6 2"])
+  tab = open_tab("/?sheet={four_questions}")
+  sit(tab, awa.name, awa.entries)
   tab.click("Copy link")
   link = "/?{query_of(tab.copied())}"
 
@@ -67,7 +67,7 @@ test "another browser marks a copied link the same, and saves nothing" with test
   teacher.click(css(".marks li:nth-child(2) button"))
   expect teacher.texts(css(".solution strong")) == ["Lost sign."]
   expect record_shown(teacher) == ([4, 4, 4, 4, 4], []) and student.all_saved(teacher) == before
-  teacher.visit("/?sheet={sheet_w}")
+  teacher.visit("/?sheet={four_questions}")
   expect teacher.is_visible("Your name")
 
   for cut in [1, 10] {
@@ -79,7 +79,7 @@ test "another browser marks a copied link the same, and saves nothing" with test
 
   teacher.visit(link)
   teacher.click("Français")
-  expect result_shown(teacher)[..2] == [awa_shown[0], "2 sur 4"]
+  expect result_shown(teacher)[..2] == [awa.name, "2 sur 4"]
 }
 
 fn query_of(link: Text?) -> Text { link?.cut('?').1 else panic("no link was copied") }

@@ -1,4 +1,4 @@
-// Short ways to write values in tests.
+// Short ways to write values in tests, and the worksheets and students that tests share.
 import ./axes { Triple, triple }
 import ./fraction { Value }
 import ./paper { Name, Paper }
@@ -15,8 +15,9 @@ pub fn values(text: Str) -> Triple<Value> {
 
 pub fn plane_at(text: Str) -> Plane { Plane.through(values(text)) else panic("that isn't a plane") }
 
-// The ticket's worksheet. Its answers are (3 -2 0); 1, -1/2, 1; (2 3 1); and inf, 1, 1/2.
-pub const sheet_w = "n2/3,-1,inf;b1,-2,1;n1/2,1/3,1;b0,1,2"
+// The worksheet that most tests use. Its answers are (3 -2 0); 1, -1/2, 1; (2 3 1); and inf, 1,
+// 1/2.
+pub const four_questions = "n2/3,-1,inf;b1,-2,1;n1/2,1/3,1;b0,1,2"
 
 // Thirteen questions, of which no two are parallel.
 pub const thirteen: List<Text> = [
@@ -46,37 +47,39 @@ pub fn link_of(name: Name, sheet: Str, entries: [Text]) -> Text {
   "https://lab.example/planes/?result={result_code(sheet_of(sheet), paper_with(name, entries))}"
 }
 
-// The results for W that the ticket gives.
-pub fn awa() -> Result {
-  result_of("Awa N'Diaye & Sène; #2", sheet_w, ["3 -2 0", "1 1/2 1", "4 6 2", ""])
+// What a student handed in for `four_questions`.
+pub data Student { name: Name, entries: List<Text> }
+
+pub fn Student.result(self) -> Result { result_of(@name, four_questions, @entries) }
+pub fn Student.link(self) -> Text { link_of(@name, four_questions, @entries) }
+
+// Loses a sign on question 2, and leaves question 4 unanswered. Her name is hard to put in a link.
+pub const awa = Student {
+  name: "Awa N'Diaye & Sène; #2",
+  entries: ["3 -2 0", "1 1/2 1", "4 6 2", ""],
 }
 
-pub fn moussa() -> Result {
-  result_of("Moussa", sheet_w, ["3 -2 0", "1 -1/2 1", "2 3 1", "inf 1 1/2"])
-}
+// Gets all four right.
+pub const moussa = Student { name: "Moussa", entries: ["3 -2 0", "1 -1/2 1", "2 3 1", "inf 1 1/2"] }
 
-pub fn fatou() -> Result {
-  result_of("Fatou", sheet_w, ["3 2 0", "2 -1 2", "0,5 0,33 1", "1 1 1/2"])
-}
+// Loses a sign on question 1, skips the reciprocals on 3, and mishandles the parallel axis on 4.
+pub const fatou = Student { name: "Fatou", entries: ["3 2 0", "2 -1 2", "0,5 0,33 1", "1 1 1/2"] }
 
-// The ticket's seven lines.
-pub fn pasted_lines() -> List<Text> {
-  first = link_of(awa().name, sheet_w, ["3 -2 0", "1 1/2 1", "4 6 2", ""])
-  [
-    first,
-    link_of("Moussa", sheet_w, ["3 -2 0", "1 -1/2 1", "2 3 1", "inf 1 1/2"]),
-    "",
-    link_of("Fatou", sheet_w, ["3 2 0", "2 -1 2", "0,5 0,33 1", "1 1 1/2"]),
-    first,
-    link_of("Ibou", "n2/3,-1,inf", ["3 -2 0"]),
-    "hello",
-  ]
-}
+// Loses a sign on question 2, as Awa does.
+pub const khady = Student { name: "Khady", entries: ["3 -2 0", "1 1/2 1", "2 3 1", "inf 1 1/2"] }
 
-// Three more results for W, from the ticket for follow-ups.
-pub fn khady_line() -> Text {
-  link_of("Khady", sheet_w, ["3 -2 0", "1 1/2 1", "2 3 1", "inf 1 1/2"])
-}
+// Both loses a sign and mishandles the parallel axis on question 1.
+pub const omar = Student { name: "Omar", entries: ["3 2 1"] }
 
-pub fn omar_line() -> Text { link_of("Omar", sheet_w, ["3 2 1"]) }
-pub fn aminata_line() -> Text { link_of("Aminata", sheet_w, ["3/2 -1 0", "", "1 1 1"]) }
+// Leaves a fraction on question 1, and misreads the crossings on 3.
+pub const aminata = Student { name: "Aminata", entries: ["3/2 -1 0", "", "1 1 1"] }
+
+// Lines for a teacher to paste in Class. One is blank.
+pub fn three_results() -> List<Text> { [awa.link(), moussa.link(), "", fatou.link()] }
+
+pub fn result_for_another_sheet() -> Text { link_of("Ibou", "n2/3,-1,inf", ["3 -2 0"]) }
+
+// After the three results, line 5 repeats one, and lines 6 and 7 can't be counted.
+pub fn untidy_lines() -> List<Text> {
+  three_results() + [awa.link(), result_for_another_sheet(), "hello"]
+}

@@ -1,11 +1,11 @@
 import test_tabs { BrowserTab, css, open_tab, role }
-import ./samples { sheet_w, thirteen }
+import ./samples { four_questions, thirteen }
 import ./second_press { Layout }
 import ./student { NoLayout, enter, open_with, saved_standing, sign }
 
 with test_tabs, Layout = NoLayout {}
 
-const link = "/?sheet={sheet_w}"
+const link = "/?sheet={four_questions}"
 
 fn typed(tab: BrowserTab) -> List<Text> { ["h", "k", "l"].map(index => tab.value(index)) }
 

@@ -125,13 +125,16 @@ pub fn hand_in(tab: BrowserTab) {
   tab.click("Hand it in")
 }
 
-// Does the worksheet that's open. An empty entry is left untouched.
-pub fn sit(tab: BrowserTab, name: Str, entries: [Str]) {
+// Starts the worksheet that's open, and answers it. An empty entry is left untouched.
+pub fn fill_in(tab: BrowserTab, name: Str, entries: [Text]) {
   sign(tab, name)
   for i, entry in entries {
     if entry != "" { enter(tab, i + 1, entry) }
   }
+}
 
+pub fn sit(tab: BrowserTab, name: Str, entries: [Text]) {
+  fill_in(tab, name, entries)
   hand_in(tab)
 }
 
@@ -146,6 +149,7 @@ pub fn result_shown(tab: BrowserTab) -> List<Text> {
   shown
 }
 
+// What `result_shown` gives for the Awa of samples.tests.
 pub const awa_shown: List<Text> = [
   "Awa N'Diaye & Sène; #2",
   "2 of 4",

@@ -1,8 +1,8 @@
 import ./bank
-import ./samples { plane_at, sheet_w, thirteen }
+import ./samples { plane_at, four_questions, thirteen }
 
 test "a link sets its questions in order" {
-  expect Worksheet.read(sheet_w).questions == [
+  expect Worksheet.read(four_questions).questions == [
     Question { direction: :naming, plane: plane_at("2/3 -1 inf") },
     Question { direction: :building, plane: plane_at("1 -1/2 1") },
     Question { direction: :naming, plane: plane_at("1/2 1/3 1") },
@@ -28,7 +28,7 @@ test "a question that no link could set is at fault" {
   expect Worksheet.read(text) fails Fault { number: 1, reason: :unaskable }
 }
 
-expect Worksheet.read("n4/6,−1,∞; b+1,-2,1;n0.5,1/3,1;b0,1,2").text() == sheet_w
+expect Worksheet.read("n4/6,−1,∞; b+1,-2,1;n0.5,1/3,1;b0,1,2").text() == four_questions
 
 test "every question's text reads back as that question" {
   for question in bank.questions(each(Direction.naming, Direction.building)) {
@@ -39,7 +39,7 @@ test "every question's text reads back as that question" {
 expect Worksheet.read("n1,1/2,-1/3;b1,0,0;b1,-2,3").turned([2, 0])
   == Worksheet.read("b3,1,-2;n-1/3,1,1/2")
 
-expect Worksheet.read(sheet_w).turned([]) is none
+expect Worksheet.read(four_questions).turned([]) is none
 
 test "every question can still be set by a link once it's turned" {
   for question in bank.questions(each(Direction.naming, Direction.building)) {
