@@ -3,49 +3,43 @@ import ./axes { triple }
 import ./bank
 import ./plane { Plane }
 import ./question { Direction }
-import ./samples { plane_at, values }
+import ./samples { plane_at, progress_at, streaks_of, values }
 
 // The answer is (1 -2 0), which needs every step but the last.
 fn started() -> Attempt {
   Attempt(Question { direction: :naming, plane: plane_at("1 -1/2 inf") }, :picked)
 }
 
-fn progress_at(streak: Int) -> Progress {
-  var progress = Progress()
-  for _ in 0..streak { progress.credit(Step.all, had_working: false) }
-  progress
-}
-
-fn streaks_after(answers: [Str], from: Int) -> List<Int> {
-  var attempt = started(), progress = progress_at(from)
+fn after_answering(answers: [Str], streaks: [Int]) -> List<Int> {
+  var attempt = started(), progress = progress_at(streaks)
   for answer in answers { attempt.submit(values(answer), Logbook(), edit progress) }
-  Step.all.map(step => Int(progress.streak(step)))
+  streaks_of(progress)
 }
 
 test "a right first try counts once, for the steps that were tested" {
-  expect streaks_after(["1 -2 0"], from: 2) == [3, 3, 3, 3, 2]
-  expect streaks_after(["1 -2 0", "1 -2 0", "1 2 0"], from: 2) == [3, 3, 3, 3, 2]
+  expect after_answering(["1 -2 0"], [2; 5]) == [3, 3, 3, 3, 2]
+  expect after_answering(["1 -2 0", "1 -2 0", "1 2 0"], [2; 5]) == [3, 3, 3, 3, 2]
 }
 
 test "putting a mistake right doesn't undo the relapse" {
-  expect streaks_after(["1 2 0", "1 -2 0"], from: 4) == [4, 4, 4, 0, 4]
-  expect streaks_after(["1 2 0", "1 -2 1", "1 -2 0"], from: 2) == [2, 2, 0, 0, 2]
+  expect after_answering(["1 2 0", "1 -2 0"], [4; 5]) == [4, 4, 4, 0, 4]
+  expect after_answering(["1 2 0", "1 -2 1", "1 -2 0"], [2; 5]) == [2, 2, 0, 0, 2]
 }
 
 test "while one step is worked out, the others earn nothing" {
-  var attempt = started(), progress = progress_at(3)
+  var attempt = started(), progress = progress_at([3; 5])
   progress.relapse([:skipped_reciprocals])
   attempt.submit(values("1 -2 0"), Logbook(), edit progress)
-  expect Step.all.map(step => Int(progress.streak(step))) == [3, 1, 3, 3, 3]
+  expect streaks_of(progress) == [3, 1, 3, 3, 3]
 }
 
 test "giving up shows all the working, and copying it earns nothing" {
-  var attempt = started(), progress = progress_at(3)
+  var attempt = started(), progress = progress_at([3; 5])
   attempt.give_up(Logbook())
   expect Step.all.map(step => attempt.help(step, progress))
     == [:worked, :worked, :worked, :worked, :gone]
   attempt.submit(values("1 -2 0"), Logbook(), edit progress)
-  expect progress == progress_at(3) and not attempt.is_solved()
+  expect progress == progress_at([3; 5]) and not attempt.is_solved()
 }
 
 test "a student who's always right masters every step within 25 questions" {
@@ -71,14 +65,16 @@ test "only a link is held back by the record, whatever the entry's direction and
     (triple(1, 2, 0), false),
     (triple(-2, 1, 0), false),
   )
-  var attempt = Attempt(started().question, source), progress = progress_at(2), history = Logbook()
+  var attempt = Attempt(started().question, source)
+  var progress = progress_at([2; 5])
+  var history = Logbook()
   history.add(Entry { direction, indices, outcome })
   for _ in 0..99 {
     history.add(Entry { direction, indices: triple(1, 1, 1), outcome })
   }
 
   attempt.submit(values("1 -2 0"), history, edit progress)
-  expect Step.all.map(step => Int(progress.streak(step)))
+  expect streaks_of(progress)
     == if source is :linked | :worksheet and is_parallel {
       [2, 2, 2, 2, 2]
     } else {

@@ -5,7 +5,8 @@ import ./samples {
 }
 import ./second_press { Layout }
 import ./student {
-  NoLayout, all_saved, enter, hand_in, helped, open_with, record_shown, result_shown, sign, sit,
+  NoLayout, all_saved, enter, hand_in, helped, open_with, record_shown, result_shown, set_draft,
+  sign, sit,
 }
 
 with test_tabs, Layout = NoLayout {}
@@ -186,7 +187,7 @@ test "follow-ups are copied in French on a small phone, and nothing that's saved
   set_time_limit(120s)
   tab = open_with([1, 2, 3, 4, 0], "/?build=1,-2,0")
   tab.click("Show me")
-  tab.store(:local, "crystal-draft", `{"codes":["b1,1,0"]}`)
+  set_draft(tab, ["b1,1,0"])
   tab.resize(340, 700)
   tab.click("Français")
   before = all_saved(tab)

@@ -1,15 +1,8 @@
-import json
 import test_tabs { BrowserTab, css, open_tab }
 import ./samples { four_questions, thirteen }
-import ./student { slide }
+import ./student { open_explore, set_draft, slide }
 
 with test_tabs
-
-fn open_explore() -> BrowserTab {
-  tab = open_tab("/")
-  tab.click("Explore")
-  tab
-}
 
 fn add(tab: BrowserTab, crossings: Str, way: Str) {
   slide(tab, crossings)
@@ -60,7 +53,7 @@ test "a plane is added just where a link could set it, and an empty draft has no
 
 test "a twelfth question is added, and a thirteenth is refused" {
   tab = open_explore()
-  tab.store(:local, "crystal-draft", "\{\"codes\":{json.encode(thirteen[..11])}}")
+  set_draft(tab, thirteen[..11])
   add(tab, "1 1 1", "name")
   add(tab, "1/2 1 inf", "build")
   expect tasks(tab).size == 12

@@ -106,9 +106,7 @@ fn Model.follow(edit self, tab: BrowserTab, move: Move) {
       if @is_recorded { @open([]) }
     }
     :start_over(is_sure) => {
-      tab.click("Record")
-      tab.click("New student")
-      tab.click(if is_sure { "Erase" } else { "Cancel" })
+      student.start_over(tab, is_sure: is_sure)
       if is_sure { self = Model { pips: [0, 0, 0, 0, 0] } }
     }
   }
@@ -169,9 +167,7 @@ test "an answer in one tab doesn't bring back what another has erased" {
   first = student.open_with([3, 3, 3, 3, 3], "/?name=1,1/2,1")
   student.answer(first, "1 3 1")
   second = open_tab("/")
-  second.click("Record")
-  second.click("New student")
-  second.click("Erase")
+  student.start_over(second)
   student.answer(first, "1 2 1")
   first.click("Record")
   expect student.pips(first) == [0, 0, 0, 0, 0] and first.texts(css("h2")) == ["No questions yet"]

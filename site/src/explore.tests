@@ -1,14 +1,8 @@
 import test_tabs { BrowserTab, css, open_tab, wait }
 import ./second_press { Layout }
-import ./student { NoLayout, answer, slide, verdict }
+import ./student { NoLayout, answer, open_explore, slide, verdict }
 
 with test_tabs, Layout = NoLayout {}
-
-fn open_explore() -> BrowserTab {
-  tab = open_tab("/")
-  tab.click("Explore")
-  tab
-}
 
 test "the indices and their working follow the crossings" {
   tab = open_explore()

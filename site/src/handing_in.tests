@@ -2,8 +2,8 @@ import test_tabs { BrowserTab, css, open_tab, role }
 import ./samples { awa, four_questions, moussa }
 import ./second_press { Layout }
 import ./student {
-  NoLayout, awa_shown, enter, fill_in, hand_in, helped, lines, open_with, record_shown,
-  result_shown, saved_standing, sign, sit,
+  NoLayout, awa_shown, enter, fill_in, hand_in, helped, lines, new_student, open_with, record_shown,
+  result_shown, saved_papers, saved_standing, set_draft, sign, sit, start_over,
 }
 
 with test_tabs, Layout = NoLayout {}
@@ -44,7 +44,7 @@ test "handing in asks first, and then marks the answers as they last were" {
 
 test "no second tab, reload, Back or other spelling changes a result or counts it again" {
   first = filled_in_by_awa()
-  first.store(:local, "crystal-draft", `{"codes":["b1,1,0"]}`)
+  set_draft(first, ["b1,1,0"])
   second = open_tab(link)
   second.click("Hand in")
   hand_in(first)
@@ -57,8 +57,7 @@ test "no second tab, reload, Back or other spelling changes a result or counts i
   first.visit(link.replace("1/2", "0.5"))
   expect result_shown(first) == awa_shown and record_shown(second) == after_awa
 
-  first.click("New student")
-  first.click("Erase")
+  new_student(first)
   sign(first, "Moussa")
   expect first.count(css(".answered")) == 0 and record_shown(second) == ([0, 0, 0, 0, 0], [])
   second.click("Explore")
@@ -68,7 +67,7 @@ test "no second tab, reload, Back or other spelling changes a result or counts i
 test "a tab that slept through the handing in can't change an answer, or hand in again" {
   tab = filled_in_by_awa()
   before = saved_standing(tab)
-  papers = tab.stored(:local, "crystal-papers") else panic("nothing was saved")
+  papers = saved_papers(tab) else panic("nothing was saved")
   tab.store(:local, "crystal-papers", papers.replace("false", "true"), is_heard: false)
   if each(true, false) { hand_in(tab) } else { tab.type("h", "1") }
   expect result_shown(tab) == awa_shown and saved_standing(tab) == before
@@ -165,7 +164,7 @@ fn expect_to_count_once(moves: [Move]) {
       }
       :switch_tab => tabs.reverse()
       :start_over => {
-        for target in ["Record", "New student", "Erase"] { watcher.click(target) }
+        start_over(watcher)
         (is_signed, is_handed_in, is_right, pips) = (false, false, none, [0, 0, 0, 0, 0])
       }
     }

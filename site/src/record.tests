@@ -1,5 +1,5 @@
 import test_tabs { BrowserTab, css, open_tab }
-import ./student { answer, build, pips }
+import ./student { answer, build, new_student, pips }
 
 with test_tabs
 
@@ -39,11 +39,9 @@ test "the record has each question once, by its first try" {
 
 test "starting over asks first, and then erases everything" {
   tab = after_four_questions()
-  tab.click("New student")
-  tab.click("Cancel")
+  new_student(tab, is_sure: false)
   expect pips(tab) == [1, 1, 0, 0, 0]
-  tab.click("New student")
-  tab.click("Erase")
+  new_student(tab)
   expect pips(tab) == [0, 0, 0, 0, 0] and tab.texts(css("h2")) == ["No questions yet"]
   expect tab.is_visible("The questions that you answer will be listed here.")
   tab.click("Practice")

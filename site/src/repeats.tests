@@ -1,16 +1,12 @@
 // A linked question earns nothing if the Record already has its plane.
 import test_tabs { BrowserTab, css, open_tab }
 import ./second_press { Layout }
-import ./student { NoLayout, answer, build, open_with, pips, says_repeat, verdict }
+import ./student { NoLayout, answer, build, open_with, pips, says_repeat, start_over, verdict }
 
 with test_tabs, Layout = NoLayout {}
 
 // The answer is (3 -2 0), which tests every step.
 const link = "/?name=2/3,-1,inf"
-
-fn start_over(tab: BrowserTab) {
-  for target in ["Record", "New student", "Erase", "Practice"] { tab.click(target) }
-}
 
 test "an answer that's been shown earns nothing when its link is reopened" {
   tab = open_with([1, 1, 1, 1, 1], link)
@@ -126,6 +122,7 @@ test "over any run of links, a plane's family counts just the first time" (turns
   for turn in turns {
     (:solve(setting) | :give_up(setting) | :leave(setting)) = turn else {
       start_over(tab)
+      tab.click("Practice")
       recorded = Set()
 
       // With working on show, a right answer wouldn't always earn a pip.

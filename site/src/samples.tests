@@ -1,8 +1,10 @@
 // Short ways to write values in tests, and the worksheets and students that tests share.
+import json
 import ./axes { Triple, triple }
 import ./fraction { Value }
 import ./paper { Name, Paper }
 import ./plane { Plane }
+import ./progress { Progress, Step }
 import ./result { Result }
 import ./result_link { result_code }
 import ./worksheet { Worksheet }
@@ -14,6 +16,20 @@ pub fn values(text: Str) -> Triple<Value> {
 }
 
 pub fn plane_at(text: Str) -> Plane { Plane.through(values(text)) else panic("that isn't a plane") }
+
+// Progress as it's saved. Here and below, streaks are in the order of the steps.
+pub fn progress_json(streaks: [Int]) -> Text {
+  pairs = Step.all.map(step => "[\"{step.name}\",{streaks[Int(step)]}]")
+  "\{\"streaks\":[{pairs.join(",")}]}"
+}
+
+pub fn progress_at(streaks: [Int]) -> Progress {
+  json.try_decode<Progress>(progress_json(streaks)) else panic("those aren't streaks")
+}
+
+pub fn streaks_of(progress: Progress) -> List<Int> {
+  Step.all.map(step => Int(progress.streak(step)))
+}
 
 // The worksheet that most tests use. Its answers are (3 -2 0); 1, -1/2, 1; (2 3 1); and inf, 1,
 // 1/2.

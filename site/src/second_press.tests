@@ -1,7 +1,7 @@
 import test_tabs { BrowserTab, css, wait }
 import vectors { vec2 }
 import ./pointing { Pointer, bring_up, crossings_shown, middle_of, open_sized, press_at, stop_on }
-import ./student { all_saved, build, enter, hand_in, sign, turn_to, verdict }
+import ./student { all_saved, build, enter, hand_in, saved_papers, sign, turn_to, typed, verdict }
 
 with test_tabs
 
@@ -64,7 +64,7 @@ fn expect_no_change(
   pointer: Pointer,
   button: Str,
   place: (F64, F64),
-  entries: fn() -> Text,
+  entries: fn() -> Text?,
 ) {
   bring_up(tab, button)
   box = tab.bounding_box(button)
@@ -84,8 +84,6 @@ fn expect_no_change(
   expect entries() == before
 }
 
-fn papers(tab: BrowserTab) -> Text { tab.stored(:local, "crystal-papers") else "" }
-
 test "no second press changes a worksheet, between any two kinds of question" {
   set_time_limit(120s)
   (tab, pointer) = open_on_each_screen("/?sheet=n1,1/2,1/3;n2/3,-1,inf;b1,-2,1;b0,1,2")
@@ -94,7 +92,7 @@ test "no second press changes a worksheet, between any two kinds of question" {
     for place in places {
       wait(2s)
       turn_to(tab, number)
-      expect_no_change(tab, pointer, "Next question", place, () => papers(tab))
+      expect_no_change(tab, pointer, "Next question", place, () => saved_papers(tab))
     }
   }
 }
@@ -105,17 +103,17 @@ test "nor does one after another button that gives way to a question" {
   for i, place in places {
     tab.visit("/?sheet=b1,-2,1;b0,1,{i - 2}")
     tab.type("Your name", "Awa")
-    expect_no_change(tab, pointer, "Start", place, () => papers(tab))
+    expect_no_change(tab, pointer, "Start", place, () => saved_papers(tab))
     wait(2s)
     tab.press_in("Hand in", "enter")
     wait(1s)
-    expect_no_change(tab, pointer, "Cancel", place, () => papers(tab))
+    expect_no_change(tab, pointer, "Cancel", place, () => saved_papers(tab))
   }
 }
 
 fn practice_entries(tab: BrowserTab) -> Text {
-  typed = if tab.is_visible("h") { ["h", "k", "l"].map(it => tab.value(it)) } else { [] }
-  "{typed.join(" ")} | {crossings_shown(tab)} | {verdict(tab)}"
+  indices = if tab.is_visible("h") { typed(tab) } else { [] }
+  "{indices.join(" ")} | {crossings_shown(tab)} | {verdict(tab)}"
 }
 
 test "no second press on Next plane enters anything, or shows the solution" {

@@ -1,13 +1,11 @@
 import test_tabs { BrowserTab, css, open_tab, role }
 import ./samples { four_questions, thirteen }
 import ./second_press { Layout }
-import ./student { NoLayout, enter, open_with, saved_standing, sign }
+import ./student { NoLayout, enter, open_with, saved_standing, sign, start_over, typed }
 
 with test_tabs, Layout = NoLayout {}
 
 const link = "/?sheet={four_questions}"
-
-fn typed(tab: BrowserTab) -> List<Text> { ["h", "k", "l"].map(index => tab.value(index)) }
 
 test "a link that breaks a rule names the first question at fault, and leads on to Practice" {
   (query, reason) = each(
@@ -94,7 +92,8 @@ test "New student erases a worksheet that's been started" {
   tab = open_tab(link)
   sign(tab, "Awa")
   enter(tab, 1, "3 2 0")
-  for target in ["Leave", "Record", "New student", "Erase"] { tab.click(target) }
+  tab.click("Leave")
+  start_over(tab)
   tab.visit(link)
   sign(tab, "Moussa")
   expect typed(tab) == ["", "", ""]

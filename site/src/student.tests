@@ -1,9 +1,10 @@
 // What a student does on the page, for page tests.
+import json
 import test_tabs { BrowserTab, TabStorageArea, css, open_tab }
 import ./axes { Axis }
 import ./progress { Step }
 import ./rail { place_of }
-import ./samples { values }
+import ./samples { progress_json, values }
 import ./second_press { Layout }
 
 // With this, a click measures nothing, and so a test can stay in the quicker, simulated browser.
@@ -13,9 +14,15 @@ pub NoLayout is Layout {
   fn exists(self) -> Bool { false }
 }
 
-// Types three indices, as in "1 -2 0", and has them checked.
-pub fn answer(tab: BrowserTab, indices: Str) {
+// Types up to three indices, as in "1 -2 0".
+pub fn type_indices(tab: BrowserTab, indices: Str) {
   for i, index in indices.words().list() { tab.type(["h", "k", "l"][i], index) }
+}
+
+pub fn typed(tab: BrowserTab) -> List<Text> { ["h", "k", "l"].map(index => tab.value(index)) }
+
+pub fn answer(tab: BrowserTab, indices: Str) {
+  type_indices(tab, indices)
   tab.click("Check")
 }
 
@@ -34,9 +41,18 @@ pub fn open_with(streaks: [Int], address: Str) -> BrowserTab {
   tab
 }
 
+pub fn open_explore() -> BrowserTab {
+  tab = open_tab("/")
+  tab.click("Explore")
+  tab
+}
+
 pub fn set_streaks(tab: BrowserTab, streaks: [Int]) {
-  pairs = Step.all.map(step => "[\"{step.name}\",{streaks[Int(step)]}]")
-  tab.store(:local, "crystal-progress", "\{\"streaks\":[{pairs.join(",")}]}")
+  tab.store(:local, "crystal-progress", progress_json(streaks))
+}
+
+pub fn set_draft(tab: BrowserTab, codes: [Text]) {
+  tab.store(:local, "crystal-draft", "\{\"codes\":{json.encode(codes)}}")
 }
 
 // A saved Record with one entry.
@@ -112,13 +128,14 @@ pub fn turn_to(tab: BrowserTab, number: Int) { tab.click(css(".bar nav :nth-chil
 // Enters three indices or crossings for a worksheet's question.
 pub fn enter(tab: BrowserTab, number: Int, entry: Str) {
   turn_to(tab, number)
-  if not tab.is_visible("Name this plane") { return slide(tab, entry) }
-  for i, index in entry.words().list() { tab.type(["h", "k", "l"][i], index) }
+  if tab.is_visible("Name this plane") { type_indices(tab, entry) } else { slide(tab, entry) }
 }
 
 pub fn saved_standing(tab: BrowserTab) -> (Text?, Text?) {
   (tab.stored(:local, "crystal-progress"), tab.stored(:local, "crystal-log"))
 }
+
+pub fn saved_papers(tab: BrowserTab) -> Text? { tab.stored(:local, "crystal-papers") }
 
 pub fn hand_in(tab: BrowserTab) {
   tab.click("Hand in")
@@ -163,6 +180,18 @@ pub const awa_shown: List<Text> = [
 pub fn record_shown(tab: BrowserTab) -> (List<Int>, List<Text>) {
   tab.click("Record")
   (pips(tab), tab.texts(css("tbody tr")))
+}
+
+// Chooses "New student" on a screen that has it, and answers the dialog.
+pub fn new_student(tab: BrowserTab, is_sure: Bool = true) {
+  tab.click("New student")
+  tab.click(if is_sure { "Erase" } else { "Cancel" })
+}
+
+// Goes to the Record for "New student", and stays there.
+pub fn start_over(tab: BrowserTab, is_sure: Bool = true) {
+  tab.click("Record")
+  new_student(tab, is_sure: is_sure)
 }
 
 pub fn all_saved(tab: BrowserTab) -> List<(Text, Text?)> {

@@ -1,10 +1,8 @@
 import test_tabs { BrowserTab, css }
 import ./pointing { crossings_shown, open_sized }
-import ./student { hand_in, set_streaks, sign, turn_to }
+import ./student { hand_in, saved_papers, set_streaks, sign, turn_to, typed }
 
 with test_tabs
-
-fn typed(tab: BrowserTab) -> Text { ["h", "k", "l"].map(index => tab.value(index)).join(" ") }
 
 fn press_keys(tab: BrowserTab, keys: Str) {
   for key in keys.words() { tab.press(key) }
@@ -34,9 +32,9 @@ test "undo and redo work on what's been typed since the question opened" {
   tab = open_worksheet()
   for _ in 0..2 {
     press_keys(tab, "1 tab 2 tab 3 ctrl+z")
-    expect typed(tab) == "1 2 "
+    expect typed(tab) == ["1", "2", ""]
     tab.press("ctrl+y")
-    expect typed(tab) == "1 2 3"
+    expect typed(tab) == ["1", "2", "3"]
     tab.press("enter")
   }
 }
@@ -63,12 +61,8 @@ test "however a worksheet's question is left, its typing can't be undone or redo
     else => turn_to(tab, 1)
   }
 
-  expect typed(tab) == "1 2 3"
-  expect_nothing_to_undo(
-    tab,
-    "l",
-    () => "{typed(tab)} {tab.stored(:local, "crystal-papers") else ""}",
-  )
+  expect typed(tab) == ["1", "2", "3"]
+  expect_nothing_to_undo(tab, "l", () => "{typed(tab).join(" ")} {saved_papers(tab) else ""}")
 }
 
 test "nor can the indices or a hint's blanks in Practice" {
@@ -86,7 +80,7 @@ test "nor can the indices or a hint's blanks in Practice" {
   }
 
   expect tab.is_visible("Question 3")
-  expect_nothing_to_undo(tab, field, () => "{typed(tab)} {tab.value(field)}")
+  expect_nothing_to_undo(tab, field, () => "{typed(tab).join(" ")} {tab.value(field)}")
 }
 
 test "a slider that's held as the question changes doesn't move the next one's crossing" {
