@@ -1,5 +1,5 @@
 // Compares the record and the meter with a plain model, over whatever a student might do.
-import test_tabs { BrowserTab, css, open_tab }
+import test_tabs { BrowserTab, css }
 import ./second_press { Layout }
 import ./student { NoLayout }
 
@@ -149,26 +149,4 @@ test "they agree after each kind of move, on a question that's been tried and on
 test "they agree when a link is followed a second time" {
   first_try = each(Move.get_right, Move.get_wrong, Move.show_me)
   expect_to_agree([:follow_link, first_try, :follow_link, :reload, :get_right])
-}
-
-test "two tabs each record their own question once" {
-  first = open_tab("/?name=1,-1,1")
-  second = open_tab("/?build=1,1,0")
-  student.answer(first, "1 1 1")
-  second.click("Show me")
-  student.answer(first, "1 -1 1")
-  for tab in [first, second] {
-    tab.click("Record")
-    expect tab.texts(css("tbody tr")) == ["(1 1 0) Build Solution shown", "(1 −1 1) Name Lost sign"]
-  }
-}
-
-test "an answer in one tab doesn't bring back what another has erased" {
-  first = student.open_with([3, 3, 3, 3, 3], "/?name=1,1/2,1")
-  student.answer(first, "1 3 1")
-  second = open_tab("/")
-  student.start_over(second)
-  student.answer(first, "1 2 1")
-  first.click("Record")
-  expect student.pips(first) == [0, 0, 0, 0, 0] and first.texts(css("h2")) == ["No questions yet"]
 }

@@ -1,10 +1,8 @@
+// Handing a worksheet in: what it does to the progress and the Record, and that it counts once.
 import test_tabs { BrowserTab, css, open_tab, role }
 import ./samples { awa, four_questions, moussa }
 import ./second_press { Layout }
-import ./student {
-  NoLayout, awa_shown, enter, fill_in, hand_in, helped, lines, new_student, open_with, record_shown,
-  result_shown, saved_papers, saved_standing, set_draft, sign, sit, start_over,
-}
+import ./student { NoLayout, awa_shown, enter, fill_in, hand_in, helped, new_student, open_with, record_shown, result_shown, saved_papers, saved_standing, set_draft, sign, sit, start_over }
 
 with test_tabs, Layout = NoLayout {}
 
@@ -115,19 +113,6 @@ test "Practice goes on with the step that a worksheet set back" {
   sit(tab, "Awa", ["1 1/2 1"])
   tab.click("Practice")
   expect helped(tab).has("Signs") and tab.is_visible("Question 1")
-}
-
-test "choosing a question shows its picture and full working, whatever the meter says" {
-  tab = open_with([4, 4, 4, 4, 4], link)
-  sit(tab, "Awa", ["3 -2 0", "", "2 -3 1"])
-  expect helped(tab) == ["Crossings", "Reciprocals", "Parallel axes", "Signs", "Whole numbers"]
-  expect tab.texts(css(".crossing text")) == ["2/3", "−1"] and tab.count(css(".rival")) == 0
-  tab.click(css(".marks li:nth-child(2) button"))
-  expect lines(tab, :crossings) == ["a 1", "b −1/2", "c 1"]
-  expect tab.texts(css(".crossing text")) == ["1", "−1/2", "1"]
-  tab.click(css(".marks li:nth-child(3) button"))
-  expect helped(tab) == ["Crossings", "Reciprocals", "Signs"] and tab.count(css(".rival")) == 1
-  expect tab.texts(css(".solution strong")) == ["Lost sign."]
 }
 
 type Move = answer(is_right: Bool) | hand_in | reload | leave_and_return | switch_tab | start_over

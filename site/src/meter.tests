@@ -2,7 +2,7 @@ import test_tabs { BrowserTab, css, open_tab }
 import ./bank
 import ./question { Direction }
 import ./second_press { Layout }
-import ./student { NoLayout, open_with }
+import ./student { NoLayout, answer, open_with, pips, verdict }
 
 with test_tabs, Layout = NoLayout {}
 
@@ -45,4 +45,24 @@ test "each meter has a note just when a step is left that the chosen questions c
     tab.click(screen)
     expect says_only_by_naming(tab) == is_stuck
   }
+}
+
+test "an answer that needs no reciprocals is right, but doesn't move that step on" {
+  tab = open_with([2, 2, 2, 2, 2], "/?name=1/2,1/2,inf")
+  answer(tab, "1 1 0")
+  expect verdict(tab) == "Right: (1 1 0)" and pips(tab) == [2, 2, 3, 2, 2]
+}
+
+test "an answer that's right with the bottoms just dropped doesn't move Whole numbers on" {
+  // The reciprocals are 3/2, 3/2 and 0.
+  tab = open_with([4, 4, 4, 4, 3], "/?name=2/3,2/3,inf")
+  answer(tab, "3 3 0")
+  expect verdict(tab) == "Right: (3 3 0)" and pips(tab) == [4, 4, 4, 4, 3]
+}
+
+test "the last step to be mastered is celebrated" {
+  tab = open_with([4, 4, 4, 3, 4], "/?name=1,-1/2,inf")
+  answer(tab, "1 -2 0")
+  expect tab.texts(css(".news")).last()
+    == "All five steps are mastered. You can name planes unaided!"
 }

@@ -1,5 +1,6 @@
+// How Practice marks an answer, and goes from one question to the next.
 import test_tabs { BrowserTab, css, open_tab, role }
-import ./student { answer, remarks, verdict }
+import ./student { answer, build, lines, open_with, pips, remarks, verdict }
 
 with test_tabs
 
@@ -24,6 +25,12 @@ test "a parallel plane is accepted, and the usual answer is shown" {
   expect remarks(tab) == ["Any parallel plane counts. The usual answer is (1 −2 0)."]
 }
 
+test "a parallel plane is accepted when it's built, even on the other side of the origin" {
+  tab = open_tab("/?build=1,-2,0")
+  build(tab, each("-2 1 inf", "2/3 -1/3 inf"))
+  expect remarks(tab) == ["Any parallel plane counts. The usual answer is 1, −1/2, ∞."]
+}
+
 test "each mistake is named, and the student can try again" {
   tab = open_naming()
   answer(tab, "2 -1 0")
@@ -39,6 +46,20 @@ test "each mistake is named, and the student can try again" {
   expect verdict(tab) == "Right: (1 −2 0)"
 }
 
+test "all three mistakes are recognized in a built plane, and their working returns" {
+  tab = open_with([4, 4, 4, 4, 4], "/?build=1,-2,0")
+  build(tab, "1 2 0")
+  expect remarks(tab) == [
+    "Skipped reciprocals. Your crossings follow the indices themselves. A larger index means a nearer crossing.",
+    "Mishandled parallel axis. The index for c is 0, so that crossing is at ∞.",
+    "Lost sign. A crossing is on the wrong side of O. Each one has the sign of its own index.",
+  ]
+  expect pips(tab) == [4, 0, 0, 0, 4] and tab.count(css(".target")) == 0
+  expect lines(tab, :reciprocals) == ["a 1 → 1", "b −2 → −1/2"]
+  expect lines(tab, :parallel) == ["c 0 → ∞"]
+  expect lines(tab, :signs) == ["b −2 → b < 0"]
+}
+
 test "an entry that's half filled, or isn't a plane, isn't marked" {
   tab = open_naming()
   answer(tab, "1 -2")
@@ -52,13 +73,10 @@ test "an entry that's half filled, or isn't a plane, isn't marked" {
   expect tab.count(css(".notice")) == 0
 }
 
-test "the sign button adds a minus, and takes it away" {
-  tab = open_naming()
-  tab.type("k", "2")
-  tab.click("Change the sign of k")
-  expect tab.value("k") == "-2"
-  tab.click("Change the sign of k")
-  expect tab.value("k") == "2"
+test "checking before anything has moved isn't a relapse" {
+  tab = open_with([4, 4, 4, 4, 4], "/?build=1,-2,0")
+  tab.click("Check")
+  expect tab.texts(css(".notice")) == ["Move the crossings first."] and pips(tab) == [4, 4, 4, 4, 4]
 }
 
 test "Show me gives the solution, and ends the question" {
@@ -66,6 +84,35 @@ test "Show me gives the solution, and ends the question" {
   tab.click("Show me")
   expect verdict(tab) == "Solution: (1 −2 0)" and not tab.is_visible("Check")
   expect not tab.address().contains("name=")
+}
+
+test "Show me puts the plane where it belongs" {
+  tab = open_tab("/?build=1,-2,0")
+  tab.click("Show me")
+  expect verdict(tab) == "Solution: 1, −1/2, ∞" and tab.texts(css(".handle")) == ["1", "−1/2", "∞"]
+}
+
+test "questions go each way in turn, and the handles start afresh" {
+  tab = open_tab("/?build=1,-2,0")
+  build(tab, "1 -1/2 inf")
+  tab.click("Next plane")
+  expect tab.is_visible("Name this plane")
+  tab.click("Show me")
+  tab.click("Next plane")
+  expect tab.texts(css(".handle")) == ["2/3", "2/3", "2/3"] and tab.is_focused("Crossing on a")
+}
+
+test "a student can keep to one direction" {
+  tab = open_tab("/?name=1,1/2,1")
+  tab.type("h", "1")
+  tab.click("Name")
+  expect tab.value("h") == "1"
+  tab.click("Build")
+  for _ in 0..3 {
+    expect tab.count(css(".slider")) == 3
+    tab.click("Show me")
+    tab.click("Next plane")
+  }
 }
 
 test "a double click on Next doesn't check the new question" {

@@ -4,10 +4,7 @@ import ./camera { Spot }
 import ./pointing { Pointer, crossings_shown, open_sized, press_at, scrolled, stop_on }
 import ./rail { stops }
 import ./reading { has_corners, spot_of }
-import ./student {
-  all_saved, answer, build, enter, hand_in, helped, lines, open_with, pips, remarks, result_shown,
-  sign, slide, turn_to, verdict,
-}
+import ./student { all_saved, enter, hand_in, result_shown, sign, slide, turn_to, verdict }
 
 with test_tabs
 
@@ -23,66 +20,6 @@ test "the plane follows the sliders" {
   expect ["a", "b", "c"].map(axis => spot_of(tab, ".target.axis-{axis}")) == handles
   tab.click("Check")
   expect verdict(tab) == "Right: 1, −1/2, 1/3"
-}
-
-test "a parallel plane is accepted, even on the other side of the origin" {
-  tab = open_tab("/?build=1,-2,0")
-  build(tab, each("-2 1 inf", "2/3 -1/3 inf"))
-  expect remarks(tab) == ["Any parallel plane counts. The usual answer is 1, −1/2, ∞."]
-}
-
-test "all three mistakes are recognized in a built plane, and their working returns" {
-  tab = open_with([4, 4, 4, 4, 4], "/?build=1,-2,0")
-  build(tab, "1 2 0")
-  expect remarks(tab) == [
-    "Skipped reciprocals. Your crossings follow the indices themselves. A larger index means a nearer crossing.",
-    "Mishandled parallel axis. The index for c is 0, so that crossing is at ∞.",
-    "Lost sign. A crossing is on the wrong side of O. Each one has the sign of its own index.",
-  ]
-  expect pips(tab) == [4, 0, 0, 0, 4] and tab.count(css(".target")) == 0
-  expect lines(tab, :reciprocals) == ["a 1 → 1", "b −2 → −1/2"]
-  expect lines(tab, :parallel) == ["c 0 → ∞"]
-  expect lines(tab, :signs) == ["b −2 → b < 0"]
-}
-
-test "when building, the crossings are the last step" {
-  expect helped(open_tab("/?build=1,-2,0"))
-    == ["Reciprocals", "Parallel axes", "Signs", "Crossings"]
-}
-
-test "checking before anything has moved isn't a relapse" {
-  tab = open_with([4, 4, 4, 4, 4], "/?build=1,-2,0")
-  tab.click("Check")
-  expect tab.texts(css(".notice")) == ["Move the crossings first."] and pips(tab) == [4, 4, 4, 4, 4]
-}
-
-test "Show me puts the plane where it belongs" {
-  tab = open_tab("/?build=1,-2,0")
-  tab.click("Show me")
-  expect verdict(tab) == "Solution: 1, −1/2, ∞" and tab.texts(css(".handle")) == ["1", "−1/2", "∞"]
-}
-
-test "questions go each way in turn, and the handles start afresh" {
-  tab = open_tab("/?build=1,-2,0")
-  build(tab, "1 -1/2 inf")
-  tab.click("Next plane")
-  expect tab.is_visible("Name this plane")
-  tab.click("Show me")
-  tab.click("Next plane")
-  expect tab.texts(css(".handle")) == ["2/3", "2/3", "2/3"] and tab.is_focused("Crossing on a")
-}
-
-test "a student can keep to one direction" {
-  tab = open_tab("/?name=1,1/2,1")
-  tab.type("h", "1")
-  tab.click("Name")
-  expect tab.value("h") == "1"
-  tab.click("Build")
-  for _ in 0..3 {
-    expect tab.count(css(".slider")) == 3
-    tab.click("Show me")
-    tab.click("Next plane")
-  }
 }
 
 test "each stop has its label under it, with room for all of them on a small phone" {

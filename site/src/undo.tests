@@ -1,3 +1,4 @@
+// Nothing that's typed or held on one question reaches another.
 import test_tabs { BrowserTab, css }
 import ./pointing { crossings_shown, open_sized }
 import ./student { hand_in, saved_papers, set_streaks, sign, turn_to, typed }
