@@ -1,7 +1,7 @@
 // All the questions that can be asked, and the choice of the next one.
 import random { Rng }
 import ./axes { Triple, triple }
-import ./fraction { Value, ratio, whole }
+import ./fraction { Value, ratio }
 import ./marking { whole_numbers }
 import ./parallel { are_parallel, fits_just_the_parallel, parallel_to_the_same }
 import ./plane { Indices, Plane }

@@ -1,4 +1,5 @@
-import ./fraction { ratio }
+import ./bank
+import ./fraction { parse_each, ratio, whole }
 import ./samples { plane_at, values }
 
 fn typed(crossings: Str, indices: Str) -> Verdict {
@@ -45,6 +46,41 @@ test "a rounded copy is less than 0.01 from its own crossing, and only thirds ar
     each("0.499 0 0", "0.999 0 0", "1.333 0 0"),
   ) == :wrong([:uncleared_fractions])
   expect typed("1/3 1/2 1", each("0.33 0.499 1", "0.3 0.5 1")) == :wrong([:wrong_crossing])
+}
+
+test "on every plane, fractional crossings that are copied are skipped reciprocals" {
+  for_parallel = each(whole(0), whole(1), ratio(1, 2), Value.infinite)
+  drops_signs = each(false, true)
+  for question in bank.questions(:naming) {
+    crossings = question.plane.crossings
+    if crossings.all(it => it.is_whole() or it is :infinite) { continue }
+    typed = crossings.map(it => if it is :infinite {
+      for_parallel
+    } else if drops_signs {
+      it.abs()
+    } else {
+      it
+    })
+
+    var expected: List<Mistake> = [:skipped_reciprocals]
+    if question.needs(:parallel) and not for_parallel.is_zero() {
+      expected.push(:mishandled_parallel)
+    }
+
+    if drops_signs and question.tests(:signs) { expected.push(:lost_sign) }
+    expect question.mark(typed) == :wrong(expected)
+  }
+}
+
+test "on every plane, thirds that are rounded either way are skipped reciprocals alone" {
+  (third, two_thirds) =
+    each(("0.33", "0.67"), ("0,34", "0,66"), (".333333", "2/3"), ("0.324", "0.676"))
+  for question in bank.questions(:naming) {
+    texts = question.plane.crossings.map(it => it.text())
+    if not texts.any(it => it.ends_with("/3")) { continue }
+    typed = texts.map(it => it.replace("1/3", third).replace("2/3", two_thirds).replace("∞", "0"))
+    expect parse_each(typed).map(it => question.mark(it)) == Verdict.wrong([:skipped_reciprocals])
+  }
 }
 
 test "rounding makes no answer right, and isn't allowed for in a plane that's built" {
