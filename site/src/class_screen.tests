@@ -1,12 +1,12 @@
 import test_tabs { BrowserTab, css, open_tab }
 import ./samples {
-  aminata, awa, fatou, four_questions, khady, link_of, moussa, omar, result_for_another_sheet,
-  thirteen, three_results, untidy_lines,
+  aminata, awa, fatou, four_questions, issued_code, khady, link_of, moussa, omar,
+  result_for_another_sheet, thirteen, three_results, untidy_lines,
 }
 import ./second_press { Layout }
 import ./student {
   NoLayout, all_saved, enter, hand_in, helped, open_with, record_shown, result_shown, set_draft,
-  sign, sit,
+  sign, sit, start_over,
 }
 
 with test_tabs, Layout = NoLayout {}
@@ -138,6 +138,19 @@ test "each mistake's follow-up keeps up with what's pasted" {
     paste(tab, [line])
     expect tab.count(css(".share, .by-mistake p")) == 0
   }
+}
+
+test "what's pasted outlasts New student, but not a reload" {
+  tab = open_tab("/")
+  paste(tab, ["https://lab.example/planes/?result={issued_code}"])
+  start_over(tab)
+  tab.click("Class")
+  expect tab.texts(css("h2")) == ["1 result"]
+  expect tab.texts(css("tbody tr")) == ["Awa 1 of 2 Lost sign ✓ Correct"]
+  expect follow_ups(tab) == ["Lost sign | A follow-up of 1 question | sheet=ninf,1,-1/2"]
+  tab.reload()
+  tab.click("Class")
+  expect tab.texts(css("h2")) == ["No results yet"]
 }
 
 test "a mistake that was made only where it can't be tested is counted, and has no follow-up" {

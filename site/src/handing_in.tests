@@ -115,6 +115,21 @@ test "Practice goes on with the step that a worksheet set back" {
   expect helped(tab).has("Signs") and tab.is_visible("Question 1")
 }
 
+test "but it keeps a question that the student has begun" {
+  tab = open_with([4, 4, 3, 4, 4], "/?sheet=b1,-2,1")
+  sign(tab, "Awa")
+  expect tab.is_visible("Question 1 of 1") and not tab.is_visible("Next question")
+  tab.click("Leave")
+  tab.type("h", "7")
+  plane = student.indices_shown(tab)
+  tab.back()
+  enter(tab, 1, "1 1/2 1")
+  hand_in(tab)
+  tab.click("Practice")
+  expect tab.is_visible("Question 1") and student.indices_shown(tab) == plane
+  expect tab.value("h") == "7" and student.pips(tab) == [4, 4, 3, 0, 4]
+}
+
 type Move = answer(is_right: Bool) | hand_in | reload | leave_and_return | switch_tab | start_over
 type Moves = List<Move> where it.size <= 6
 

@@ -1,7 +1,7 @@
-import test_tabs { css }
-import ./samples { four_questions }
+import test_tabs { css, open_tab }
+import ./samples { four_questions, issued_code }
 import ./second_press { Layout }
-import ./student { NoLayout, helped, lines, open_with, sit }
+import ./student { NoLayout, helped, lines, open_with, result_shown, sit }
 
 with test_tabs, Layout = NoLayout {}
 
@@ -16,4 +16,11 @@ test "choosing a question shows its picture and full working, whatever the meter
   tab.click(css(".marks li:nth-child(3) button"))
   expect helped(tab) == ["Crossings", "Reciprocals", "Signs"] and tab.count(css(".rival")) == 1
   expect tab.texts(css(".solution strong")) == ["Lost sign."]
+}
+
+test "a result outranks a worksheet in the address, and offers no New student" {
+  tab = open_tab("/?sheet=b1,1,0&result={issued_code}")
+  expect result_shown(tab)
+    == ["Awa", "1 of 2", "Lost sign | (1 2 0) | (1 −2 0)", "✓ Correct | 1, −1/2, 1 | 1, −1/2, 1"]
+  expect not tab.is_visible("Your name") and not tab.is_visible("New student")
 }

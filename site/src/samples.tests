@@ -99,3 +99,8 @@ pub fn result_for_another_sheet() -> Text { link_of("Ibou", "n2/3,-1,inf", ["3 -
 pub fn untidy_lines() -> List<Text> {
   three_results() + [awa.link(), result_for_another_sheet(), "hello"]
 }
+
+// A code as the page has given it out, for (1 2 0) and 1, -1/2, 1 on n1,-1/2,inf;b1,-2,1. The name
+// on it is Awa.
+pub const issued_code =
+  "eyJuYW1lIjoiQXdhIiwic2hlZXQiOiJuMSwtMS8yLGluZjtiMSwtMiwxIiwiYW5zd2VycyI6WyIxIDIgMCIsIjEgLTEvMiAxIl19"

@@ -1,7 +1,9 @@
 // The progress and the Record in the browser's storage, which tabs share and which can fail.
 import test_tabs { css, open_tab }
 import ./second_press { Layout }
-import ./student { NoLayout, answer, helped, open_with, pips, start_over }
+import ./student {
+  NoLayout, answer, helped, open_with, pips, record_shown, start_over, turn_to, typed,
+}
 
 with test_tabs, Layout = NoLayout {}
 
@@ -44,4 +46,37 @@ test "help still returns when the browser's storage is full" {
   tab.set_storage_full(true)
   answer(tab, "1 2 0")
   expect helped(tab) == ["Signs"]
+}
+
+// These are as the page has saved them, so students' browsers hold the like.
+const saved_record = `{"entries":[`
+  + `{"direction":"building","indices":{"a":1,"b":-2,"c":1},"outcome":"revealed"},`
+  + `{"direction":"naming","indices":{"a":1,"b":-2,"c":0},`
+  + `"outcome":{"wrong":["skipped_reciprocals","lost_sign"]}},`
+  + `{"direction":"naming","indices":{"a":1,"b":2,"c":1},"outcome":"right"}]}`
+
+const unfinished_paper = `{"by_sheet":{"b0,1,2;n1,1,1":{"name":"Awa","entries":[`
+  + `[0,{"a":"∞","b":"−1","c":"1/2"}],[1,{"a":"1","b":"x","c":""}]],"is_handed_in":false}}}`
+
+test "a Record and a paper that were saved earlier still open, and the Record keeps its form" {
+  tab = open_tab("/")
+  tab.store(:local, "crystal-log", saved_record)
+  tab.store(:local, "crystal-papers", unfinished_paper)
+  tab.visit("/?sheet=b0,1,2;n1,1,1")
+  expect tab.texts(css(".handle")) == ["∞", "−1", "1/2"]
+  turn_to(tab, 2)
+  expect typed(tab) == ["1", "x", ""]
+
+  tab.visit("/?build=1,1,0")
+  tab.click("Show me")
+  expect record_shown(tab).1 == [
+    "(1 1 0) Build Solution shown",
+    "(1 −2 1) Build Solution shown",
+    "(1 −2 0) Name Skipped reciprocals · Lost sign",
+    "(1 2 1) Name ✓ Correct",
+  ]
+
+  added = `{"direction":"building","indices":{"a":1,"b":1,"c":0},"outcome":"revealed"},`
+  expect tab.stored(:local, "crystal-log")
+    == saved_record.replace(`{"entries":[`, `{"entries":[` + added)
 }

@@ -75,6 +75,19 @@ test "a press on a stop or a sideways drag sets the crossing, and the keys go on
   expect crossings_shown(tab) == "∞ 2/3 1/2"
 }
 
+test "after Next question on a computer, the arrow keys move a's crossing and no other" {
+  tab = open_sized("/?sheet=b1,-2,1;b0,1,2", 1280, 800, :mouse)
+  sign(tab, "Awa")
+  enter(tab, 2, "inf 1 1/2")
+  turn_to(tab, 1)
+  tab.click("Next question")
+  expect tab.is_focused("Crossing on a")
+  tab.press("left")
+  expect crossings_shown(tab) == "3 1 1/2"
+  tab.press("right")
+  expect crossings_shown(tab) == "∞ 1 1/2"
+}
+
 // Each of the three screens that have sliders, on a phone.
 fn open_sliders() -> BrowserTab {
   address = each("/?sheet=b1,-2,1;b0,1,2", "/?build=1,-2,1", "/")

@@ -48,6 +48,16 @@ test "a hinted step has blanks, which are ticked when they're right" {
   expect tab.count(css(".news")) == 0
 }
 
+test "a wrong guess in a blank costs nothing" {
+  tab = open_with([2, 2, 2, 2, 2], "/?build=1,2,3")
+  tab.type("Reciprocals, b", "2")
+  expect tab.count(css(".tick")) == 0
+  tab.type("Reciprocals, b", "0,5")
+  expect tab.count(css(".step-reciprocals .axis-b .tick")) == 1
+  build(tab, "1 1/2 1/3")
+  expect pips(tab) == [3, 3, 2, 2, 2]
+}
+
 test "the working for a stray 0 or minus shows that the plane has none" {
   tab = open_with([4, 4, 4, 4, 4], "/?name=1,1/2,1")
   answer(tab, "1 -2 0")
