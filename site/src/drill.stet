@@ -3,9 +3,9 @@ import random
 import router
 import storage
 import ./attempt { Attempt, Source }
-import ./axes { Axis, Triple, triple }
+import ./axes { Axis, Triple }
 import ./bank
-import ./entering { unmoved }
+import ./entering { handles_at, untouched_entry }
 import ./fraction { Value }
 import ./handout
 import ./link { Link }
@@ -33,10 +33,9 @@ pub var number = 1
 // Questions go each way in turn, unless the student has chosen one direction.
 pub var only: Direction? = none
 
-pub var placed = unmoved
-
-// The indices that are being typed.
-pub var typed: Triple<Text> = triple("", "", "")
+// What the student has entered for the open question, and where that puts the handles.
+pub var entry = untouched_entry(@current.question.direction)
+pub live placed = handles_at(@entry)
 
 // What the student has written in the steps' blanks.
 pub var notes = Map<(Step, Axis), Text>()
@@ -85,18 +84,16 @@ fn ask(question: Question, source: Source) {
   claim @current.source == source
 
   @current = Attempt(question, source)
-  @placed = unmoved
   @number += 1
-  @typed = triple("", "", "")
+  @entry = untouched_entry(question.direction)
   @notes = Map()
   @faded = Map()
 }
 
-pub fn place(axis: Axis, crossing: Value) {
-  if not @current.is_over() { @placed.at(axis) = crossing }
+pub fn enter(axis: Axis, text: Str) {
+  if not @current.is_over() { @entry.at(axis) = text }
 }
 
-pub fn type_index(axis: Axis, text: Str) { @typed.at(axis) = text }
 pub fn type_note(step: Step, axis: Axis, text: Str) { @notes[(step, axis)] = text }
 
 pub fn submit(answer: Triple<Value>) {
@@ -151,8 +148,8 @@ fn record_first_try(after: Attempt) {
   claim @current == after
   claim any Logbook.add(_, added) returned _ { added == after.entry() }
 
-  entry = after.entry() else panic("a question that's been tried has an entry")
-  @saved_log.change(it => it.add(entry))
+  first_try = after.entry() else panic("a question that's been tried has an entry")
+  @saved_log.change(it => it.add(first_try))
   @current = after
 }
 
@@ -161,10 +158,10 @@ pub fn count_and_save(result: Result) {
   @saved_log.read_again()
   recorded = @history
   entries = @saved.change(it => result.count(recorded, edit it))
-  @saved_log.change(it => for entry in entries { it.add(entry) })
+  @saved_log.change(it => for first_try in entries { it.add(first_try) })
 
   // The question that's waiting was picked for the weakest step before these answers.
-  is_untouched = @typed == triple("", "", "") and @placed == unmoved and @notes.is_empty()
+  is_untouched = @entry == untouched_entry(@current.question.direction) and @notes.is_empty()
   if @current.source == :picked and @current.is_untried() and is_untouched {
     @number -= 1
     ask(draw(@current.question.direction, @current.question.plane), :picked)

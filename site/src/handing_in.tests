@@ -2,7 +2,10 @@
 import test_tabs { BrowserTab, css, open_tab, role }
 import ./samples { awa, four_questions, moussa }
 import ./second_press { Layout }
-import ./student { NoLayout, awa_shown, enter, fill_in, hand_in, helped, new_student, open_with, record_shown, result_shown, saved_papers, saved_standing, set_draft, sign, sit, start_over }
+import ./student {
+  NoLayout, awa_shown, enter, fill_in, hand_in, helped, new_student, open_with, record_shown,
+  result_shown, saved_papers, saved_standing, set_draft, sign, sit, start_over,
+}
 
 with test_tabs, Layout = NoLayout {}
 

@@ -1,25 +1,21 @@
 // A student's name and entries for each worksheet that they've started.
 import json { Json }
 import unicode
-import ./axes { Axis, Triple, triple }
-import ./entering { placed_answer, typed_answer, unmoved }
-import ./fraction { Value, parse_each }
+import ./axes { Axis, Triple }
+import ./entering { read_entry, untouched_entry }
+import ./fraction { Value }
 import ./question { Question }
-import ./rail { stops }
 import ./worksheet { Worksheet }
 
 pub type Name = Text where 1 <= it.char_count() <= 40
 
 pub fn name_from(typed: Str) -> Name? { Name.of(unicode.trim(typed)) }
 
-// `entries` has what was typed, or where the handles are, by the question's position. It's text, so
-// that an unfinished entry is kept too.
+// `entries` goes by the question's position, and has only those that have been touched.
 pub data Paper { name: Name, entries: Map<Int, Triple<Text>> = Map(), is_handed_in: Bool = false }
 
 pub fn Paper.entry(self, sheet: Worksheet, position: Int) -> Triple<Text> {
-  if @entries.get(position) is some(entry) { return entry }
-  is_naming = sheet.questions[position].direction == :naming
-  if is_naming { triple("", "", "") } else { unmoved.map(it => it.text()) }
+  @entries.get(position) else untouched_entry(sheet.questions[position].direction)
 }
 
 // There's none for a question that's unanswered.
@@ -32,17 +28,7 @@ pub fn Paper.answers(self, sheet: Worksheet) -> List<Triple<Value>?> {
 
 // The answer that Practice would mark, if it would mark this entry.
 pub fn answer_to(question: Question, entry: Triple<Text>) -> Triple<Value>? {
-  if question.direction == :naming {
-    return typed_answer(entry) catch _ { return none }
-  }
-
-  placed_answer(try handles_at(entry)) catch _ { return none }
-}
-
-// Only an entry that was written by hand can have a crossing where no handle stops.
-pub fn handles_at(entry: Triple<Text>) -> Triple<Value>? {
-  placed = try parse_each(entry)
-  if placed.all(crossing => stops.any(stop => stop.crossing == crossing)) { placed } else { none }
+  read_entry(question.direction, entry) catch _ { return none }
 }
 
 // Each paper is kept under its worksheet's text.

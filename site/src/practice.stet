@@ -1,32 +1,25 @@
 // The drill's screen: the cell, and beside it the question.
 import icons { Icon }
-import ./axes { Triple, triple }
-import ./camera { Angles }
+import ./answer_controls { AnswerControls, focus_question }
 import ./drill
-import ./entering { Unmarkable, placed_answer, typed_answer }
+import ./entering { Unmarkable, read_entry }
 import ./feedback { Feedback }
-import ./fraction { Value }
-import ./geometry { normal_of }
-import ./index_fields { IndexFields }
 import ./meter { Meter }
-import ./progress { Step }
-import ./steps { Steps }
 import ./notation { Prompt }
+import ./progress { Step }
 import ./question { Direction }
-import ./sliders { Sliders }
 import ./question_scene { scene_for }
 import ./stage { Stage }
+import ./steps { Steps }
 import ./summary { Summary }
 import ./words { Say, say }
-
-live is_naming = drill.current.question.direction == :naming
 
 pub view Practice() {
   <div class="bench">
     <Stage
       scene={scene_for(drill.current, drill.placed, drill.help(:crossings))}
       number={drill.number}
-      on.move={drill.place(value.0, value.1)}
+      on.move={drill.enter(value.0, value.1.text())}
     />
     <div class="beside">
       <QuestionForm/>
@@ -44,13 +37,13 @@ view QuestionForm() {
   var notice: Say? = none
 
   task clear_notice {
-    restart on drill.number, drill.typed, drill.placed
+    restart on drill.number, drill.entry
 
     @notice = none
   }
 
   fn check() {
-    answer = entered_answer() catch problem {
+    answer = read_entry(drill.current.question.direction, drill.entry) catch problem {
       @notice = why_not(problem)
       return
     }
@@ -68,20 +61,12 @@ view QuestionForm() {
     <h2><Prompt question={drill.current.question}/></h2>
     <LinkNote/>
     if not drill.current.is_over() {
-      // Each question has its own controls, or it would inherit the last one's undo or drag.
-      if @is_naming {
-        <IndexFields
-          key={drill.number}
-          typed={drill.typed}
-          on.type={drill.type_index(value.0, value.1)}
-        />
-      } else {
-        <Sliders
-          key={drill.number}
-          crossings={drill.placed}
-          on.move={drill.place(value.0, value.1)}
-        />
-      }
+      <AnswerControls
+        question_key={drill.number}
+        direction={drill.current.question.direction}
+        entry={drill.entry}
+        on.enter={drill.enter(value.0, value.1)}
+      />
       if @notice is some(notice) { <p class="notice" role="alert">{say(notice)}</p> }
     }
     <Feedback attempt={drill.current}/>
@@ -141,10 +126,6 @@ table why_not(problem: Unmarkable) -> Say {
   :all_zero   => :all_zero
 }
 
-fn entered_answer() -> Triple<Value> {
-  if @is_naming { typed_answer(drill.typed) } else { placed_answer(drill.placed) }
-}
-
 view Buttons() {
   <div class="buttons">
     if drill.current.is_over() {
@@ -163,10 +144,4 @@ view Buttons() {
 fn go_on() {
   drill.next()
   focus_question(drill.current.question.direction)
-}
-
-pub fn focus_question(direction: Direction) {
-  // On a phone, the keyboard would cover a plane that hasn't been seen yet.
-  if Window.matches_media("(pointer: coarse)") { return Window.scroll_into_view("stage") }
-  Window.focus(if direction == :naming { "index-a" } else { "crossing-a" })
 }

@@ -9,13 +9,22 @@ import ./progress { Help }
 import ./question { Question }
 import ./scene { Scene }
 
-// `help` is for the step of the crossings, whose working is partly in the picture.
+// The picture with no help in it, as on a worksheet.
+pub fn unaided_scene(question: Question, placed: Triple<Value>) -> Scene {
+  is_naming = question.direction == :naming
+  Scene {
+    crossings: if is_naming { question.plane.crossings } else { placed },
+    home: Angles.showing(normal_of(question.plane)),
+    markers: if is_naming { :dots(false) } else { :handles(none) },
+  }
+}
+
+// The picture in Practice. `help` is for the step of the crossings, whose working is partly in it.
 pub fn scene_for(attempt: Attempt, placed: Triple<Value>, help: Help) -> Scene {
   plane = attempt.question.plane
   is_naming = attempt.question.direction == :naming
   Scene {
-    crossings: if is_naming or attempt.is_revealed { plane.crossings } else { placed },
-    home: Angles.showing(normal_of(plane)),
+    ..unaided_scene(attempt.question, if attempt.is_revealed { plane.crossings } else { placed }),
     markers: if is_naming {
       :dots(help == :worked or attempt.is_over())
     } else {

@@ -1,17 +1,13 @@
 // The screen for doing a worksheet. It has no help or verdict, and doesn't read the progress.
 import icons { Icon }
 import widgets/dialog
-import ./attempt { Attempt }
+import ./answer_controls { AnswerControls, focus_question }
 import ./axes { Axis }
 import ./desk
-import ./entering { unmoved }
-import ./fraction { Value }
-import ./index_fields { IndexFields }
+import ./entering { handles_at }
 import ./notation { Prompt }
-import ./paper { Paper, handles_at, name_from }
-import ./practice { focus_question }
-import ./question_scene { scene_for }
-import ./sliders { Sliders }
+import ./paper { Paper, name_from }
+import ./question_scene { unaided_scene }
 import ./stage { Stage }
 import ./words { Say, say }
 import ./worksheet { Worksheet }
@@ -50,10 +46,10 @@ view Questions(sheet: Worksheet, paper: Paper, on.leave) {
   var position = 0
   live question = sheet.questions[@position]
   live entry = paper.entry(sheet, @position)
-  live placed = handles_at(@entry) else unmoved
+  live placed = handles_at(@entry)
   live answers = paper.answers(sheet)
 
-  fn place(axis: Axis, crossing: Value) { desk.enter(sheet, @position, axis, crossing.text()) }
+  fn enter(axis: Axis, text: Text) { desk.enter(sheet, @position, axis, text) }
 
   fn go_on() {
     @position = (@position + 1) % sheet.questions.size
@@ -81,9 +77,9 @@ view Questions(sheet: Worksheet, paper: Paper, on.leave) {
   </div>
   <div class="bench">
     <Stage
-      scene={scene_for(Attempt(@question, :worksheet), @placed, :gone)}
+      scene={unaided_scene(@question, @placed)}
       number={@position}
-      on.move={place(value.0, value.1)}
+      on.move={enter(value.0, value.1.text())}
     />
     <form class="sheet" on.submit={go_on()}>
       <header>
@@ -91,16 +87,12 @@ view Questions(sheet: Worksheet, paper: Paper, on.leave) {
         <p class="eyebrow state">{say(state_of(@answers[@position] is not none))}</p>
       </header>
       <h2><Prompt question={@question}/></h2>
-      // Each question has its own controls, or it would inherit the last one's undo or drag.
-      if @question.direction == :naming {
-        <IndexFields
-          key={@position}
-          typed={@entry}
-          on.type={desk.enter(sheet, @position, value.0, value.1)}
-        />
-      } else {
-        <Sliders key={@position} crossings={@placed} on.move={place(value.0, value.1)}/>
-      }
+      <AnswerControls
+        question_key={@position}
+        direction={@question.direction}
+        entry={@entry}
+        on.enter={enter(value.0, value.1)}
+      />
       if sheet.questions.size > 1 {
         <div class="buttons">
           <button>{say(:next_question)}<Icon name={icons.arrow_right}/></button>
