@@ -26,7 +26,10 @@ pub fn hand_in(sheet: Worksheet, seen: Paper) {
   is_first = @saved.change(it => it.hand_in(sheet, seen))
 
   // If that wasn't saved, it could be handed in again after a reload, and would count twice.
-  if is_first and not @saved.has_failed { drill.count_and_save(Result(sheet, seen)) }
+  if is_first and not @saved.has_failed {
+    drill.count_and_save(Result(sheet, seen))
+    drill.pick_again_if_untouched()
+  }
 }
 
 pub fn erase() { @saved.set(Papers()) }

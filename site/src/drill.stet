@@ -28,7 +28,13 @@ pub live link = if handout.current is :absent {
 }
 
 pub var current = first_attempt()
+
+// The open question's number, as the student sees it.
 pub var number = 1
+
+// This changes whenever a question opens, even under the same number. Practice goes by it to start
+// the controls, the hints' blanks and the picture's view afresh.
+pub var question_key = 0
 
 // Questions go each way in turn, unless the student has chosen one direction.
 pub var only: Direction? = none
@@ -79,12 +85,21 @@ pub fn next() {
   ask(draw(@only else other_way, last.plane), :picked)
 }
 
+// Opens a question under the next number.
 fn ask(question: Question, source: Source) {
   claim @current.question == question and @current.is_untried() and @number == old @number + 1
   claim @current.source == source
 
-  @current = Attempt(question, source)
+  open(question, source)
   @number += 1
+}
+
+// Puts a question in the open one's place, with nothing entered for it.
+fn open(question: Question, source: Source) {
+  claim @question_key != old @question_key and @number == old @number
+
+  @current = Attempt(question, source)
+  @question_key += 1
   @entry = untouched_entry(question.direction)
   @notes = Map()
   @faded = Map()
@@ -159,12 +174,15 @@ pub fn count_and_save(result: Result) {
   recorded = @history
   entries = @saved.change(it => result.count(recorded, edit it))
   @saved_log.change(it => for first_try in entries { it.add(first_try) })
+}
 
-  // The question that's waiting was picked for the weakest step before these answers.
-  is_untouched = @entry == untouched_entry(@current.question.direction) and @notes.is_empty()
+// The page picks a question for the weakest step, which a worksheet may since have changed. So one
+// that the student hasn't begun gives way to another, under the same number.
+pub fn pick_again_if_untouched() {
+  Question { direction, plane } = @current.question
+  is_untouched = @entry == untouched_entry(direction) and @notes.is_empty()
   if @current.source == :picked and @current.is_untried() and is_untouched {
-    @number -= 1
-    ask(draw(@current.question.direction, @current.question.plane), :picked)
+    open(draw(direction, plane), :picked)
   }
 }
 
@@ -173,9 +191,9 @@ pub fn start_over() {
   @saved.set(Progress())
   @saved_log.set(Logbook())
   @only = none
-  @number = 0
+  @number = 1
   forget_link()
-  ask(draw(:naming, none), :picked)
+  open(draw(:naming, none), :picked)
 }
 
 // Otherwise a reload would offer a question whose answer has been seen, or bring back the notice

@@ -48,7 +48,7 @@ pub view Explore(on.resume) {
         markers: :handles(none),
         shows_family: @shows_family,
       }}
-      number={@picks}
+      view_key={@picks}
       on.move={place(value.0, value.1)}
     />
     <div class="beside">

@@ -18,7 +18,7 @@ pub view Practice() {
   <div class="bench">
     <Stage
       scene={scene_for(drill.current, drill.placed, drill.help(:crossings))}
-      number={drill.number}
+      view_key={drill.question_key}
       on.move={drill.enter(value.0, value.1.text())}
     />
     <div class="beside">
@@ -37,7 +37,7 @@ view QuestionForm() {
   var notice: Say? = none
 
   task clear_notice {
-    restart on drill.number, drill.entry
+    restart on drill.question_key, drill.entry
 
     @notice = none
   }
@@ -62,7 +62,7 @@ view QuestionForm() {
     <LinkNote/>
     if not drill.current.is_over() {
       <AnswerControls
-        question_key={drill.number}
+        question_key={drill.question_key}
         direction={drill.current.question.direction}
         entry={drill.entry}
         on.enter={drill.enter(value.0, value.1)}

@@ -69,7 +69,7 @@ view Solution(result: Result, position: Int) {
   found = if result.outcome(position) is :wrong(mistakes) { mistakes } else { List<Mistake>() }
 
   <div class="bench">
-    <Stage scene={solution_scene(question, answer)} number={position} on.move={}/>
+    <Stage scene={solution_scene(question, answer)} view_key={position} on.move={}/>
     <div class="beside">
       <section class="sheet solution">
         <p class="eyebrow">{say(:question_of(position + 1, result.answers.size))}</p>

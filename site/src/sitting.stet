@@ -78,7 +78,7 @@ view Questions(sheet: Worksheet, paper: Paper, on.leave) {
   <div class="bench">
     <Stage
       scene={unaided_scene(@question, @placed)}
-      number={@position}
+      view_key={@position}
       on.move={enter(value.0, value.1.text())}
     />
     <form class="sheet" on.submit={go_on()}>

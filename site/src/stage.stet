@@ -47,8 +47,8 @@ fn caption(scene: Scene, pose: Pose) -> Say? {
   if scene.family(pose.cell).is_empty() { none } else { :family }
 }
 
-// The view goes back to the scene's own whenever `number` changes.
-pub view Stage(scene: Scene, number: Int = 0, on.move: (Axis, Value)) {
+// The view goes back to the scene's own whenever `view_key` changes.
+pub view Stage(scene: Scene, view_key: Int, on.move: (Axis, Value)) {
   var angles = scene.home
   var pointers = gestures.Pointers.new()
   var grip: Grip? = none
@@ -57,7 +57,7 @@ pub view Stage(scene: Scene, number: Int = 0, on.move: (Axis, Value)) {
   live crossings = scene.crossings.map(it => it.text())
 
   task face_new_scene {
-    restart on number
+    restart on view_key
 
     @angles = scene.home
     @grip = none

@@ -41,7 +41,7 @@ view StepHelp(question: Question, step: Step, help: Help) {
     if help == :worked {
       <Working question={question} step={step}/>
     } else if working.blanks(question, step) is some(expected) {
-      <Blanks key={drill.number} step={step} expected={expected}/>
+      <Blanks key={drill.question_key} step={step} expected={expected}/>
     }
   </section>
 }
