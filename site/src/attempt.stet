@@ -1,9 +1,10 @@
 // A student's work on one question, and what it does to their progress.
 import ./axes { Triple }
 import ./fraction { Value }
-import ./logbook { Entry, Logbook, Outcome }
+import ./logbook { Entry, Logbook }
 import ./marking { Verdict }
 import ./mistakes { Mistake, copies_fractional_crossings, gives_infinity_for_a_crossing }
+import ./outcome { Outcome }
 import ./parallel { are_parallel }
 import ./progress { Help, Progress, Step, mastery }
 import ./question { Question }
@@ -72,11 +73,11 @@ pub fn Attempt.is_repeat(self, history: Logbook) -> Bool {
 // Asking for the solution earns nothing and costs nothing.
 pub fn Attempt.give_up(edit self, history: Logbook) {
   claim @is_over() and @latest == old @latest
-  claim if old @is_untried() { @first == :revealed }
+  claim if old @is_untried() { @first == :unanswered }
 
   if @is_over() { return }
   @was_repeat = @is_repeat(history)
-  @first = @first else :revealed
+  @first = @first else :unanswered
   @is_revealed = true
 }
 
@@ -228,10 +229,7 @@ pub fn Attempt.submit(edit self, answer: Triple<Value>, history: Logbook, edit p
     }
   }
 
-  if @first is none {
-    @first = if marked.verdict is :wrong(found) { :wrong(found) } else { :right }
-  }
-
+  if @first is none { @first = Outcome.of(marked.verdict) }
   @latest = marked
 
   // Once it's been tried, a worksheet's question has the same help as any other.

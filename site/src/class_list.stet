@@ -67,7 +67,7 @@ pub fn ClassList.right_count(self, position: Int) -> Int {
 }
 
 pub fn ClassList.count_of(self, mistake: Mistake) -> Int {
-  @results.sum(result => result.outcomes().count(it => it is :wrong(found) and found.has(mistake)))
+  @results.sum(result => result.outcomes().count(outcome => outcome.has(mistake)))
 }
 
 // How many results made this mistake on one question, alone or beside another.
@@ -77,5 +77,5 @@ pub fn ClassList.count_at(self, position: Int, mistake: Mistake) -> Int {
       and it.sheet.questions[position].mark(given).names(mistake)
   )
 
-  @results.count(result => result.outcome(position) is :wrong(found) and found.has(mistake))
+  @results.count(result => result.outcome(position).has(mistake))
 }

@@ -3,11 +3,10 @@ import fields
 import icons { Icon }
 import extra/data_table
 import ./class_list { ClassList, LeftOut }
-import ./feedback { name_of }
+import ./feedback { describe, name_of }
 import ./follow_up { follow_up }
 import ./notation { Task }
 import ./progress { Step }
-import ./result_screen { outcome_text }
 import ./share { Share }
 import ./words { Say, say }
 import ./worksheet { Worksheet }
@@ -79,7 +78,7 @@ fn rows(class: ClassList) -> List<Row> {
   flags = class.flags()
   List.filled_by(class.results.size, position => {
     result = class.results[position]
-    outcomes = result.outcomes().map(outcome => outcome_text(outcome))
+    outcomes = result.outcomes().map(outcome => describe(outcome, :unanswered))
     Row {
       position,
       name: result.name,

@@ -3,9 +3,9 @@ import icons { Icon }
 import ./attempt { Attempt }
 import ./axes { Triple }
 import ./fraction { Value }
-import ./logbook { Outcome }
 import ./mistakes { Mistake, axes_with_wrong_zero }
 import ./notation { Miller, Values }
+import ./outcome { Outcome }
 import ./question { Direction, Question }
 import ./words { Say, say }
 
@@ -73,11 +73,12 @@ pub table name_of(mistake: Mistake) -> Say {
   :uncleared_fractions => :uncleared_fractions
 }
 
-pub fn describe(outcome: Outcome) -> Text {
+// Each screen has its own words for a question that has no answer.
+pub fn describe(outcome: Outcome, if_unanswered: Say) -> Text {
   match outcome {
     :right => "✓ {say(:ticked)}"
     :wrong(found) => found.map(mistake => say(name_of(mistake))).join(" · ")
-    :revealed => say(:was_shown)
+    :unanswered => say(if_unanswered)
   }
 }
 

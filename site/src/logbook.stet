@@ -1,11 +1,10 @@
 // A record of how each question went at the first try.
 import json { Json }
 import ./mistakes { Mistake }
+import ./outcome { Outcome }
 import ./parallel { are_parallel, fits_just_the_parallel }
 import ./plane { Indices, Plane }
 import ./question { Direction }
-
-pub type Outcome = right | wrong(List<Mistake>) | revealed
 
 pub data Entry { direction: Direction, indices: Indices, outcome: Outcome }
 
@@ -41,5 +40,5 @@ pub fn Logbook.holds(self, plane: Plane) -> Bool {
 pub fn Logbook.right_count(self) -> Int { @entries.count(entry => entry.outcome is :right) }
 
 pub fn Logbook.count_of(self, mistake: Mistake) -> Int {
-  @entries.count(entry => entry.outcome is :wrong(found) and found.has(mistake))
+  @entries.count(entry => entry.outcome.has(mistake))
 }

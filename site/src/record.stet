@@ -48,7 +48,8 @@ Row is fields.Fields
 fn rows(entries: [Entry]) -> List<Row> {
   List.filled_by(entries.size, position => {
     entry = entries[position]
-    Row { position, task: say(:direction(entry.direction)), outcome: describe(entry.outcome) }
+    outcome = describe(entry.outcome, :was_shown)
+    Row { position, task: say(:direction(entry.direction)), outcome }
   })
 }
 

@@ -2,7 +2,8 @@
 import ./attempt { Attempt }
 import ./axes { Triple }
 import ./fraction { Value }
-import ./logbook { Entry, Logbook, Outcome }
+import ./logbook { Entry, Logbook }
+import ./outcome { Outcome }
 import ./paper { Name, Paper }
 import ./progress { Progress, Step, mastery }
 import ./question { Question }
@@ -20,9 +21,8 @@ pub fn Result.new(sheet: Worksheet, paper: Paper) -> Result {
   Result { name: paper.name, sheet, answers: paper.answers(sheet) }
 }
 
-// An unanswered question counts as "Show me" does.
 pub fn Result.outcome(self, position: Int) -> Outcome {
-  claim (result is :revealed) == (@answers[position] is none)
+  claim (result is :unanswered) == (@answers[position] is none)
   claim if @answers[position] is some(given) {
     result == match @sheet.questions[position].mark(given) {
       :right => Outcome.right
@@ -30,8 +30,8 @@ pub fn Result.outcome(self, position: Int) -> Outcome {
     }
   }
 
-  answer = @answers[position] else return :revealed
-  if @sheet.questions[position].mark(answer) is :wrong(found) { :wrong(found) } else { :right }
+  answer = @answers[position] else return :unanswered
+  Outcome.of(@sheet.questions[position].mark(answer))
 }
 
 pub fn Result.outcomes(self) -> List<Outcome> {
@@ -115,7 +115,7 @@ fn try_once(
   spec is_repeat = history.holds(question.plane)
   claim result.direction == question.direction and result.indices == question.plane.indices
   claim result.outcome == match verdict {
-    none => Outcome.revealed
+    none => Outcome.unanswered
     some(:right) => Outcome.right
     some(:wrong(found)) => Outcome.wrong(found)
   }
@@ -130,6 +130,7 @@ fn try_once(
     }
   }
 
+  // An unanswered question counts as "Show me" does.
   var attempt = Attempt(question, :worksheet)
   match answer {
     some(given) => attempt.submit(given, history, edit progress)

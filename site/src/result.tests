@@ -8,10 +8,10 @@ fn after_counting(result: Result, streaks: [Int], history: Logbook = Logbook()) 
 }
 
 fn shown(h: Int, k: Int, l: Int) -> Entry {
-  Entry { direction: :building, indices: triple(h, k, l), outcome: :revealed }
+  Entry { direction: :building, indices: triple(h, k, l), outcome: :unanswered }
 }
 
-expect awa.result().outcomes() == [:right, :wrong([:lost_sign]), :right, :revealed]
+expect awa.result().outcomes() == [:right, :wrong([:lost_sign]), :right, :unanswered]
 
 expect fatou.result().outcomes()
   == [:wrong([:lost_sign]), :right, :wrong([:skipped_reciprocals]), :wrong([:mishandled_parallel])]

@@ -1,6 +1,5 @@
 // A worksheet's result, with the picture and the working of the question that's chosen.
 import ./feedback { Answer, Remarks, describe }
-import ./logbook { Outcome }
 import ./mistakes { Mistake }
 import ./notation { Prompt, Task }
 import ./question_scene { solution_scene }
@@ -45,7 +44,7 @@ view Mark(result: Result, position: Int) {
 
   <span class="task">"{position + 1}. " <Task question={question}/></span>
   <strong class="outcome" class.right={outcome is :right} class.wrong={outcome is :wrong(_)}>
-    {outcome_text(outcome)}
+    {describe(outcome, :unanswered)}
   </strong>
   <span class="muted">{say(:given_answer)}</span>
   <span class="given">
@@ -57,10 +56,6 @@ view Mark(result: Result, position: Int) {
   </span>
   <span class="muted">{say(:right_answer)}</span>
   <span class="expected"><Answer direction={question.direction} answer={question.answer()}/></span>
-}
-
-pub fn outcome_text(outcome: Outcome) -> Text {
-  if outcome is :revealed { say(:unanswered) } else { describe(outcome) }
 }
 
 view Solution(result: Result, position: Int) {

@@ -102,5 +102,4 @@ pub fn untidy_lines() -> List<Text> {
 
 // A code as the page has given it out, for (1 2 0) and 1, -1/2, 1 on n1,-1/2,inf;b1,-2,1. The name
 // on it is Awa.
-pub const issued_code =
-  "eyJuYW1lIjoiQXdhIiwic2hlZXQiOiJuMSwtMS8yLGluZjtiMSwtMiwxIiwiYW5zd2VycyI6WyIxIDIgMCIsIjEgLTEvMiAxIl19"
+pub const issued_code = "eyJuYW1lIjoiQXdhIiwic2hlZXQiOiJuMSwtMS8yLGluZjtiMSwtMiwxIiwiYW5zd2VycyI6WyIxIDIgMCIsIjEgLTEvMiAxIl19"
