@@ -11,11 +11,11 @@ import ./draft
 import ./drill
 import ./explore { Explore }
 import ./handout
-import ./logbook { Logbook }
+import ./record { Record }
 import ./paper { Paper, Papers }
 import ./practice { Practice }
 import ./progress { Progress }
-import ./record { Record, ask_to_start_over }
+import ./record_screen { RecordScreen, ask_to_start_over }
 import ./refusal { Refusal, reason_for }
 import ./result { Result }
 import ./result_link { result_code }
@@ -45,7 +45,7 @@ claim never uses drill.mark_and_save except [drill.submit]
 claim before drill.start_over() { dialog.confirm returned true }
 claim before desk.erase() { drill.start_over returned _ }
 
-claim never uses Logbook.add except [drill.record_first_try, drill.count_and_save]
+claim never uses Record.add except [drill.record_first_try, drill.count_and_save]
 
 // A worksheet counts only when the student has agreed to hand it in, and that has just been done.
 claim never uses drill.count_and_save except [desk.hand_in]
@@ -112,7 +112,7 @@ view Page() {
             :worksheet => <Handout/>
             :practice => <Practice/>
             :explore => <Explore on.resume={@screen = :practice}/>
-            :record => <Record/>
+            :record => <RecordScreen/>
             :class => <ClassScreen/>
           }
         </tabs.Panel>

@@ -1,7 +1,7 @@
 // A student's work on one question, and what it does to their progress.
 import ./axes { Triple }
 import ./fraction { Value }
-import ./logbook { Entry, Logbook }
+import ./record { Entry, Record }
 import ./marking { Verdict }
 import ./mistakes { Mistake, copies_fractional_crossings, gives_infinity_for_a_crossing }
 import ./outcome { Outcome }
@@ -23,7 +23,7 @@ pub type Attempt {
   pub readonly source: Source,
   pub readonly latest: Marked? = none,
   pub readonly is_revealed: Bool = false,
-  // How the first try went, which is what the record keeps.
+  // How the first try went, which is what the Record keeps.
   pub readonly first: Outcome? = none,
   // Those of every try so far.
   mistakes: Set<Mistake> = Set(),
@@ -46,7 +46,7 @@ pub fn Attempt.new(question: Question, source: Source) -> Attempt {
   Attempt { question, source }
 }
 
-// The question's entry in the record, once it's been tried.
+// The question's entry in the Record, once it's been tried.
 pub fn Attempt.entry(self) -> Entry? {
   claim (result is none) == @is_untried()
   claim if result is some(entry) {
@@ -62,21 +62,21 @@ pub fn Attempt.is_solved(self) -> Bool { @latest is some(marked) and marked.verd
 pub fn Attempt.is_over(self) -> Bool { @is_revealed or @is_solved() }
 pub fn Attempt.is_untried(self) -> Bool { @latest is none and not @is_revealed }
 
-// Whether a link has set a plane that the record already has. The first try settles it, since the
-// record then has this question's own entry.
-pub fn Attempt.is_repeat(self, history: Logbook) -> Bool {
+// Whether a link has set a plane that the Record already has. The first try settles it, since the
+// Record then has this question's own entry.
+pub fn Attempt.is_repeat(self, record: Record) -> Bool {
   claim if @source is :picked | :stand_in { not result }
 
-  if @is_untried() { @source.is_linked() and history.holds(@question.plane) } else { @was_repeat }
+  if @is_untried() { @source.is_linked() and record.holds(@question.plane) } else { @was_repeat }
 }
 
 // Asking for the solution earns nothing and costs nothing.
-pub fn Attempt.give_up(edit self, history: Logbook) {
+pub fn Attempt.give_up(edit self, record: Record) {
   claim @is_over() and @latest == old @latest
   claim if old @is_untried() { @first == :unanswered }
 
   if @is_over() { return }
-  @was_repeat = @is_repeat(history)
+  @was_repeat = @is_repeat(record)
   @first = @first else :unanswered
   @is_revealed = true
 }
@@ -116,10 +116,10 @@ fn Attempt.has_working(self, progress: Progress) -> Bool {
   Step.all.any(step => @help(step, progress) == :worked)
 }
 
-pub fn Attempt.submit(edit self, answer: Triple<Value>, history: Logbook, edit progress: Progress) {
+pub fn Attempt.submit(edit self, answer: Triple<Value>, record: Record, edit progress: Progress) {
   spec verdict = (old @question).mark(answer)
   spec is_recorded =
-    history.entries.any(entry => are_parallel((old @question).plane.indices, entry.indices))
+    record.entries.any(entry => are_parallel((old @question).plane.indices, entry.indices))
   spec can_count = old @is_untried() and (old @source is :picked | :stand_in or not is_recorded)
   claim if old @is_over() {
     identical(self, old self) and identical(progress, old progress)
@@ -178,14 +178,14 @@ pub fn Attempt.submit(edit self, answer: Triple<Value>, history: Logbook, edit p
     }
   }
 
-  // A link never moves a step on while its plane, or a parallel one, is in the record.
+  // A link never moves a step on while its plane, or a parallel one, is in the Record.
   claim if @source is :linked | :worksheet and is_recorded {
     every step: Step { progress.streak(step) <= (old progress).streak(step) }
   }
 
   // The page calls it a repeat just when that's why it can't count.
   claim if old @is_untried() {
-    (old self).is_repeat(history) == not can_count and @was_repeat == not can_count
+    (old self).is_repeat(record) == not can_count and @was_repeat == not can_count
   }
 
   // Reciprocals never moves on for a plane that can be named without them.
@@ -217,7 +217,7 @@ pub fn Attempt.submit(edit self, answer: Triple<Value>, history: Logbook, edit p
   }
 
   if @is_over() { return }
-  @was_repeat = @is_repeat(history)
+  @was_repeat = @is_repeat(record)
   marked = Marked { answer, verdict: @question.mark(answer) }
   match marked.verdict {
     :wrong(found) => {

@@ -12,7 +12,7 @@ fn started() -> Attempt {
 
 fn after_answering(answers: [Str], streaks: [Int]) -> List<Int> {
   var attempt = started(), progress = progress_at(streaks)
-  for answer in answers { attempt.submit(values(answer), Logbook(), edit progress) }
+  for answer in answers { attempt.submit(values(answer), Record(), edit progress) }
   streaks_of(progress)
 }
 
@@ -29,16 +29,16 @@ test "putting a mistake right doesn't undo the relapse" {
 test "while one step is worked out, the others earn nothing" {
   var attempt = started(), progress = progress_at([3; 5])
   progress.relapse([:skipped_reciprocals])
-  attempt.submit(values("1 -2 0"), Logbook(), edit progress)
+  attempt.submit(values("1 -2 0"), Record(), edit progress)
   expect streaks_of(progress) == [3, 1, 3, 3, 3]
 }
 
 test "giving up shows all the working, and copying it earns nothing" {
   var attempt = started(), progress = progress_at([3; 5])
-  attempt.give_up(Logbook())
+  attempt.give_up(Record())
   expect Step.all.map(step => attempt.help(step, progress))
     == [:worked, :worked, :worked, :worked, :gone]
-  attempt.submit(values("1 -2 0"), Logbook(), edit progress)
+  attempt.submit(values("1 -2 0"), Record(), edit progress)
   expect progress == progress_at([3; 5]) and not attempt.is_solved()
 }
 
@@ -47,7 +47,7 @@ test "a student who's always right masters every step within 25 questions" {
   for number in 0..25 {
     question = bank.pick(progress, Direction.all[number % 2], last, edit rng).question
     var attempt = Attempt(question, :picked)
-    attempt.submit(question.answer(), Logbook(), edit progress)
+    attempt.submit(question.answer(), Record(), edit progress)
     last = question.plane
   }
 
@@ -67,13 +67,13 @@ test "only a link is held back by the record, whatever the entry's direction and
   )
   var attempt = Attempt(started().question, source)
   var progress = progress_at([2; 5])
-  var history = Logbook()
-  history.add(Entry { direction, indices, outcome })
+  var record = Record()
+  record.add(Entry { direction, indices, outcome })
   for _ in 0..99 {
-    history.add(Entry { direction, indices: triple(1, 1, 1), outcome })
+    record.add(Entry { direction, indices: triple(1, 1, 1), outcome })
   }
 
-  attempt.submit(values("1 -2 0"), history, edit progress)
+  attempt.submit(values("1 -2 0"), record, edit progress)
   expect streaks_of(progress)
     == if source is :linked | :worksheet and is_parallel {
       [2, 2, 2, 2, 2]

@@ -9,17 +9,17 @@ import ./entering { handles_at, untouched_entry }
 import ./fraction { Value }
 import ./handout
 import ./link { Link }
-import ./logbook { Logbook }
+import ./record { Record }
 import ./plane { Plane }
 import ./progress { Help, Progress, Step }
 import ./question { Direction, Question }
 import ./result { Result }
 
-live saved = storage.slot("crystal-progress", Progress())
-pub live standing = @saved.value
+live saved_progress = storage.slot("crystal-progress", Progress())
+pub live progress = @saved_progress.value
 
-live saved_log = storage.slot("crystal-log", Logbook())
-pub live history = @saved_log.value
+live saved_record = storage.slot("crystal-log", Record())
+pub live record = @saved_record.value
 
 pub live link = if handout.current is :absent {
   Link.read(router.query("name"), router.query("build"))
@@ -49,7 +49,7 @@ pub var notes = Map<(Step, Axis), Text>()
 // The steps whose help faded with the latest answer, and what it faded to.
 pub var faded = Map<Step, Help>()
 
-pub fn help(step: Step) -> Help { @current.help(step, @standing) }
+pub fn help(step: Step) -> Help { @current.help(step, @progress) }
 
 fn first_attempt() -> Attempt {
   match @link {
@@ -70,7 +70,7 @@ task follow_link {
 
 fn draw(direction: Direction, last: Plane?) -> Question {
   var rng = random.new(Random.below(Int.max_value()))
-  bank.pick(@standing, direction, last, edit rng).question
+  bank.pick(@progress, direction, last, edit rng).question
 }
 
 pub fn keep_to(direction: Direction?) {
@@ -114,10 +114,10 @@ pub fn type_note(step: Step, axis: Axis, text: Str) { @notes[(step, axis)] = tex
 pub fn submit(answer: Triple<Value>) {
   claim any mark_and_save(given) returned after { given == answer and move_on(after) called }
 
-  earlier = @standing
+  earlier = @progress
   move_on(mark_and_save(answer))
-  changed = Step.all.filter(step => Int(@standing.help(step)) > Int(earlier.help(step)))
-  @faded = Map.of(changed, step => (step, @standing.help(step)))
+  changed = Step.all.filter(step => Int(@progress.help(step)) > Int(earlier.help(step)))
+  @faded = Map.of(changed, step => (step, @progress.help(step)))
   forget_link()
 }
 
@@ -125,7 +125,7 @@ pub fn give_up() {
   claim if old @current.is_untried() { record_first_try called }
 
   var after = copy @current
-  after.give_up(@history)
+  after.give_up(@record)
   move_on(after)
   forget_link()
 }
@@ -139,9 +139,9 @@ fn mark_and_save(answer: Triple<Value>) -> Attempt {
   before = @current
 
   // A tab that's been frozen may not have heard of another's answer.
-  @saved_log.read_again()
-  recorded = @history
-  @saved.change(it => {
+  @saved_record.read_again()
+  recorded = @record
+  @saved_progress.change(it => {
     var after = before
     after.submit(answer, recorded, edit it)
     after
@@ -161,19 +161,19 @@ fn move_on(after: Attempt) {
 fn record_first_try(after: Attempt) {
   proved require @current.is_untried() and not after.is_untried()
   claim @current == after
-  claim any Logbook.add(_, added) returned _ { added == after.entry() }
+  claim any Record.add(_, added) returned _ { added == after.entry() }
 
   first_try = after.entry() else panic("a question that's been tried has an entry")
-  @saved_log.change(it => it.add(first_try))
+  @saved_record.change(it => it.add(first_try))
   @current = after
 }
 
-// Saves what a worksheet does to the student's progress and record, as it's handed in.
+// Saves what a worksheet does to the student's progress and Record, as it's handed in.
 pub fn count_and_save(result: Result) {
-  @saved_log.read_again()
-  recorded = @history
-  entries = @saved.change(it => result.count(recorded, edit it))
-  @saved_log.change(it => for first_try in entries { it.add(first_try) })
+  @saved_record.read_again()
+  recorded = @record
+  entries = @saved_progress.change(it => result.count(recorded, edit it))
+  @saved_record.change(it => for first_try in entries { it.add(first_try) })
 }
 
 // The page picks a question for the weakest step, which a worksheet may since have changed. So one
@@ -188,8 +188,8 @@ pub fn pick_again_if_untouched() {
 
 // Clears the bench for the next student.
 pub fn start_over() {
-  @saved.set(Progress())
-  @saved_log.set(Logbook())
+  @saved_progress.set(Progress())
+  @saved_record.set(Record())
   @only = none
   @number = 1
   forget_link()

@@ -1,4 +1,4 @@
-// Compares the record and the meter with a plain model, over whatever a student might do.
+// Compares the Record and the meter with a plain model, over whatever a student might do.
 import test_tabs { BrowserTab, css }
 import ./second_press { Layout }
 import ./student { NoLayout }
@@ -17,14 +17,14 @@ type Move =
 
 type Moves = List<Move> where it.size <= 8
 
-// What the record and the meter should show, and whether the open question is in the record.
+// What the Record and the meter should show, and whether the open question is in the Record.
 data Model {
   rows: List<Text> = [],
   pips: List<Int>,
   is_recorded: Bool = false,
-  // If a link set the open question, the two ways that the record may write its plane.
+  // If a link set the open question, the two ways that the Record may write its plane.
   linked: List<Text> = [],
-  // The planes in the record. The page picks most of them, so these are read from it.
+  // The planes in the Record. The page picks most of them, so these are read from it.
   planes: List<Text> = [],
 }
 

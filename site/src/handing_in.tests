@@ -4,7 +4,7 @@ import ./samples { awa, four_questions, moussa }
 import ./second_press { Layout }
 import ./student {
   NoLayout, awa_shown, enter, fill_in, hand_in, helped, new_student, open_with, record_shown,
-  result_shown, saved_papers, saved_standing, set_draft, sign, sit, start_over,
+  result_shown, saved_papers, saved_progress_and_record, set_draft, sign, sit, start_over,
 }
 
 with test_tabs, Layout = NoLayout {}
@@ -38,7 +38,7 @@ test "handing in asks first, and then marks the answers as they last were" {
   expect tab.is_visible("1 question is unanswered. You can’t change your answers afterward.")
   tab.click("Cancel")
   expect result_shown(tab).is_empty()
-  expect saved_standing(tab).1 is none and student.pips(open_tab("/")) == [1, 1, 1, 1, 1]
+  expect saved_progress_and_record(tab).1 is none and student.pips(open_tab("/")) == [1, 1, 1, 1, 1]
   hand_in(tab)
   expect result_shown(tab) == awa_shown and record_shown(tab) == after_awa
 }
@@ -67,11 +67,11 @@ test "no second tab, reload, Back or other spelling changes a result or counts i
 
 test "a tab that slept through the handing in can't change an answer, or hand in again" {
   tab = filled_in_by_awa()
-  before = saved_standing(tab)
+  before = saved_progress_and_record(tab)
   papers = saved_papers(tab) else panic("nothing was saved")
   tab.store(:local, "crystal-papers", papers.replace("false", "true"), is_heard: false)
   if each(true, false) { hand_in(tab) } else { tab.type("h", "1") }
-  expect result_shown(tab) == awa_shown and saved_standing(tab) == before
+  expect result_shown(tab) == awa_shown and saved_progress_and_record(tab) == before
 }
 
 test "if another tab changes an answer while it's being confirmed, it's asked again" {

@@ -4,21 +4,21 @@ import ./question { Direction }
 import ./words { Say, say }
 
 // `only` is the direction that the student keeps to, if any.
-pub view Meter(standing: Progress, only: Direction?) {
+pub view Meter(progress: Progress, only: Direction?) {
   <div class="sheet">
     <ul class="meter">
       for step in Step.all {
-        streak = standing.streak(step)
+        streak = progress.streak(step)
         <li class.mastered={streak == mastery}>
           <span class="pips" role="img" aria-label={say(:streak(streak, mastery))}>
             for pip in 0..mastery { <span class.filled={pip < streak}></span> }
           </span>
           <strong>{say(:step(step))}</strong>
-          <small>{say(:help(standing.help(step)))}</small>
+          <small>{say(:help(progress.help(step)))}</small>
         </li>
       }
     </ul>
-    if only == :building and standing.streak(:fractions) < mastery {
+    if only == :building and progress.streak(:fractions) < mastery {
       <p class="only-naming">{say(:only_naming)}</p>
     }
   </div>

@@ -27,7 +27,7 @@ pub view Practice() {
       if drill.current.is_solved() { <Summary plane={drill.current.question.plane}/> }
       <News/>
     </div>
-    <Meter standing={drill.standing} only={drill.only}/>
+    <Meter progress={drill.progress} only={drill.only}/>
   </div>
 }
 
@@ -76,7 +76,7 @@ view QuestionForm() {
 
 view LinkNote() {
   <div role="status">
-    if drill.current.is_repeat(drill.history) {
+    if drill.current.is_repeat(drill.record) {
       <p class="link-note"><Icon name={icons.info}/>{say(:repeat)}</p>
     } else if drill.current.source == :stand_in {
       <p class="link-note"><Icon name={icons.info}/>{say(:unaskable)}</p>
@@ -114,7 +114,7 @@ view News() {
       {say(:faded(say(:step(step)), help))}
     </p>
   }
-  if not drill.faded.is_empty() and Step.all.all(step => drill.standing.help(step) == :gone) {
+  if not drill.faded.is_empty() and Step.all.all(step => drill.progress.help(step) == :gone) {
     <p class="sheet news finale"><Icon name={icons.gem}/>{say(:all_mastered)}</p>
   }
 }

@@ -1,79 +1,44 @@
-// The student's record: their mastery, their mistakes, and the questions that they've had.
-import fields
-import extra/data_table
-import widgets/dialog
-import ./desk
-import ./drill
-import ./feedback { describe, name_of }
-import ./fraction { whole }
-import ./logbook { Entry, Logbook }
-import ./meter { Meter }
+// The Record: how each of the student's latest questions went at the first try.
+import json { Json }
 import ./mistakes { Mistake }
-import ./notation { Miller }
-import ./words { Say, say }
+import ./outcome { Outcome }
+import ./parallel { are_parallel, fits_just_the_parallel }
+import ./plane { Indices, Plane }
+import ./question { Direction }
 
-pub view Record() {
-  <div class="record">
-    <header>
-      <h2>{say(:score(drill.history.right_count(), drill.history.entries.size))}</h2>
-      <button on.click={await ask_to_start_over()}>{say(:start_over)}</button>
-    </header>
-    <Meter standing={drill.standing} only={drill.only}/>
-    <p>{say(:how_help_fades)}</p>
-    <h3>{say(:tally)}</h3>
-    <dl class="sheet tally">
-      for mistake in Mistake.all {
-        <div><dt>{say(name_of(mistake))}</dt><dd>{drill.history.count_of(mistake)}</dd></div>
-      }
-    </dl>
-    <div class="sheet questions"><Questions entries={drill.history.entries}/></div>
-  </div>
+pub data Entry { direction: Direction, indices: Indices, outcome: Outcome }
+
+const most_entries = 100
+
+// The newest entry is first.
+pub type Record { pub readonly entries: List<Entry> = [] }
+pub Record is Json
+
+pub fn Record.new() -> Record { Record {} }
+
+pub fn Record.add(edit self, entry: Entry) {
+  // Just one entry is added, and only those past the hundredth are lost.
+  claim @entries == [entry] + (old @entries)[..min(old @entries.size, 99)]
+
+  @entries.insert(0, entry)
+  @entries.truncate(most_entries)
 }
 
-pub fn ask_to_start_over() {
-  is_sure = await dialog.confirm(
-    say(:start_over_title),
-    detail: say(:start_over_detail),
-    accept: say(:erase),
-    is_destructive: true,
-  )
-  if not is_sure { return }
-  drill.start_over()
-  desk.erase()
+// Whether this plane or a parallel one has been asked, in either direction and with any outcome.
+pub fn Record.holds(self, plane: Plane) -> Bool {
+  claim result == @entries.any(entry => are_parallel(plane.indices, entry.indices))
+
+  prove every entry in @entries {
+    plane.fits(entry.indices) == are_parallel(plane.indices, entry.indices)
+  } by {
+    fits_just_the_parallel(plane, plane.indices, entry.indices)
+  }
+
+  @entries.any(entry => plane.fits(entry.indices))
 }
 
-data Row { position: Int, task: Text, outcome: Text }
-Row is fields.Fields
+pub fn Record.right_count(self) -> Int { @entries.count(entry => entry.outcome is :right) }
 
-fn rows(entries: [Entry]) -> List<Row> {
-  List.filled_by(entries.size, position => {
-    entry = entries[position]
-    outcome = describe(entry.outcome, :was_shown)
-    Row { position, task: say(:direction(entry.direction)), outcome }
-  })
-}
-
-view Questions(entries: [Entry]) {
-  live columns = [
-    data_table.column("plane", say(:plane_column), has_data: false),
-    data_table.column("task", say(:directions)),
-    data_table.column("outcome", say(:outcome_column), cell_class: "wrap"),
-  ]
-  live questions = data_table.table(rows(entries), row => "{row.position}", @columns)
-
-  <data_table.Table
-    table={@questions}
-    label={say(:record)}
-    empty={say(:no_questions)}
-    cards={false}
-  >
-    view cell(row, field) {
-      if field == "plane" and entries.get(row.position) is some(entry) {
-        <span class="plane"><Miller indices={entry.indices.map(index => whole(index))}/></span>
-      } else {
-        {@questions.cell_text(row, field)}
-      }
-    }
-  </data_table.Table>
-  if @questions.page_count > 1 { <data_table.Footer table={@questions}/> }
+pub fn Record.count_of(self, mistake: Mistake) -> Int {
+  @entries.count(entry => entry.outcome.has(mistake))
 }

@@ -2,7 +2,7 @@
 import ./attempt { Attempt }
 import ./axes { Triple }
 import ./fraction { Value }
-import ./logbook { Entry, Logbook }
+import ./record { Entry, Record }
 import ./outcome { Outcome }
 import ./paper { Name, Paper }
 import ./progress { Progress, Step, mastery }
@@ -48,9 +48,9 @@ spec fn Result.is_right(self, position: Int) -> Bool {
   @answers[position] is some(given) and @sheet.questions[position].mark(given) is :right
 }
 
-// Takes each question in order as a first try, and returns their entries for the record.
-pub fn Result.count(self, history: Logbook, edit progress: Progress) -> List<Entry> {
-  // The record is told what the result shows, once for each question.
+// Takes each question in order as a first try, and returns their entries for the Record.
+pub fn Result.count(self, record: Record, edit progress: Progress) -> List<Entry> {
+  // The Record is told what the result shows, once for each question.
   claim result.size == @answers.size
     and every position in 0..result.size { result[position] == @entry(position) }
 
@@ -63,7 +63,7 @@ pub fn Result.count(self, history: Logbook, edit progress: Progress) -> List<Ent
     if progress.streak(step) < (old progress).streak(step) { @gets_wrong(step, @answers.size) }
   }
 
-  var recorded = copy history, entries = List<Entry>()
+  var recorded = copy record, entries = List<Entry>()
   for position, question in @sheet.questions {
     invariant entries.size == position
       and every done in 0..position { entries[done] == @entry(done) }
@@ -108,11 +108,11 @@ spec fn Result.gets_wrong(self, step: Step, count: Int) -> Bool {
 fn try_once(
   question: Question,
   answer: Triple<Value>?,
-  history: Logbook,
+  record: Record,
   edit progress: Progress,
 ) -> Entry {
   spec verdict = answer.map(given => question.mark(given))
-  spec is_repeat = history.holds(question.plane)
+  spec is_repeat = record.holds(question.plane)
   claim result.direction == question.direction and result.indices == question.plane.indices
   claim result.outcome == match verdict {
     none => Outcome.unanswered
@@ -133,8 +133,8 @@ fn try_once(
   // An unanswered question counts as "Show me" does.
   var attempt = Attempt(question, :worksheet)
   match answer {
-    some(given) => attempt.submit(given, history, edit progress)
-    none => attempt.give_up(history)
+    some(given) => attempt.submit(given, record, edit progress)
+    none => attempt.give_up(record)
   }
 
   attempt.entry() else panic("a question that's been tried has an entry")

@@ -1,9 +1,9 @@
 import ./axes { triple }
 import ./samples { awa, fatou, four_questions, moussa, progress_at, result_of, streaks_of }
 
-fn after_counting(result: Result, streaks: [Int], history: Logbook = Logbook()) -> List<Int> {
+fn after_counting(result: Result, streaks: [Int], record: Record = Record()) -> List<Int> {
   var progress = progress_at(streaks)
-  _ = result.count(history, edit progress)
+  _ = result.count(record, edit progress)
   streaks_of(progress)
 }
 
@@ -34,20 +34,17 @@ test "the questions count in order" {
 }
 
 test "a repeat moves no step on, though a mistake on one sets its step back" {
-  var history = Logbook()
-  history.add(shown(-3, 2, 0))
-  expect after_counting(moussa.result(), [1; 5], history: history) == [4, 4, 2, 2, 1]
+  var record = Record()
+  record.add(shown(-3, 2, 0))
+  expect after_counting(moussa.result(), [1; 5], record: record) == [4, 4, 2, 2, 1]
   wrong = result_of("Awa", four_questions, ["3 2 0"])
-  expect after_counting(wrong, [1; 5], history: history) == [1, 1, 1, 0, 1]
+  expect after_counting(wrong, [1; 5], record: record) == [1, 1, 1, 0, 1]
 }
 
 test "a plane that an earlier question pushes off the end of the record counts, as in Practice" {
-  var history = Logbook()
-  history.add(shown(1, -2, 1))
-  for _ in 0..99 { history.add(shown(1, 0, 0)) }
-  expect after_counting(
-    result_of("Awa", four_questions, ["", "1 -1/2 1"]),
-    [1; 5],
-    history: history,
-  ) == [2, 2, 1, 2, 1]
+  var record = Record()
+  record.add(shown(1, -2, 1))
+  for _ in 0..99 { record.add(shown(1, 0, 0)) }
+  expect after_counting(result_of("Awa", four_questions, ["", "1 -1/2 1"]), [1; 5], record: record)
+    == [2, 2, 1, 2, 1]
 }

@@ -1,7 +1,7 @@
 import test_tabs { BrowserTab, css, open_tab, role }
 import ./samples { four_questions, thirteen }
 import ./second_press { Layout }
-import ./student { NoLayout, enter, open_with, saved_standing, sign, start_over, typed }
+import ./student { NoLayout, enter, open_with, saved_progress_and_record, sign, start_over, typed }
 
 with test_tabs, Layout = NoLayout {}
 
@@ -33,7 +33,7 @@ test "a worksheet outranks a link to one question, and needs a name" {
 test "there's no help or verdict and no other screen, and neither progress nor Record changes" {
   tab = open_with([0, 0, 1, 1, 4], "/?name=2/3,-1,inf")
   expect tab.count(css(".crossing text")) == 2 and tab.is_visible("Show me")
-  before = saved_standing(tab)
+  before = saved_progress_and_record(tab)
   tab.visit(link)
   sign(tab, "Awa")
   for i, entry in ["3 2 0", "1 -1/2 1", "2 3 1", "1 1 1/2"] {
@@ -45,7 +45,7 @@ test "there's no help or verdict and no other screen, and neither progress nor R
   }
 
   expect tab.is_visible("Question 1 of 4") and tab.is_focused("h")
-  expect saved_standing(tab) == before
+  expect saved_progress_and_record(tab) == before
 }
 
 test "the name and entries survive leaving, a reload and a change of language" {

@@ -131,7 +131,7 @@ pub fn enter(tab: BrowserTab, number: Int, entry: Str) {
   if tab.is_visible("Name this plane") { type_indices(tab, entry) } else { slide(tab, entry) }
 }
 
-pub fn saved_standing(tab: BrowserTab) -> (Text?, Text?) {
+pub fn saved_progress_and_record(tab: BrowserTab) -> (Text?, Text?) {
   (tab.stored(:local, "crystal-progress"), tab.stored(:local, "crystal-log"))
 }
 

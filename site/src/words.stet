@@ -80,7 +80,7 @@ pub table Say                                  | text: Literal? {
   classics                                     | `Planes worth knowing`
   link(way: Direction)                         | `{way, select, naming {Set it as a plane to name} other {Set it as a plane to build}}`
 
-  // The record
+  // The Record
   score(right: Int, total: Int)                | `{total, plural, =0 {No questions yet} one {{right} of 1 right at the first try} other {{right} of the last # right at the first try}}`
   how_help_fades                               | `A step is worked for you until you get it right. It then becomes a hint, which goes after three more right first tries with no working on show. Only a question that tests the step counts. A mistake brings its working back.`
   tally                                        | `Mistakes at the first try`

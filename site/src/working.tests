@@ -1,6 +1,6 @@
 import ./attempt { Attempt }
 import ./bank
-import ./logbook { Logbook }
+import ./record { Record }
 import ./progress { Progress }
 import ./rail { stops }
 
@@ -19,7 +19,7 @@ test "every mistake that's been named on an open question has its working there"
   for choices in answers {
     answer = choices.map(value_for)
     :wrong(found) = question.mark(answer) else return
-    attempt.submit(answer, Logbook(), edit progress)
+    attempt.submit(answer, Record(), edit progress)
     slipped.extend(Step.all.filter(step => found.has(step.mistake)))
     for step in Step.all {
       is_worked = order(direction).has(step)
