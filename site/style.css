@@ -11,7 +11,7 @@
   --plane: #ffbe3d;
   --rival: #dca6ff;
   --paper: light-dark(#f8f5ee, #0d0e1c);
-  --sheet: light-dark(#fff, #191b30);
+  --panel: light-dark(#fff, #191b30);
   --rule: light-dark(#e4dfd3, #2e3150);
 }
 
@@ -28,12 +28,13 @@ h2, h3 { font-family: var(--font-heading) }
 .page > header h1 { flex: 1; margin: 0; font-size: 1.5rem; white-space: nowrap }
 [role=tabpanel] { margin: 0; padding: 0 }
 
-/* The picture, with a column of sheets beside it. */
+/* The picture, with a column of panels beside it. */
 .bench { display: grid; grid-template-columns: minmax(0, 1.3fr) minmax(23rem, 1fr); grid-template-rows: auto 1fr; align-items: start; gap: 0.6rem 1.25rem }
 .beside { grid-row: span 2; display: grid; grid-template-columns: minmax(0, 1fr); gap: 0.6rem }
 
-.sheet { display: block; padding: 0.9rem 1.15rem; border: 1px solid var(--rule); border-radius: 1rem; background: var(--sheet) }
-.sheet h2 { margin: 0 0 0.6rem; font-size: 1.65rem }
+/* A white box. Stet's look has rules of its own for `card`. */
+.panel { display: block; padding: 0.9rem 1.15rem; border: 1px solid var(--rule); border-radius: 1rem; background: var(--panel) }
+.panel h2 { margin: 0 0 0.6rem; font-size: 1.65rem }
 .cover { max-width: 30rem; margin: 2rem auto }
 .cover p { margin: 0 0 0.75rem }
 .student { white-space: pre-wrap; overflow-wrap: anywhere }

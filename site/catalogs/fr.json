@@ -54,7 +54,7 @@
   "site/src/words.Say.rule_fractions: Multiply all three reciprocals by one number that makes them whole.": "Multipliez les trois inverses par un même nombre qui les rend entiers.",
   "site/src/words.Say.ticked: Correct": "Exact",
   "site/src/words.Say.unaided: You’ve mastered every step of this one, so there’s no help.": "Toutes les étapes de cette question sont acquises : il n’y a donc pas d’aide.",
-  "site/src/words.Say.streak: {count} of {needed}": "{count} sur {needed}",
+  "site/src/words.Say.out_of: {count} of {total}": "{count} sur {total}",
   "site/src/words.Say.only_naming: Whole numbers is practiced only by naming planes.": "L’étape Entiers ne se travaille qu’en nommant des plans.",
   "site/src/words.Say.faded: {step}: {help, select, gone {mastered, so that help is gone.} other {next time, you do the working.}}": "{step} : {help, select, gone {c’est acquis, cette aide disparaît.} other {la prochaine fois, à vous de faire.}}",
   "site/src/words.Say.all_mastered: All five steps are mastered. You can name planes unaided!": "Les cinq étapes sont acquises. Vous savez nommer un plan sans aide !",
@@ -64,7 +64,7 @@
   "site/src/words.Say.show_family: Show its parallel family": "Montrer sa famille de plans parallèles",
   "site/src/words.Say.classics: Planes worth knowing": "Plans à connaître",
   "site/src/words.Say.link: {way, select, naming {Set it as a plane to name} other {Set it as a plane to build}}": "{way, select, naming {En faire un plan à nommer} other {En faire un plan à tracer}}",
-  "site/src/words.Say.score: {total, plural, =0 {No questions yet} one {{right} of 1 right at the first try} other {{right} of the last # right at the first try}}": "{total, plural, =0 {Aucune question pour l’instant} one {{right} sur 1 du premier coup} other {{right} sur les # dernières du premier coup}}",
+  "site/src/words.Say.record_heading: {total, plural, =0 {No questions yet} one {{right} of 1 right at the first try} other {{right} of the last # right at the first try}}": "{total, plural, =0 {Aucune question pour l’instant} one {{right} sur 1 du premier coup} other {{right} sur les # dernières du premier coup}}",
   "site/src/words.Say.how_help_fades: A step is worked for you until you get it right. It then becomes a hint, which goes after three more right first tries with no working on show. Only a question that tests the step counts. A mistake brings its working back.": "Une étape est faite pour vous jusqu’à ce que vous la réussissiez. Elle devient alors un rappel, qui disparaît après trois autres réussites du premier coup sans calcul affiché. Seule compte une question qui met l’étape à l’épreuve. Une erreur fait revenir son calcul.",
   "site/src/words.Say.tally: Mistakes at the first try": "Erreurs au premier essai",
   "site/src/words.Say.plane_column: Plane": "Plan",

@@ -9,6 +9,6 @@ dl.got-right { grid-template-columns: repeat(auto-fill, minmax(7.5rem, 1fr)) }
 .by-mistake p { margin: 0.6rem 0 0 }
 
 .students { display: grid; grid-template-columns: minmax(0, 1fr); gap: 0.6rem }
-.students :global(:is(tr, th, td)) { background: var(--sheet) }
+.students :global(:is(tr, th, td)) { background: var(--panel) }
 .flag { display: flex; align-items: center; gap: 0.3rem; color: var(--destructive); font-size: 0.8rem }
 .flag :global(svg) { flex: none }

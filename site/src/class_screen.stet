@@ -16,7 +16,7 @@ live class = ClassList.read(@pasted)
 
 pub view ClassScreen() {
   <div class="class">
-    <label class="sheet">
+    <label class="panel">
       {say(:paste_links)}
       <textarea wrap="off" spellcheck="false" autocapitalize="off" value={edit @pasted}></textarea>
     </label>
@@ -28,7 +28,7 @@ pub view ClassScreen() {
     <h2 aria-live="polite">{say(:result_count(@class.results.size))}</h2>
     if @class.results.first() is some(first) {
       <Counts sheet={first.sheet}/>
-      <div class="sheet students">
+      <div class="panel students">
         <Students key={first.sheet.text()} count={first.answers.size}/>
       </div>
     }
@@ -44,13 +44,13 @@ fn why_left_out(line: LeftOut) -> Say {
 
 view Counts(sheet: Worksheet) {
   <h3>{say(:got_right)}</h3>
-  <dl class="sheet tally got-right">
+  <dl class="panel tally got-right">
     for i, question in sheet.questions key i {
       <div><dt>"{i + 1}. " <Task question={question}/></dt><dd>{@class.right_count(i)}</dd></div>
     }
   </dl>
   <h3>{say(:mistakes_made)}</h3>
-  <div class="sheet by-mistake">
+  <div class="panel by-mistake">
     for step in Step.all { <MistakeCount step={step}/> }
   </div>
 }
@@ -106,7 +106,7 @@ view Students(count: Int) {
       if field.to_int() is some(position) {
         {row.outcomes.get(position) else ""}
       } else if field == "score" {
-        {say(:streak(row.score, row.outcomes.size))}
+        {say(:out_of(row.score, row.outcomes.size))}
       } else {
         <span class="student">{row.name}</span>
         if row.is_flagged {

@@ -47,7 +47,7 @@ pub view Draft(plane: Plane?) {
     }
   }
 
-  <section class="sheet draft" tabindex="-1">
+  <section class="panel draft" tabindex="-1">
     <p class="eyebrow">{say(:draft)}</p>
     <div class="adders">
       for direction in Direction.all {

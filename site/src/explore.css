@@ -1,4 +1,4 @@
-.sheet h2 { margin-block: 0.4rem 0.6rem; font-size: 2.8rem; line-height: 1.2; text-align: center }
+.panel h2 { margin-block: 0.4rem 0.6rem; font-size: 2.8rem; line-height: 1.2; text-align: center }
 label { margin-top: 0.6rem }
 
 .classics { display: grid; grid-template-columns: repeat(4, minmax(0, 1fr)); gap: 0.4rem; margin-top: 0.5rem }

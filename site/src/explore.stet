@@ -52,7 +52,7 @@ pub view Explore(on.resume) {
       on.move={place(value.0, value.1)}
     />
     <div class="beside">
-      <section class="sheet">
+      <section class="panel">
         <p class="eyebrow">{say(:explore_prompt)}</p>
         <h2 aria-live="polite">
           if @chosen is some(plane) {
@@ -75,7 +75,7 @@ pub view Explore(on.resume) {
 }
 
 view Classics() {
-  <section class="sheet">
+  <section class="panel">
     <p class="eyebrow">{say(:classics)}</p>
     <div class="classics">
       for i, indices in classics key i {

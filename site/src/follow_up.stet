@@ -39,7 +39,7 @@ pub fn follow_up(class: ClassList, step: Step) -> Worksheet? {
     if is_caught { class.count_at(position, step.mistake) } else { 0 }
   })
 
-  sheet.turned(unlike(sheet, commonest_first(counts)))
+  sheet.turned(reordered_if_same_sheet(sheet, commonest_first(counts)))
 }
 
 spec fn is_due(class: ClassList, position: Int, step: Step) -> Bool {
@@ -68,7 +68,7 @@ fn commonest_first(counts: [Int]) -> List<Int> {
 }
 
 // The same positions. The first goes to the end if they'd give the worksheet itself again.
-fn unlike(sheet: Worksheet, positions: [Int]) -> List<Int> {
+fn reordered_if_same_sheet(sheet: Worksheet, positions: [Int]) -> List<Int> {
   proved require sheet.has_each_once(positions)
 
   claim sheet.has_each_once(result) and result.size == positions.size

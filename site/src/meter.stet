@@ -5,12 +5,12 @@ import ./words { Say, say }
 
 // `only` is the direction that the student keeps to, if any.
 pub view Meter(progress: Progress, only: Direction?) {
-  <div class="sheet">
+  <div class="panel">
     <ul class="meter">
       for step in Step.all {
         streak = progress.streak(step)
         <li class.mastered={streak == mastery}>
-          <span class="pips" role="img" aria-label={say(:streak(streak, mastery))}>
+          <span class="pips" role="img" aria-label={say(:out_of(streak, mastery))}>
             for pip in 0..mastery { <span class.filled={pip < streak}></span> }
           </span>
           <strong>{say(:step(step))}</strong>

@@ -53,7 +53,7 @@ view QuestionForm() {
 
   // Holding Enter down would otherwise run on past the feedback.
   <form
-    class="sheet"
+    class="panel"
     on.submit={check()}
     on.keydown.enter={if event.repeat { event.prevent_default() }}
   >
@@ -109,13 +109,13 @@ view Directions() {
 
 view News() {
   for step, help in drill.faded {
-    <p class="sheet news">
+    <p class="panel news">
       <Icon name={if help == :gone { icons.award } else { icons.trending_up }}/>
       {say(:faded(say(:step(step)), help))}
     </p>
   }
   if not drill.faded.is_empty() and Step.all.all(step => drill.progress.help(step) == :gone) {
-    <p class="sheet news finale"><Icon name={icons.gem}/>{say(:all_mastered)}</p>
+    <p class="panel news finale"><Icon name={icons.gem}/>{say(:all_mastered)}</p>
   }
 }
 

@@ -4,5 +4,5 @@ h2 { margin: 0; font-size: 1.65rem }
 h3 { margin: 0.5rem 0 -0.4rem; font-size: 1.2rem }
 p { margin: 0; padding-inline: 1.15rem; color: var(--muted-foreground); font-size: 0.93rem }
 
-.questions :global(:is(tr, th, td)) { background: var(--sheet) }
+.questions :global(:is(tr, th, td)) { background: var(--panel) }
 .plane { font-size: 1.15rem }

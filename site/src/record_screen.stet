@@ -15,18 +15,18 @@ import ./words { Say, say }
 pub view RecordScreen() {
   <div class="record">
     <header>
-      <h2>{say(:score(drill.record.right_count(), drill.record.entries.size))}</h2>
+      <h2>{say(:record_heading(drill.record.right_count(), drill.record.entries.size))}</h2>
       <button on.click={await ask_to_start_over()}>{say(:start_over)}</button>
     </header>
     <Meter progress={drill.progress} only={drill.only}/>
     <p>{say(:how_help_fades)}</p>
     <h3>{say(:tally)}</h3>
-    <dl class="sheet tally">
+    <dl class="panel tally">
       for mistake in Mistake.all {
         <div><dt>{say(name_of(mistake))}</dt><dd>{drill.record.count_of(mistake)}</dd></div>
       }
     </dl>
-    <div class="sheet questions"><Questions entries={drill.record.entries}/></div>
+    <div class="panel questions"><Questions entries={drill.record.entries}/></div>
   </div>
 }
 

@@ -3,7 +3,7 @@ import ./words { Say, say }
 import ./worksheet { Fault }
 
 pub view Refusal(title: Say, reason: Say, on.leave) {
-  <section class="sheet cover">
+  <section class="panel cover">
     <h2>{say(title)}</h2>
     <p role="alert">{say(reason)}</p>
     <button class="primary" on.click={on.leave()}>{say(:to_practice)}</button>

@@ -18,10 +18,10 @@ pub view ResultScreen(result: Result, children: view()) {
     Window.scroll_into_view("stage")
   }
 
-  <section class="sheet result">
+  <section class="panel result">
     <header>
       <h2 class="student" tabindex="-1" autofocus>{result.name}</h2>
-      <p class="score">{say(:streak(result.score(), result.answers.size))}</p>
+      <p class="score">{say(:out_of(result.score(), result.answers.size))}</p>
     </header>
     children()
   </section>
@@ -29,7 +29,7 @@ pub view ResultScreen(result: Result, children: view()) {
   <ol class="marks">
     for i in 0..result.answers.size {
       <li>
-        <button class="plain sheet" aria-pressed={i == @position} on.click={choose(i)}>
+        <button class="plain panel" aria-pressed={i == @position} on.click={choose(i)}>
           <Mark result={result} position={i}/>
         </button>
       </li>
@@ -66,7 +66,7 @@ view Solution(result: Result, position: Int) {
   <div class="bench">
     <Stage scene={solution_scene(question, answer)} view_key={position} on.move={}/>
     <div class="beside">
-      <section class="sheet solution">
+      <section class="panel solution">
         <p class="eyebrow">{say(:question_of(position + 1, result.answers.size))}</p>
         <h3><Prompt question={question}/></h3>
         if answer is some(given) {

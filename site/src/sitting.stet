@@ -28,7 +28,7 @@ view NameForm(sheet: Worksheet, on.leave) {
     if name_from(@typed) is some(name) { desk.start(sheet, name) } else { @is_refused = true }
   }
 
-  <form class="sheet cover" on.submit={start()}>
+  <form class="panel cover" on.submit={start()}>
     <h2>{say(:sheet_of(sheet.questions.size))}</h2>
     <p>{say(:sheet_rules)}</p>
     <label>{say(:your_name)}<input autofocus autocomplete="off" value={edit @typed}/></label>
@@ -56,7 +56,7 @@ view Questions(sheet: Worksheet, paper: Paper, on.leave) {
     focus_question(sheet.questions[@position].direction)
   }
 
-  <div class="sheet bar">
+  <div class="panel bar">
     <strong class="student">{paper.name}</strong>
     <nav aria-label={say(:questions)}>
       for i, answer in @answers key i {
@@ -81,7 +81,7 @@ view Questions(sheet: Worksheet, paper: Paper, on.leave) {
       view_key={@position}
       on.move={enter(value.0, value.1.text())}
     />
-    <form class="sheet" on.submit={go_on()}>
+    <form class="panel" on.submit={go_on()}>
       <header>
         <p class="eyebrow">{say(:question_of(@position + 1, sheet.questions.size))}</p>
         <p class="eyebrow state">{say(state_of(@answers[@position] is not none))}</p>

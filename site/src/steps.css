@@ -1,5 +1,5 @@
 .step { padding-block: 0.55rem 0.7rem; border-style: dashed; border-color: var(--input); background: none; animation: arrive 0.35s ease-out }
-.step.worked { border: 1px solid var(--rule); background: var(--sheet) }
+.step.worked { border: 1px solid var(--rule); background: var(--panel) }
 
 header { display: flex; align-items: baseline; justify-content: space-between; gap: 0.5rem }
 h3 { margin: 0; font-size: 1.1rem }
@@ -15,7 +15,7 @@ p { margin: 0; color: var(--muted-foreground); font-size: 0.87rem; line-height: 
 i { margin-right: 0.3rem; font-weight: 400 }
 
 .blank { position: relative; display: flex; align-items: center; gap: 0.1rem }
-.blank input { height: 2rem; min-height: 0; min-width: 0; width: 100%; background: var(--sheet); color: inherit; font: inherit }
+.blank input { height: 2rem; min-height: 0; min-width: 0; width: 100%; background: var(--panel); color: inherit; font: inherit }
 .tick { position: absolute; right: 0.4rem; display: flex }
 
 @media (max-width: 32rem) {

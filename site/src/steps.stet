@@ -32,7 +32,7 @@ pub view FullWorking(question: Question, found: [Mistake]) {
 }
 
 view StepHelp(question: Question, step: Step, help: Help) {
-  <section class="sheet step step-{step.name}" class.worked={help == :worked}>
+  <section class="panel step step-{step.name}" class.worked={help == :worked}>
     <header>
       <h3>{say(:step(step))}</h3>
       <span class="eyebrow">{say(:help(help))}</span>

@@ -7,7 +7,7 @@ import ./words { Say, say }
 pub view Summary(plane: Plane) {
   multiplier = plane.multiplier()
 
-  <dl class="sheet summary">
+  <dl class="panel summary">
     <Line label={say(:step(:crossings))} values={plane.crossings}/>
     <Line label={say(:step(:reciprocals))} values={plane.reciprocals()}/>
     <Line

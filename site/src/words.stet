@@ -67,7 +67,7 @@ pub table Say                                  | text: Literal? {
   rule_fractions                               | `Multiply all three reciprocals by one number that makes them whole.`
   ticked                                       | `Correct`
   unaided                                      | `You’ve mastered every step of this one, so there’s no help.`
-  streak(count: Int, needed: Int)              | `{count} of {needed}`
+  out_of(count: Int, total: Int)               | `{count} of {total}`
   only_naming                                  | `Whole numbers is practiced only by naming planes.`
   faded(step: Text, help: Help)                | `{step}: {help, select, gone {mastered, so that help is gone.} other {next time, you do the working.}}`
   all_mastered                                 | `All five steps are mastered. You can name planes unaided!`
@@ -81,7 +81,7 @@ pub table Say                                  | text: Literal? {
   link(way: Direction)                         | `{way, select, naming {Set it as a plane to name} other {Set it as a plane to build}}`
 
   // The Record
-  score(right: Int, total: Int)                | `{total, plural, =0 {No questions yet} one {{right} of 1 right at the first try} other {{right} of the last # right at the first try}}`
+  record_heading(right: Int, total: Int)       | `{total, plural, =0 {No questions yet} one {{right} of 1 right at the first try} other {{right} of the last # right at the first try}}`
   how_help_fades                               | `A step is worked for you until you get it right. It then becomes a hint, which goes after three more right first tries with no working on show. Only a question that tests the step counts. A mistake brings its working back.`
   tally                                        | `Mistakes at the first try`
   plane_column                                 | `Plane`
