@@ -9,7 +9,7 @@ import ./plane { Plane }
 import ./question { Direction, Question }
 import ./share { Share }
 import ./words { Say, say }
-import ./worksheet { Fault, Reason, Worksheet, code_of, question_for }
+import ./worksheet { Reason, Worksheet, code_of, question_for }
 
 // Each question as the link has it.
 data Drafted is Json { codes: List<Text> = [] }

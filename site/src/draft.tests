@@ -1,4 +1,4 @@
-import test_tabs { BrowserTab, css, open_tab }
+import test_tabs { BrowserTab, css }
 import ./samples { four_questions, thirteen }
 import ./student { open_explore, set_draft, slide }
 

@@ -14,7 +14,7 @@ import ./scene { Scene }
 import ./sliders { Sliders }
 import ./stage { Stage }
 import ./summary { Summary }
-import ./words { Say, say }
+import ./words { say }
 
 const classics: List<Indices> = [
   triple(1, 0, 0), triple(1, 1, 0), triple(1, 1, 1), triple(1, -1, 0),

@@ -1,4 +1,4 @@
-import test_tabs { BrowserTab, css, open_tab, wait }
+import test_tabs { css, open_tab, wait }
 import ./second_press { Layout }
 import ./student { NoLayout, answer, open_explore, slide, verdict }
 

@@ -1,5 +1,5 @@
 // Handing a worksheet in: what it does to the progress and the Record, and that it counts once.
-import test_tabs { BrowserTab, css, open_tab, role }
+import test_tabs { BrowserTab, css, open_tab }
 import ./samples { awa, four_questions, moussa }
 import ./second_press { Layout }
 import ./student {

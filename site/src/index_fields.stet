@@ -1,6 +1,6 @@
 // Where the student types a plane's indices.
 import ./axes { Axis, Triple }
-import ./words { Say, say }
+import ./words { say }
 
 pub view IndexFields(typed: Triple<Text>, on.type: (Axis, Text)) {
   fn change_sign(axis: Axis) {

@@ -1,7 +1,7 @@
 // How near each step is to being mastered.
 import ./progress { Progress, Step, mastery }
 import ./question { Direction }
-import ./words { Say, say }
+import ./words { say }
 
 // `only` is the direction that the student keeps to, if any.
 pub view Meter(progress: Progress, only: Direction?) {

@@ -1,6 +1,5 @@
 import test_tabs { BrowserTab, css, open_tab }
 import ./bank
-import ./question { Direction }
 import ./second_press { Layout }
 import ./student { NoLayout, answer, open_with, pips, verdict }
 

@@ -1,6 +1,5 @@
 // The usual mistakes: what answer each one gives, and which of them explain a wrong answer.
 import ./axes { Axis, Triple }
-import ./factors { cancel }
 import ./fraction { Fraction, Value, equal_just_if_in_ratio, whole }
 import ./plane { Plane }
 

@@ -2,7 +2,7 @@
 import ./axes { Axis, Triple }
 import ./fraction { Value }
 import ./question { Question }
-import ./words { Say, say }
+import ./words { say }
 
 // Indices in parentheses, with a bar for a minus. The minus stays in the text, unseen, for screen
 // readers and for copying.

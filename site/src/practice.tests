@@ -1,5 +1,5 @@
 // How Practice marks an answer, and goes from one question to the next.
-import test_tabs { BrowserTab, css, open_tab, role }
+import test_tabs { BrowserTab, css, open_tab }
 import ./student { answer, build, lines, open_with, pips, remarks, verdict }
 
 with test_tabs

@@ -10,7 +10,7 @@ import ./record { Entry }
 import ./meter { Meter }
 import ./mistakes { Mistake }
 import ./notation { Miller }
-import ./words { Say, say }
+import ./words { say }
 
 pub view RecordScreen() {
   <div class="record">

@@ -1,5 +1,5 @@
 // A linked question earns nothing if the Record already has its plane.
-import test_tabs { BrowserTab, css, open_tab }
+import test_tabs { css, open_tab }
 import ./second_press { Layout }
 import ./student { NoLayout, answer, build, open_with, pips, says_repeat, start_over, verdict }
 

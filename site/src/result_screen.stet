@@ -7,7 +7,7 @@ import ./result { Result }
 import ./stage { Stage }
 import ./steps { FullWorking }
 import ./summary { Summary }
-import ./words { Say, say }
+import ./words { say }
 
 // `children` is what can be done with the result.
 pub view ResultScreen(result: Result, children: view()) {

@@ -1,7 +1,6 @@
 import test_tabs { BrowserTab, css, wait }
-import vectors { vec2 }
 import ./pointing { Pointer, bring_up, crossings_shown, middle_of, open_sized, press_at, stop_on }
-import ./student { all_saved, build, enter, hand_in, saved_papers, sign, turn_to, typed, verdict }
+import ./student { build, enter, hand_in, saved_papers, sign, turn_to, typed, verdict }
 
 with test_tabs
 

@@ -1,4 +1,4 @@
-import test_tabs { BrowserTab, css, open_tab, role }
+import test_tabs { css, open_tab, role }
 import ./samples { four_questions, thirteen }
 import ./second_press { Layout }
 import ./student { NoLayout, enter, open_with, saved_progress_and_record, sign, start_over, typed }

@@ -2,7 +2,7 @@
 import ./axes { Axis, Triple }
 import ./fraction { Value }
 import ./rail { place_of, stops }
-import ./words { Say, say }
+import ./words { say }
 
 // How many pixels the end stops are in from the ends of the track, as sliders.css draws them.
 const inset = 8.0

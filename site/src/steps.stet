@@ -2,7 +2,7 @@
 import icons { Icon }
 import ./axes { Axis, Triple }
 import ./drill
-import ./fraction { Value, whole }
+import ./fraction { Value }
 import ./mistakes { Mistake }
 import ./progress { Help, Step }
 import ./question { Direction, Question }

@@ -2,7 +2,7 @@
 import ./axes { Axis, Triple }
 import ./fraction { Value, whole }
 import ./plane { Plane }
-import ./words { Say, say }
+import ./words { say }
 
 pub view Summary(plane: Plane) {
   multiplier = plane.multiplier()
