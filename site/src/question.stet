@@ -4,11 +4,11 @@ import ./axes { Axis, Triple }
 import ./factors { cancel }
 import ./fraction { Value, whole }
 import ./marking { Verdict, implied_indices, mark_crossings, mark_indices, whole_numbers }
-import ./parallel { are_parallel, fits_just_the_parallel }
 import ./mistakes {
   Mistake, copies_fractional_crossings, follows_crossings, loses_a_sign, mishandles_parallel,
   skips_reciprocals,
 }
+import ./parallel { are_parallel, fits_just_the_parallel }
 import ./plane { Indices, Plane, is_level }
 import ./progress { Step }
 import ./skipping {
@@ -111,6 +111,19 @@ pub fn Question.tests(self, step: Step) -> Bool {
   @mark(@answer_with(step.mistake)) == :wrong([step.mistake])
 }
 
+// A question that's meant to test one step.
+pub type Probe { pub readonly question: Question, pub readonly step: Step }
+  claim @question.mark(@question.answer_with(@step.mistake)) == :wrong([@step.mistake])
+  claim @question.tests(@step)
+  claim if @step == :reciprocals { not can_skip_reciprocals(@question.plane) }
+
+pub fn Probe.of(question: Question, step: Step) -> Probe? {
+  claim (result is not none) == question.tests(step)
+  claim if result is some(probe) { probe.question == question and probe.step == step }
+
+  if question.tests(step) { Probe { question, step } } else { none }
+}
+
 // What a question must have in it to catch a student who can't do this step. This goes by the plane
 // alone, and not by the marking or by what a mistake is thought to give.
 spec fn Question.has_a_trap(self, step: Step) -> Bool {
@@ -126,80 +139,4 @@ spec fn Question.has_a_trap(self, step: Step) -> Bool {
           and crossings.any(other => other is :finite(y) and x.top.abs() != y.top.abs())
       )
   }
-}
-
-// A question that's meant to test one step.
-pub type Probe { pub readonly question: Question, pub readonly step: Step }
-  claim @question.mark(@question.answer_with(@step.mistake)) == :wrong([@step.mistake])
-  claim @question.tests(@step)
-  claim if @step == :reciprocals { not can_skip_reciprocals(@question.plane) }
-
-pub fn Probe.of(question: Question, step: Step) -> Probe? {
-  claim (result is not none) == question.tests(step)
-  claim if result is some(probe) { probe.question == question and probe.step == step }
-
-  if question.tests(step) { Probe { question, step } } else { none }
-}
-
-// No answer that a probe accepts is the one that its mistake gives.
-pub proof fn mistake_never_passes(probe: Probe, answer: Triple<Value>) {
-  require probe.question.mark(answer) is :right
-
-  claim answer != probe.question.answer_with(probe.step.mistake)
-}
-
-// Whether an answer shows that the student did this step, whatever else they did.
-spec fn Question.shows_skill(self, step: Step, answer: Triple<Value>) -> Bool {
-  match step {
-    // Somewhere it's not just a corner of the cell.
-    :crossings => answer.any(it => it is :finite(x) and (x.top.abs() > 1 or x.bottom > 1))
-    :reciprocals => any axis in Axis.all {
-      @plane.crossings.at(axis) is :finite(_) and answer.at(axis) != @givens().at(axis)
-    }
-    :parallel =>
-      answer.any(it => if @direction == :naming { it.is_zero() } else { it is :infinite })
-    :signs =>
-      answer.any(it => it.is_negative()) and answer.any(it => it is :finite(x) and x.top > 0)
-    :fractions => answer.all(it => it.is_whole()) and any first in Axis.all {
-      any second in Axis.all {
-        differ_from_tops(
-          answer.at(first),
-          @plane.crossings.at(first),
-          answer.at(second),
-          @plane.crossings.at(second),
-        )
-      }
-    }
-  }
-}
-
-// Whether two indices have sizes that aren't in the ratio of their reciprocals' tops.
-spec fn differ_from_tops(
-  index: Value,
-  crossing: Value,
-  other_index: Value,
-  other_crossing: Value,
-) -> Bool {
-  (:finite(h), :finite(x), :finite(k), :finite(y)) =
-    (index, crossing, other_index, other_crossing) else return false
-  h.top.abs() * y.bottom != k.top.abs() * x.bottom
-}
-
-// A question that tests a step can't be passed by leaving that step out.
-pub proof fn passing_takes_the_skill(question: Question, step: Step, answer: Triple<Value>) {
-  require question.tests(step) and question.mark(answer) is :right
-
-  claim question.shows_skill(step, answer)
-
-  if step is :crossings | :reciprocals and not question.shows_skill(step, answer) {
-    if question.direction == :naming {
-      named_without_skill(question.plane, step, answer)
-    } else {
-      built_without_skill(question.plane, step, answer)
-    }
-
-    equal_sizes_are_ones(question.plane)
-  }
-
-  if step == :fractions { named_by_multiplying(question.plane, answer) }
 }

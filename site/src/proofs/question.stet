@@ -1,5 +1,69 @@
-// Why a question that tests a step can't be passed without it.
+// That a question which tests a step can't be passed without it. The two theorems come first, and
+// then their lemmas.
 part of question
+
+// No answer that a probe accepts is the one that its mistake gives.
+pub proof fn mistake_never_passes(probe: Probe, answer: Triple<Value>) {
+  require probe.question.mark(answer) is :right
+
+  claim answer != probe.question.answer_with(probe.step.mistake)
+}
+
+// A question that tests a step can't be passed by leaving that step out.
+pub proof fn passing_takes_the_skill(question: Question, step: Step, answer: Triple<Value>) {
+  require question.tests(step) and question.mark(answer) is :right
+
+  claim question.shows_skill(step, answer)
+
+  if step is :crossings | :reciprocals and not question.shows_skill(step, answer) {
+    if question.direction == :naming {
+      named_without_skill(question.plane, step, answer)
+    } else {
+      built_without_skill(question.plane, step, answer)
+    }
+
+    equal_sizes_are_ones(question.plane)
+  }
+
+  if step == :fractions { named_by_multiplying(question.plane, answer) }
+}
+
+// Whether an answer shows that the student did this step, whatever else they did.
+spec fn Question.shows_skill(self, step: Step, answer: Triple<Value>) -> Bool {
+  match step {
+    // Somewhere it's not just a corner of the cell.
+    :crossings => answer.any(it => it is :finite(x) and (x.top.abs() > 1 or x.bottom > 1))
+    :reciprocals => any axis in Axis.all {
+      @plane.crossings.at(axis) is :finite(_) and answer.at(axis) != @givens().at(axis)
+    }
+    :parallel =>
+      answer.any(it => if @direction == :naming { it.is_zero() } else { it is :infinite })
+    :signs =>
+      answer.any(it => it.is_negative()) and answer.any(it => it is :finite(x) and x.top > 0)
+    :fractions => answer.all(it => it.is_whole()) and any first in Axis.all {
+      any second in Axis.all {
+        differ_from_tops(
+          answer.at(first),
+          @plane.crossings.at(first),
+          answer.at(second),
+          @plane.crossings.at(second),
+        )
+      }
+    }
+  }
+}
+
+// Whether two indices have sizes that aren't in the ratio of their reciprocals' tops.
+spec fn differ_from_tops(
+  index: Value,
+  crossing: Value,
+  other_index: Value,
+  other_crossing: Value,
+) -> Bool {
+  (:finite(h), :finite(x), :finite(k), :finite(y)) =
+    (index, crossing, other_index, other_crossing) else return false
+  h.top.abs() * y.bottom != k.top.abs() * x.bottom
+}
 
 // A right answer that's all corners, or is just the given numbers, has indices of one size.
 proof fn named_without_skill(plane: Plane, step: Step, answer: Triple<Value>) {
