@@ -11,10 +11,10 @@ import ./draft
 import ./drill
 import ./explore { Explore }
 import ./handout
-import ./record { Record }
 import ./paper { Paper, Papers }
 import ./practice { Practice }
 import ./progress { Progress }
+import ./record { Record }
 import ./record_screen { RecordScreen, ask_to_start_over }
 import ./refusal { Refusal, reason_for }
 import ./result { Result }
@@ -51,6 +51,7 @@ claim never uses Record.add except [drill.record_first_try, drill.count_and_save
 claim never uses drill.count_and_save except [desk.hand_in]
 claim before desk.hand_in(_, _) { dialog.confirm returned true }
 claim before drill.count_and_save(_) { Papers.hand_in returned true }
+claim before drill.pick_again_if_untouched() { drill.count_and_save returned _ }
 
 table Screen | label: Say {
   worksheet  | :worksheet

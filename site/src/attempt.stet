@@ -1,13 +1,13 @@
 // A student's work on one question, and what it does to their progress.
 import ./axes { Triple }
 import ./fraction { Value }
-import ./record { Entry, Record }
 import ./marking { Verdict }
 import ./mistakes { Mistake, copies_fractional_crossings, gives_infinity_for_a_crossing }
 import ./outcome { Outcome }
 import ./parallel { are_parallel }
 import ./progress { Help, Progress, Step, mastery }
 import ./question { Question }
+import ./record { Entry, Record }
 import ./skipping { can_skip_reciprocals }
 
 pub data Marked { answer: Triple<Value>, verdict: Verdict }

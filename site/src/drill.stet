@@ -9,10 +9,10 @@ import ./entering { handles_at, untouched_entry }
 import ./fraction { Value }
 import ./handout
 import ./link { Link }
-import ./record { Record }
 import ./plane { Plane }
 import ./progress { Help, Progress, Step }
 import ./question { Direction, Question }
+import ./record { Record }
 import ./result { Result }
 
 live saved_progress = storage.slot("crystal-progress", Progress())

@@ -6,10 +6,10 @@ import ./desk
 import ./drill
 import ./feedback { describe, name_of }
 import ./fraction { whole }
-import ./record { Entry }
 import ./meter { Meter }
 import ./mistakes { Mistake }
 import ./notation { Miller }
+import ./record { Entry }
 import ./words { say }
 
 pub view RecordScreen() {

@@ -2,11 +2,11 @@
 import ./attempt { Attempt }
 import ./axes { Triple }
 import ./fraction { Value }
-import ./record { Entry, Record }
 import ./outcome { Outcome }
 import ./paper { Name, Paper }
 import ./progress { Progress, Step, mastery }
 import ./question { Question }
+import ./record { Entry, Record }
 import ./worksheet { Worksheet }
 
 pub type Result {

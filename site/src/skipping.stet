@@ -33,7 +33,7 @@ fn share_a_top(first: Value, second: Value) -> Bool {
   x.top.abs() == y.top.abs()
 }
 
-// The rest is what claims mean by these planes, and is never run.
+// The rest is what the claims mean by such planes. It's never run.
 
 // Whether a student could skip the reciprocals, clear the fractions, and still be right.
 pub spec fn can_skip_reciprocals(plane: Plane) -> Bool {

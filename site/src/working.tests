@@ -1,8 +1,8 @@
 import ./attempt { Attempt }
 import ./bank
-import ./record { Record }
 import ./progress { Progress }
 import ./rail { stops }
+import ./record { Record }
 
 // The stops serve as indices too, since they have signs, fractions, 0 and ∞.
 fn value_for(choice: u8) -> Value { stops[Int(choice) % stops.size].crossing }
