@@ -5,7 +5,7 @@ import storage
 import ./attempt { Attempt, Source }
 import ./axes { Axis, Triple }
 import ./bank
-import ./entering { handles_at, untouched_entry }
+import ./entering { handles_at, unmoved, untouched_entry }
 import ./fraction { Value }
 import ./handout
 import ./link { Link }
@@ -39,9 +39,15 @@ pub var question_key = 0
 // Questions go each way in turn, unless the student has chosen one direction.
 pub var only: Direction? = none
 
-// What the student has entered for the open question, and where that puts the handles.
+// What the student has entered for the open question.
 pub var entry = untouched_entry(@current.question.direction)
-pub live placed = handles_at(@entry)
+
+// Where that puts the handles. A plane to name has none, so typing doesn't rework its picture.
+pub live placed = if @current.question.direction == :building {
+  handles_at(@entry)
+} else {
+  unmoved
+}
 
 // What the student has written in the steps' blanks.
 pub var notes = Map<(Step, Axis), Text>()
